@@ -1,0 +1,22 @@
+// The names of series, which patrons and cataloguers type separately.
+import unicode
+
+pub type SeriesName = Text
+  where it.char_count() <= 200 and is_name(it), "must be 1 to 200 characters, on one line"
+
+fn is_name(text: Str) -> Bool {
+  not unicode.trim(text).is_empty() and text.chars.all(c => unicode.category(c).label != "Cc")
+}
+
+// Two names are the same series if they differ only in case, in spacing, in the style of an
+// apostrophe, or in how an accent was typed.
+pub fn series_key(name: Str) -> Text {
+  words = unicode.split_where(name, c => c.is_space()).filter(word => not word.is_empty())
+  unicode.name_key(words.join(" ").replace("’", "'"))
+}
+
+expect series_key("  ONE\u{a0} Piece ") == series_key("One Piece")
+expect series_key("JoJo’s") == series_key("Jojo's")
+expect series_key("Poke\u{301}mon") == series_key("Pokémon")
+expect series_key("Dragon Ball") != series_key("Dragon Ball Z")
+expect is_name("Fate/Zero") and not is_name(" \u{3000}") and not is_name("a\r\nBcc: b")

@@ -1,0 +1,49 @@
+// The stored data, and the rules that every change to it has to follow.
+import server/saved_state { Tx }
+import server/store
+import ./series { SeriesName }
+
+// A patron's interest in one series, with its name as they typed it.
+pub data Follow { series: SeriesName }
+
+pub data FollowIndexes { patron: store.Index<Text> }
+
+pub FollowIndexes is store.Indexes<(Text, Text), Follow> {
+  fn add_keys(edit self, key: (Text, Text), _follow: Follow) { @patron.add(key.1) }
+}
+
+// In a key, a series is its `series_key`, and a patron is their member id.
+pub type State {
+  // By series and patron.
+  pub follows: store.Table<(Text, Text), Follow, store.InMemory, FollowIndexes> = store.Table(),
+}
+
+pub State is store.Tables
+
+pub const database = saved_state.Database<State>.new()
+
+// Deletes a removed member's rows. The library calls it as that member.
+pub fn State.remove_member(edit self, edit tx: Tx, _member_id: Str) {
+  State { follows: _ } = self  // A new table won't compile until it's listed here.
+  for key in @follows.all_with_key(it => it.patron, tx.user_id).keys() { @follows.remove(key) }
+}
+
+pub State is saved_state.Stored {
+  keeps_members = true
+
+  // This runs after every change, whichever route or job made it. If a rule is broken, nothing is
+  // saved.
+  fn rules(before: State, after: State, edit tx: Tx) {
+    State { follows } = after  // A new table won't compile until it's listed here.
+
+    only_own_follows =
+      follows.all_changes(before.follows, ((_, patron), _, _) => patron == tx.user_id)
+    tx.guard_rule("a patron can change only their own follows", only_own_follows)
+
+    tx.guard_rule(
+      "a patron follows at most 1,000 series",
+      follows.count_by(it => it.patron, tx.user_id) <= 1_000,
+      message: "You can follow at most 1,000 series.",
+    )
+  }
+}

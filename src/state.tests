@@ -1,0 +1,42 @@
+// These tests break each rule in `State.rules` on purpose. The routes never do, so nothing else
+// would notice if a rule were weakened or removed.
+
+// Returns whether the rules let `user_id` make this edit to `before`.
+fn is_allowed(before: State, user_id: Str, make_edit: fn(edit State)) -> Bool {
+  var after = copy before, tx = saved_state.fake_tx(user_id, Moment.epoch())
+  make_edit(edit after)
+  saved_state.run_rules(before, after, edit tx)
+  tx.broken_rule is none
+}
+
+fn add_follow(edit state: State, patron: Str, series: Str) {
+  state.follows.put((series, patron), Follow { series: "Saga" })
+}
+
+// Ann follows Saga.
+fn library() -> State {
+  var state = State {}
+  add_follow(edit state, "ann", "saga")
+  state
+}
+
+test "a patron can change only their own follows" {
+  expect is_allowed(library(), "ann", state => state.follows.remove(("saga", "ann")))
+  expect not is_allowed(library(), "bo", state => state.follows.remove(("saga", "ann")))
+  expect not is_allowed(library(), "bo", state => add_follow(edit state, "ann", "dune"))
+}
+
+test "a patron follows at most 1,000 series" {
+  for (more, is_within) in [(999, true), (1_000, false)] {
+    expect is_within == is_allowed(library(), "ann", state => {
+      for i in 0..more { add_follow(edit state, "ann", "{i}") }
+    })
+  }
+}
+
+test "a removed patron's rows are deleted, and nobody else's are" {
+  var state = library(), tx = saved_state.fake_tx("ann", Moment.epoch())
+  add_follow(edit state, "bo", "saga")
+  state.remove_member(edit tx, "ann")
+  expect state.follows.all().keys() == [("saga", "bo")]
+}
