@@ -1,0 +1,22 @@
+// Volume numbers. They're counted in half-volumes, so volume 7 is 14 and volume 7.5 is 15.
+
+// A larger number on a label is likelier to be a year than a volume.
+pub const max_number = 999
+
+// A volume that a label can name, from 0 to 999.5.
+pub type Volume = Int where 0 <= it <= 2 * max_number + 1
+
+// The volumes in one book, from its first to its last.
+pub data Span { first: Volume, last: Volume } where first <= last
+
+// Returns a volume as people write it, such as "7" or "7.5".
+pub fn volume_text(volume: Int) -> Text {
+  if volume % 2 == 0 { "{volume / 2}" } else { "{volume / 2}.5" }
+}
+
+pub fn Span.text(self) -> Text {
+  if @first == @last { volume_text(@first) } else { "{volume_text(@first)}-{volume_text(@last)}" }
+}
+
+expect Span { first: 15, last: 15 }.text() == "7.5"
+expect Span { first: 8, last: 12 }.text() == "4-6"
