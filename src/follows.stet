@@ -1,17 +1,55 @@
-// The routes with which a patron follows a series.
+// The routes with which a patron follows a series, and marks the last volume that they read.
+import error
 import json { Json }
 import server/http { Request, Response, SignedIn }
 import server/verbs { Verbs }
+import ./labels { Label, read_label }
+import ./paging { Paging }
 import ./series { SeriesName, series_key }
 import ./state { Follow, database }
+import ./volumes { volume_text }
 
-pub fn add_routes(edit router: http.Router<Text>) { router.write("PUT /follows", follow_series) }
+pub fn add_routes(edit router: http.Router<Text>) {
+  router.read("GET /follows", list)
+  router.write("PUT /follows", mark_read)
+  router.write("DELETE /follows", unfollow)
+}
 
-data Bookmark is Json { series: SeriesName }
+data FollowView is Json { series: Text, last_read: Text }
 
-fn follow_series(caller: SignedIn<Text>, request: Request, bookmark: Bookmark) -> Response {
+fn view(follow: Follow) -> FollowView {
+  FollowView { series: follow.series, last_read: volume_text(follow.last_read) }
+}
+
+data FollowPage { follows: List<FollowView>, next: Text? }
+FollowPage is Json { writes_null = true }
+
+fn list(caller: SignedIn<Text>, request: Request, paging: Paging) -> FollowPage {
+  database.read(request, state => {
+    rows = state.follows.all_with_key(it => it.patron, caller.id)
+    page = rows.page(paging.from, paging.limit, (_, follow) => view(follow))
+    FollowPage { follows: page.items, next: page.next }
+  })
+}
+
+data Bookmark is Json { series: SeriesName, last_read: Label }
+
+fn mark_read(caller: SignedIn<Text>, request: Request, bookmark: Bookmark) -> Response {
+  span = error.check_field("last_read", read_label(bookmark.last_read), "must be a volume number")
+  follow = Follow { series: bookmark.series, last_read: span.last }
   database.write(request, caller, (state, tx) => {
-    state.follows.put((series_key(bookmark.series), tx.user_id), Follow { series: bookmark.series })
-    http.json_of(200, bookmark)
+    state.follows.put((series_key(follow.series), tx.user_id), follow)
+    http.json_of(200, view(follow))
+  })
+}
+
+data OneSeries is http.Query { series: SeriesName }
+
+fn unfollow(caller: SignedIn<Text>, request: Request, wanted: OneSeries) -> Response {
+  database.write(request, caller, (state, tx) => {
+    key = (series_key(wanted.series), tx.user_id)
+    if not state.follows.has(key) { fail error.not_found() }
+    state.follows.remove(key)
+    http.empty(204)
   })
 }

@@ -1,4 +1,4 @@
-import server/scenarios { anonymous, stored_rows }
+import server/scenarios { anonymous }
 import ./scenes { follow, sign_up, with_server }
 
 with scenarios
@@ -6,10 +6,34 @@ with scenarios
 test "a series is followed once, however it's typed" {
   with_server(() => {
     ann = sign_up("ann")
-    expect follow(ann, "One Piece").status() == 200
-    expect follow(ann, "one  PIECE").status() == 200
-    expect follow(ann, " ").status() == 400
-    expect follow(anonymous(), "Dune").status() == 401
-    expect stored_rows("follows").size == 1
+    expect follow(ann, "One Piece", "0").status() == 200
+    expect follow(ann, "one  PIECE", "Book III").status() == 200
+    expect follow(ann, " ", "1").status() == 400
+    expect follow(anonymous(), "Dune", "1").status() == 401
+    expect ann.get("/follows").int_at("follows.size") == 1
+    expect ann.get("/follows").text_at("follows.0.last_read") == "3"
+  })
+}
+
+test "an omnibus marks its last volume, and an unreadable mark changes nothing" {
+  with_server(() => {
+    ann = sign_up("ann")
+    expect follow(ann, "Saga", "Omnibus 4–6").text_at("last_read") == "6"
+    expect follow(ann, "Saga", "the blue one").status() == 400
+    expect ann.get("/follows").text_at("follows.0.last_read") == "6"
+  })
+}
+
+test "a patron pages through their follows, and can drop only their own" {
+  with_server(() => {
+    (ann, bo) = (sign_up("ann"), sign_up("bo"))
+    for series in ["Saga", "Fate/Zero"] { _ = follow(ann, series, "1") }
+    first = ann.get("/follows?limit=1")
+    expect first.text_at("follows.0.series") == "Fate/Zero"
+    expect ann.get("/follows?from={first.text_at("next")}").text_at("follows.0.series") == "Saga"
+
+    expect bo.delete("/follows?series=fate/zero").status() == 404
+    expect ann.delete("/follows?series=fate/zero").status() == 204
+    expect ann.get("/follows").int_at("follows.size") == 1
   })
 }

@@ -1,15 +1,28 @@
 // Tests of the whole server, which find each route by themselves.
 import server/access_test { Customer }
 import server/request_search
-import server/scenarios
+import server/scenarios { anonymous }
+import server/two_worlds
 import ./scenes { follow, log_in, sign_up, with_server }
 
 fn set_up_patron(name: Str) -> Customer {
   (patron, spare) = (sign_up(name), log_in(name))
-  _ = follow(patron, "Saga of {name}")
+  _ = follow(patron, "Saga of {name}", "3")
   Customer { people: [patron], leavers: [(spare, spare.new_request("POST", "/logout", ""))] }
+}
+
+test "each route keeps patrons apart" with scenarios {
+  set_time_limit(5m)
+  access_test.run(with_server, set_up_patron)
 }
 
 test "no sequence of requests breaks a rule" (seed: request_search.Seed) with scenarios {
   request_search.run(with_server, seed, set_up_patron)
+}
+
+test "no other patron can tell what Ann follows" with scenarios {
+  two_worlds.run(with_server, worlds => {
+    (ann, bo) = (sign_up("ann"), sign_up("bo"))
+    _ = worlds.secretly(owner: ann, outsiders: [bo, anonymous()], () => follow(ann, "Dune", "3"))
+  })
 }

@@ -15,6 +15,6 @@ pub fn log_in(name: Str) -> TestClient {
     .with_login(anonymous().post("/login", "name={name}&password={name}+password", :form))
 }
 
-pub fn follow(patron: TestClient, series: Str) -> Reply {
-  patron.put("/follows", json.object().put("series", series).finish())
+pub fn follow(patron: TestClient, series: Str, last_read: Str) -> Reply {
+  patron.put("/follows", json.object().put("series", series).put("last_read", last_read).finish())
 }

@@ -2,9 +2,11 @@
 import server/saved_state { Tx }
 import server/store
 import ./series { SeriesName }
+import ./volumes { Volume }
 
-// A patron's interest in one series, with its name as they typed it.
-pub data Follow { series: SeriesName }
+// A patron's interest in one series, with its name as they typed it. `last_read` is 0 until they've
+// started.
+pub data Follow { series: SeriesName, last_read: Volume }
 
 pub data FollowIndexes { patron: store.Index<Text> }
 

@@ -10,10 +10,10 @@ fn is_allowed(before: State, user_id: Str, make_edit: fn(edit State)) -> Bool {
 }
 
 fn add_follow(edit state: State, patron: Str, series: Str) {
-  state.follows.put((series, patron), Follow { series: "Saga" })
+  state.follows.put((series, patron), Follow { series: "Saga", last_read: 6 })
 }
 
-// Ann follows Saga.
+// Ann has read Saga up to volume 3.
 fn library() -> State {
   var state = State {}
   add_follow(edit state, "ann", "saga")

@@ -23,7 +23,10 @@ fn main() {
   login = Login { name: "ann", password: "a long password" }
   token = api.post_json<Joined>("/join", json.encode(login)).token
   api.auth = web.bearer_from_secret(copy token, url)
-  _ = api.request("/follows", web.Request { method: "PUT", body: :json(`{"series":"Saga"}`) })
+  _ = api.request("/follows", web.Request {
+    method: "PUT",
+    body: :json(`{"series":"Saga","last_read":"3"}`),
+  })
 
   // On Windows, :term is a kill.
   stopped = exec.stop(server, :term, 10s)
