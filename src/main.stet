@@ -7,14 +7,18 @@ import system
 import server/auth
 import server/config
 import server/http
+import server/mail
 import server/members
 import server/saved_state
 import ./accounts
 import ./follows
+import ./postbox { Postbox, postbox_from_settings, relay_from_settings }
 import ./state { database }
 
-fn add_routes(edit router: http.Router<Text>) {
-  accounts.add_routes(edit router)
+fn add_routes(edit router: http.Router<Text>, postbox: Postbox) {
+  from postbox
+
+  accounts.add_routes(edit router, postbox)
   follows.add_routes(edit router)
   router.health("/healthz", () => true)
 }
@@ -23,26 +27,31 @@ fn sign_in(request: http.SignInRequest) -> auth.SignIn<Text> {
   members.identify_caller(request, database.members())
 }
 
+const store_options = saved_state.Options { members: members.Options { names: :confirmed_emails } }
+
 fn main() {
   system.private_file_modes()  // so that this machine's other users can't read what it saves
   host = settings.host("HOST") else "127.0.0.1"
   port = settings.port("PORT") else 8080
-
   http_config = http.Config { max_body: 65_536 }
 
   // Check the settings first, since opening the data may upgrade it, and that can't be undone.
   http_config.validate(host)
-  with saved_state.Store = database.open() {
+  _ = postbox_from_settings()
+  with saved_state.Store = database.open(store_options) {
     cores.each(config.core_count(port), _ => {
-      http.serve(
-        host,
-        port,
-        http_config,
-        sign_in,
-        http.coded_errors,
-        add_routes,
-        store: database.upkeep(),
-      )
+      postbox = postbox_from_settings()
+      with mail.Transport = relay_from_settings() {
+        http.serve(
+          host,
+          port,
+          http_config,
+          sign_in,
+          http.coded_errors,
+          router => add_routes(edit router, postbox),
+          store: database.upkeep(),
+        )
+      }
     })
   }
 }

@@ -3,10 +3,12 @@ import server/access_test { Customer }
 import server/request_search
 import server/scenarios { anonymous }
 import server/two_worlds
-import ./scenes { follow, log_in, sign_up, with_server }
+import ./scenes { choose_password, follow, log_in, sign_up, with_server }
 
 fn set_up_patron(name: Str) -> Customer {
-  (patron, spare) = (sign_up(name), log_in(name))
+  _ = sign_up(name)
+  _ = choose_password(name, "{name} password")
+  (patron, spare) = (log_in(name), log_in(name))
   _ = follow(patron, "Saga of {name}", "3")
   Customer { people: [patron], leavers: [(spare, spare.new_request("POST", "/logout", ""))] }
 }

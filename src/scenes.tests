@@ -1,18 +1,47 @@
 // Steps that the scenario tests share. They run the real server on a simulated network, disk and
 // clock.
 import json
-import server/scenarios { Reply, TestClient, anonymous, as_user }
+import server/scenarios {
+  Reply, TestClient, anonymous, as_user, becomes_true, checkpoint, last_as_reply,
+  mail_relay_address,
+}
 import ./main
 
-pub fn with_server(scene: fn()) { scenarios.run(main.main, scene) }
+pub fn with_server(scene: fn()) {
+  scenarios.run(
+    main.main,
+    settings: ["SMTP={mail_relay_address("smtp")}", "MAIL_FROM=library@example.org"],
+    scene,
+  )
+}
+
+// Asks for a code at `path`, and returns the one that's mailed.
+pub fn mailed_code(path: Str, name: Str) -> Text {
+  since = checkpoint()
+  request = json.object().put("email", "{name}@example.com").finish()
+  expect anonymous().post(path, request).status() == 202
+  expect becomes_true(20s, () => not since.outgoing_calls("MAIL {name}@example.com").is_empty())
+  mail = last_as_reply(since.outgoing_calls("MAIL {name}@example.com"))
+  (mail.body.cut(':').1 else panic("the mail has no code")).trim()
+}
+
+pub fn join_with_code(name: Str, code: Str) -> Reply {
+  body = json.object().put("email", "{name}@example.com").put("password", "{name} password")
+  anonymous().post("/join", body.put("code", code).finish())
+}
 
 pub fn sign_up(name: Str) -> TestClient {
-  as_user(name).with_login(anonymous().post("/join", "name={name}&password={name}+password", :form))
+  as_user(name).with_login(join_with_code(name, mailed_code("/join/code", name)))
 }
 
 pub fn log_in(name: Str) -> TestClient {
-  as_user(name)
-    .with_login(anonymous().post("/login", "name={name}&password={name}+password", :form))
+  body = json.object().put("email", "{name}@example.com").put("password", "{name} password")
+  as_user(name).with_login(anonymous().post("/login", body.finish()))
+}
+
+pub fn choose_password(name: Str, password: Str) -> Reply {
+  reset = json.object().put("code", mailed_code("/password/code", name)).put("password", password)
+  anonymous().post("/password", reset.finish())
 }
 
 pub fn follow(patron: TestClient, series: Str, last_read: Str) -> Reply {
