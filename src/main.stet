@@ -13,6 +13,7 @@ import server/saved_state
 import ./accounts
 import ./follows
 import ./postbox { Postbox, postbox_from_settings, relay_from_settings }
+import ./staff
 import ./state { database }
 
 fn add_routes(edit router: http.Router<Text>, postbox: Postbox) {
@@ -20,6 +21,7 @@ fn add_routes(edit router: http.Router<Text>, postbox: Postbox) {
 
   accounts.add_routes(edit router, postbox)
   follows.add_routes(edit router)
+  staff.add_routes(edit router)
   router.health("/healthz", () => true)
 }
 
@@ -33,12 +35,13 @@ fn main() {
   system.private_file_modes()  // so that this machine's other users can't read what it saves
   host = settings.host("HOST") else "127.0.0.1"
   port = settings.port("PORT") else 8080
-  http_config = http.Config { max_body: 65_536 }
+  http_config = http.Config { max_body: 65_536, staff_role: staff.librarian_role }
 
   // Check the settings first, since opening the data may upgrade it, and that can't be undone.
   http_config.validate(host)
   _ = postbox_from_settings()
   with saved_state.Store = database.open(store_options) {
+    members.add_admin_from_env("ADMIN_EMAIL", "ADMIN_PASSWORD", database, role: staff.admin_role)
     cores.each(config.core_count(port), _ => {
       postbox = postbox_from_settings()
       with mail.Transport = relay_from_settings() {

@@ -3,14 +3,22 @@ import server/access_test { Customer }
 import server/request_search
 import server/scenarios { anonymous }
 import server/two_worlds
-import ./scenes { choose_password, follow, log_in, sign_up, with_server }
+import ./scenes { appoint, choose_password, follow, log_in, new_key, sign_up, with_server }
 
 fn set_up_patron(name: Str) -> Customer {
   _ = sign_up(name)
   _ = choose_password(name, "{name} password")
   (patron, spare) = (log_in(name), log_in(name))
   _ = follow(patron, "Saga of {name}", "3")
-  Customer { people: [patron], leavers: [(spare, spare.new_request("POST", "/logout", ""))] }
+  admin = log_in("admin")
+  _ = new_key(admin)
+  _ = appoint(admin, name, false)
+  Customer {
+    people: [patron],
+    staff: [admin],
+    staff_only: ["/librarians", "/keys/*"],
+    leavers: [(spare, spare.new_request("POST", "/logout", ""))],
+  }
 }
 
 test "each route keeps patrons apart" with scenarios {

@@ -10,7 +10,12 @@ import ./main
 pub fn with_server(scene: fn()) {
   scenarios.run(
     main.main,
-    settings: ["SMTP={mail_relay_address("smtp")}", "MAIL_FROM=library@example.org"],
+    settings: [
+      "SMTP={mail_relay_address("smtp")}",
+      "MAIL_FROM=library@example.org",
+      "ADMIN_EMAIL=admin@example.com",
+      "ADMIN_PASSWORD=admin password",
+    ],
     scene,
   )
 }
@@ -42,6 +47,15 @@ pub fn log_in(name: Str) -> TestClient {
 pub fn choose_password(name: Str, password: Str) -> Reply {
   reset = json.object().put("code", mailed_code("/password/code", name)).put("password", password)
   anonymous().post("/password", reset.finish())
+}
+
+pub fn appoint(by: TestClient, name: Str, is_librarian: Bool) -> Reply {
+  body = json.object().put("email", "{name}@example.com").put("is_librarian", is_librarian)
+  by.put("/librarians", body.finish())
+}
+
+pub fn new_key(admin: TestClient) -> Reply {
+  admin.post("/keys", `{"label":"script","password":"admin password"}`)
 }
 
 pub fn follow(patron: TestClient, series: Str, last_read: Str) -> Reply {

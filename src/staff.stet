@@ -1,0 +1,66 @@
+// The admin's routes: who the librarians are, and which keys the cataloguing script may use.
+import error
+import json { Json }
+import server/account
+import server/api_keys
+import server/http { Request, Response, Staff }
+import server/members
+import server/verbs { HasRole, Verbs }
+import ./state { database }
+
+const patron_role = 0
+pub const librarian_role = 1
+pub const admin_role = 2
+
+type Admin = HasRole<Text, admin_role>
+
+// The keys belong to this team and not to a person, so the script outlasts whoever set it up.
+const cataloguers = "cataloguers"
+
+pub fn add_routes(edit router: http.Router<Text>) {
+  router.write("PUT /librarians", set_librarian)
+  router.read("GET /keys", list_keys)
+  router.write("DELETE /keys/:id", revoke_key)
+  router.with(members.slow, group => group.write("POST /keys", create_key))
+}
+
+data Appointment is Json { email: Text, is_librarian: Bool }
+
+fn set_librarian(caller: Staff<Text>, request: Request, wanted: Appointment) -> Response {
+  if caller.role < admin_role { fail error.forbidden() }
+  database.write(request, caller, (_, tx) => {
+    member = error.found(tx.members.by_name(wanted.email))
+    role = if wanted.is_librarian { librarian_role } else { patron_role }
+    members.set_role(edit tx, member.id, role, members.as_staff(caller), database)
+    http.empty(204)
+  })
+}
+
+// It takes the password, so that a stolen session can't make a key.
+data NewKey is Json { label: Text, password: account.Password }
+
+fn create_key(admin: Admin, request: Request, new: NewKey) -> Response {
+  api_keys.create(
+    request,
+    admin.caller,
+    new.password,
+    new.label,
+    database,
+    password_grace: 0s,
+    (_, _, key) => http.json_of(201, key),
+    rights: :team(cataloguers),
+  )
+}
+
+data KeyList is Json { keys: List<api_keys.Key> }
+
+fn list_keys(_: Admin) -> KeyList {
+  KeyList { keys: api_keys.list(database.members(), :team(cataloguers)) }
+}
+
+fn revoke_key(admin: Admin, request: Request, id: Str) -> Response {
+  database.write(request, admin.caller, (_, tx) => {
+    api_keys.revoke(edit tx, :team(cataloguers), id)
+    http.empty(204)
+  })
+}

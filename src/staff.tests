@@ -1,0 +1,33 @@
+import server/scenarios
+import ./scenes { appoint, log_in, new_key, sign_up, with_server }
+
+with scenarios
+
+test "only the admin appoints and dismisses librarians" {
+  with_server(() => {
+    (admin, lee, ann) = (log_in("admin"), sign_up("lee"), sign_up("ann"))
+    expect appoint(ann, "ann", true).status() == 403
+    expect appoint(admin, "nobody", true).status() == 404
+    expect appoint(admin, "lee", true).status() == 204
+    expect appoint(lee, "ann", true).status() == 403
+    expect appoint(admin, "admin", false).status() == 403
+    expect appoint(admin, "lee", false).status() == 204
+  })
+}
+
+test "only the admin makes, lists and revokes keys" {
+  with_server(() => {
+    (admin, lee) = (log_in("admin"), sign_up("lee"))
+    _ = appoint(admin, "lee", true)
+    expect admin.post("/keys", `{"label":"script","password":"a wrong one"}`).status() == 403
+    expect lee.post("/keys", `{"label":"script","password":"lee password"}`).status() == 403
+
+    created = new_key(admin)
+    expect admin.get("/keys").text_at("keys.0.id") == created.text_at("id")
+    expect not admin.get("/keys").contains(created.text_at("key"))
+    expect lee.get("/keys").status() == 403
+    expect lee.delete("/keys/{created.text_at("id")}").status() == 403
+    expect admin.delete("/keys/{created.text_at("id")}").status() == 204
+    expect admin.get("/keys").int_at("keys.size") == 0
+  })
+}
