@@ -11,6 +11,7 @@ import server/mail
 import server/members
 import server/saved_state
 import ./accounts
+import ./catalog
 import ./follows
 import ./postbox { Postbox, postbox_from_settings, relay_from_settings }
 import ./staff
@@ -20,6 +21,7 @@ fn add_routes(edit router: http.Router<Text>, postbox: Postbox) {
   from postbox
 
   accounts.add_routes(edit router, postbox)
+  catalog.add_routes(edit router)
   follows.add_routes(edit router)
   staff.add_routes(edit router)
   router.health("/healthz", () => true)

@@ -3,20 +3,23 @@ import server/access_test { Customer }
 import server/request_search
 import server/scenarios { anonymous }
 import server/two_worlds
-import ./scenes { appoint, choose_password, follow, log_in, new_key, sign_up, with_server }
+import ./scenes {
+  appoint, cataloguer, choose_password, follow, log_in, send_record, sign_up, with_server,
+}
 
 fn set_up_patron(name: Str) -> Customer {
   _ = sign_up(name)
   _ = choose_password(name, "{name} password")
   (patron, spare) = (log_in(name), log_in(name))
   _ = follow(patron, "Saga of {name}", "3")
-  admin = log_in("admin")
-  _ = new_key(admin)
+  (admin, script) = (log_in("admin"), cataloguer())
+  _ = send_record(script, "{name}-4", "Saga of {name}", "Vol. 4")
+  _ = send_record(script, "{name}-x", "Saga of {name}", "Special")
   _ = appoint(admin, name, false)
   Customer {
     people: [patron],
-    staff: [admin],
-    staff_only: ["/librarians", "/keys/*"],
+    staff: [admin, script],
+    staff_only: ["/librarians", "/keys/*", "/records/*"],
     leavers: [(spare, spare.new_request("POST", "/logout", ""))],
   }
 }

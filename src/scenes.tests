@@ -58,6 +58,16 @@ pub fn new_key(admin: TestClient) -> Reply {
   admin.post("/keys", `{"label":"script","password":"admin password"}`)
 }
 
+// The cataloguing script, with a new key.
+pub fn cataloguer() -> TestClient {
+  as_user("script").with_header("authorization", "Bearer {new_key(log_in("admin")).text_at("key")}")
+}
+
+pub fn send_record(script: TestClient, id: Str, series: Str, label: Str) -> Reply {
+  record = json.object().put("id", id).put("series", series).put("label", label)
+  script.post("/records", record.finish())
+}
+
 pub fn follow(patron: TestClient, series: Str, last_read: Str) -> Reply {
   patron.put("/follows", json.object().put("series", series).put("last_read", last_read).finish())
 }

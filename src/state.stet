@@ -1,8 +1,21 @@
 // The stored data, and the rules that every change to it has to follow.
 import server/saved_state { Tx }
 import server/store
+import ./labels { Label }
 import ./series { SeriesName }
-import ./volumes { Volume }
+import ./volumes { Span, Volume }
+
+// A catalogue record, as the script sent it. One whose label couldn't be read has no `span`, and is
+// flagged.
+pub data Record { series: SeriesName, label: Label, span: Span? }
+
+pub data RecordIndexes { flagged: store.Index<Text> }
+
+pub RecordIndexes is store.Indexes<Text, Record> {
+  fn add_keys(edit self, id: Text, record: Record) {
+    if record.span is none { @flagged.add(id) }
+  }
+}
 
 // A patron's interest in one series, with its name as they typed it. `last_read` is 0 until they've
 // started.
@@ -16,6 +29,9 @@ pub FollowIndexes is store.Indexes<(Text, Text), Follow> {
 
 // In a key, a series is its `series_key`, and a patron is their member id.
 pub type State {
+  // By the catalogue's own id.
+  pub records: store.Table<Text, Record, store.InMemory, RecordIndexes> = store.Table(),
+
   // By series and patron.
   pub follows: store.Table<(Text, Text), Follow, store.InMemory, FollowIndexes> = store.Table(),
 }
@@ -26,7 +42,7 @@ pub const database = saved_state.Database<State>.new()
 
 // Deletes a removed member's rows. The library calls it as that member.
 pub fn State.remove_member(edit self, edit tx: Tx, _member_id: Str) {
-  State { follows: _ } = self  // A new table won't compile until it's listed here.
+  State { records: _, follows: _ } = self  // A new table won't compile until it's listed here.
   for key in @follows.all_with_key(it => it.patron, tx.user_id).keys() { @follows.remove(key) }
 }
 
@@ -37,7 +53,13 @@ pub State is saved_state.Stored {
   // This runs after every change, whichever route or job made it. If a rule is broken, nothing is
   // saved.
   fn rules(before: State, after: State, edit tx: Tx) {
-    State { follows } = after  // A new table won't compile until it's listed here.
+    State { records, follows } = after  // A new table won't compile until it's listed here.
+
+    records_stay = records.all_changes(before.records, (_, was, now) => {
+      now is not none and (was?.span is none or was == now)
+    })
+
+    tx.guard_rule("a record is kept, and only a flagged one can change", records_stay)
 
     only_own_follows =
       follows.all_changes(before.follows, ((_, patron), _, _) => patron == tx.user_id)

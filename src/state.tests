@@ -20,6 +20,17 @@ fn library() -> State {
   state
 }
 
+test "a record is kept, and only a flagged one can change" {
+  flagged = Record { series: "Saga", label: "?", span: none }
+  readable = Record { series: "Saga", label: "1", span: Span { first: 2, last: 2 } }
+  var before = State {}
+  before.records.put("flagged", flagged)
+  before.records.put("readable", readable)
+  expect is_allowed(before, "script", state => state.records.put("flagged", readable))
+  expect not is_allowed(before, "script", state => state.records.put("readable", flagged))
+  expect not is_allowed(before, "script", state => state.records.remove("flagged"))
+}
+
 test "a patron can change only their own follows" {
   expect is_allowed(library(), "ann", state => state.follows.remove(("saga", "ann")))
   expect not is_allowed(library(), "bo", state => state.follows.remove(("saga", "ann")))

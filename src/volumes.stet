@@ -1,4 +1,5 @@
 // Volume numbers. They're counted in half-volumes, so volume 7 is 14 and volume 7.5 is 15.
+import json { Json }
 
 // A larger number on a label is likelier to be a year than a volume.
 pub const max_number = 999
@@ -8,6 +9,7 @@ pub type Volume = Int where 0 <= it <= 2 * max_number + 1
 
 // The volumes in one book, from its first to its last.
 pub data Span { first: Volume, last: Volume } where first <= last
+pub Span is Json
 
 // Returns a volume as people write it, such as "7" or "7.5".
 pub fn volume_text(volume: Int) -> Text {

@@ -1,0 +1,72 @@
+import server/scenarios { anonymous, as_user, kill, start }
+import ./scenes { appoint, cataloguer, log_in, new_key, send_record, sign_up, with_server }
+
+with scenarios
+
+test "a record's label is normalized" {
+  with_server(() => {
+    reply = send_record(cataloguer(), "b1", "Saga", "Omnibus 4–6")
+    expect reply.status() == 201
+    expect reply.text_at("volumes") == "4-6"
+    expect reply.json_at("half_volumes") == `{"first":8,"last":12}`
+    expect reply.json_at("is_flagged") == "false"
+  })
+}
+
+test "an unreadable label is kept and flagged until it's corrected" {
+  with_server(() => {
+    (script, admin) = (cataloguer(), log_in("admin"))
+    _ = send_record(script, "b1", "Saga", "Vol. 1")
+    reply = send_record(script, "b2", "Saga", "Omnibus 2")
+    expect reply.status() == 201
+    expect reply.json_at("is_flagged") == "true" and reply.json_at("half_volumes") == "null"
+
+    kill()
+    start([])
+    expect admin.get("/records/flagged").int_at("records.size") == 1
+    expect admin.get("/records/flagged").text_at("records.0.label") == "Omnibus 2"
+
+    expect send_record(script, "b2", "Saga", "Omnibus 4-6").status() == 201
+    expect admin.get("/records/flagged").int_at("records.size") == 0
+  })
+}
+
+test "a record can be sent again, but not changed once it has been read" {
+  with_server(() => {
+    script = cataloguer()
+    expect send_record(script, "b1", "Saga", "Vol. 1").status() == 201
+    expect send_record(script, "b1", "Saga", "Vol. 1").status() == 200
+    expect send_record(script, "b1", "Saga", "Vol. 2").status() == 409
+    expect send_record(script, "b1", "Dune", "Vol. 1").status() == 409
+  })
+}
+
+test "only a live key adds records, and it can do nothing else" {
+  with_server(() => {
+    admin = log_in("admin")
+    for person in [anonymous(), sign_up("ann"), admin] {
+      expect send_record(person, "b1", "Saga", "1").status() == 401
+    }
+
+    created = new_key(admin)
+    script = as_user("script").with_header("authorization", "Bearer {created.text_at("key")}")
+    expect send_record(script, "b1", "Saga", "1").status() == 201
+    for path in ["/follows", "/keys", "/records/flagged"] {
+      expect script.get(path).status() == 401
+    }
+
+    _ = admin.delete("/keys/{created.text_at("id")}")
+    expect send_record(script, "b2", "Saga", "2").status() == 401
+  })
+}
+
+test "the flagged list is for librarians, while they are librarians" {
+  with_server(() => {
+    (admin, lee) = (log_in("admin"), sign_up("lee"))
+    expect lee.get("/records/flagged").status() == 403
+    _ = appoint(admin, "lee", true)
+    expect lee.get("/records/flagged").status() == 200
+    _ = appoint(admin, "lee", false)
+    expect lee.get("/records/flagged").status() == 403
+  })
+}
