@@ -5,7 +5,7 @@ import server/http { Request, Response, SignedIn, Staff }
 import server/verbs { Verbs }
 import ./labels { Label, read_label }
 import ./paging { Paging }
-import ./series { SeriesName }
+import ./series { SeriesName, series_key }
 import ./state { Record, State, database }
 import ./volumes { Span }
 
@@ -56,9 +56,18 @@ fn post_record(script: SignedIn<Text>, request: Request, new: NewRecord) -> Resp
       if known.span is not none { fail error.conflict(code: "already_catalogued") }
     }
 
-    state.records.put(new.id, record)
+    add_record(edit state, new.id, record)
     http.json_of(201, view(new.id, record))
   })
+}
+
+fn add_record(edit state: State, id: Str, record: Record) {
+  state.records.put(id, record)
+  span = record.span else return
+  series = series_key(record.series)
+  var shelf = state.shelf(series)
+  shelf.add(span)
+  state.shelves.put(series, shelf)
 }
 
 data RecordPage { records: List<RecordView>, next: Text? }

@@ -6,6 +6,7 @@ import server/verbs { Verbs }
 import ./labels { Label, read_label }
 import ./paging { Paging }
 import ./series { SeriesName, series_key }
+import ./shelf { Shelf }
 import ./state { Follow, database }
 import ./volumes { volume_text }
 
@@ -15,10 +16,16 @@ pub fn add_routes(edit router: http.Router<Text>) {
   router.write("DELETE /follows", unfollow)
 }
 
-data FollowView is Json { series: Text, last_read: Text }
+data FollowView is Json { series: Text, last_read: Text, next_unread: Text, is_held: Bool }
 
-fn view(follow: Follow) -> FollowView {
-  FollowView { series: follow.series, last_read: volume_text(follow.last_read) }
+fn view(follow: Follow, shelf: Shelf) -> FollowView {
+  next = shelf.next_unread(follow.last_read)
+  FollowView {
+    series: follow.series,
+    last_read: volume_text(follow.last_read),
+    next_unread: volume_text(next),
+    is_held: shelf.holds(next),
+  }
 }
 
 data FollowPage { follows: List<FollowView>, next: Text? }
@@ -27,7 +34,11 @@ FollowPage is Json { writes_null = true }
 fn list(caller: SignedIn<Text>, request: Request, paging: Paging) -> FollowPage {
   database.read(request, state => {
     rows = state.follows.all_with_key(it => it.patron, caller.id)
-    page = rows.page(paging.from, paging.limit, (_, follow) => view(follow))
+    page = rows.page(
+      paging.from,
+      paging.limit,
+      ((series, _), follow) => view(follow, state.shelf(series)),
+    )
     FollowPage { follows: page.items, next: page.next }
   })
 }
@@ -38,8 +49,9 @@ fn mark_read(caller: SignedIn<Text>, request: Request, bookmark: Bookmark) -> Re
   span = error.check_field("last_read", read_label(bookmark.last_read), "must be a volume number")
   follow = Follow { series: bookmark.series, last_read: span.last }
   database.write(request, caller, (state, tx) => {
-    state.follows.put((series_key(follow.series), tx.user_id), follow)
-    http.json_of(200, view(follow))
+    series = series_key(follow.series)
+    state.follows.put((series, tx.user_id), follow)
+    http.json_of(200, view(follow, state.shelf(series)))
   })
 }
 

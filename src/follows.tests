@@ -1,5 +1,5 @@
 import server/scenarios { anonymous }
-import ./scenes { follow, sign_up, with_server }
+import ./scenes { cataloguer, follow, send_record, sign_up, with_server }
 
 with scenarios
 
@@ -35,5 +35,20 @@ test "a patron pages through their follows, and can drop only their own" {
     expect bo.delete("/follows?series=fate/zero").status() == 404
     expect ann.delete("/follows?series=fate/zero").status() == 204
     expect ann.get("/follows").int_at("follows.size") == 1
+  })
+}
+
+test "a patron sees their next volume, and whether the library holds it" {
+  with_server(() => {
+    (ann, script) = (sign_up("ann"), cataloguer())
+    _ = send_record(script, "b1", "SAGA", "Omnibus 1-3")
+    expect follow(ann, "Saga", "2").body
+      == `{"series":"Saga","last_read":"2","next_unread":"3","is_held":true}`
+    expect follow(ann, "Saga", "3").body
+      == `{"series":"Saga","last_read":"3","next_unread":"4","is_held":false}`
+
+    _ = send_record(script, "b2", "Saga", "3.5")
+    expect ann.get("/follows").json_at("follows.0")
+      == `{"series":"Saga","last_read":"3","next_unread":"3.5","is_held":true}`
   })
 }

@@ -3,6 +3,7 @@ import server/saved_state { Tx }
 import server/store
 import ./labels { Label }
 import ./series { SeriesName }
+import ./shelf { Shelf }
 import ./volumes { Span, Volume }
 
 // A catalogue record, as the script sent it. One whose label couldn't be read has no `span`, and is
@@ -32,6 +33,9 @@ pub type State {
   // By the catalogue's own id.
   pub records: store.Table<Text, Record, store.InMemory, RecordIndexes> = store.Table(),
 
+  // By series.
+  pub shelves: store.Table<Text, Shelf> = store.Table(),
+
   // By series and patron.
   pub follows: store.Table<(Text, Text), Follow, store.InMemory, FollowIndexes> = store.Table(),
 }
@@ -40,9 +44,12 @@ pub State is store.Tables
 
 pub const database = saved_state.Database<State>.new()
 
+pub fn State.shelf(self, series: Str) -> Shelf { @shelves.get(series) else Shelf {} }
+
 // Deletes a removed member's rows. The library calls it as that member.
 pub fn State.remove_member(edit self, edit tx: Tx, _member_id: Str) {
-  State { records: _, follows: _ } = self  // A new table won't compile until it's listed here.
+  // A new table won't compile until it's listed here.
+  State { records: _, shelves: _, follows: _ } = self
   for key in @follows.all_with_key(it => it.patron, tx.user_id).keys() { @follows.remove(key) }
 }
 
@@ -53,13 +60,21 @@ pub State is saved_state.Stored {
   // This runs after every change, whichever route or job made it. If a rule is broken, nothing is
   // saved.
   fn rules(before: State, after: State, edit tx: Tx) {
-    State { records, follows } = after  // A new table won't compile until it's listed here.
+    // A new table won't compile until it's listed here.
+    State { records, shelves, follows } = after
 
     records_stay = records.all_changes(before.records, (_, was, now) => {
       now is not none and (was?.span is none or was == now)
     })
 
     tx.guard_rule("a record is kept, and only a flagged one can change", records_stay)
+
+    // A volume that left the shelf could arrive again, and its reprint would count as new.
+    volumes_stay = shelves.all_changes(before.shelves, (series, _, _) => {
+      after.shelf(series).volumes.has_all(before.shelf(series).volumes)
+    })
+
+    tx.guard_rule("a volume that's held stays held", volumes_stay)
 
     only_own_follows =
       follows.all_changes(before.follows, ((_, patron), _, _) => patron == tx.user_id)

@@ -31,6 +31,18 @@ test "a record is kept, and only a flagged one can change" {
   expect not is_allowed(before, "script", state => state.records.remove("flagged"))
 }
 
+fn set_shelf(edit state: State, volumes: [Int]) {
+  state.shelves.put("saga", Shelf { volumes: Set.of(volumes) })
+}
+
+test "a volume that's held stays held" {
+  var before = State {}
+  set_shelf(edit before, [2, 4])
+  expect is_allowed(before, "script", state => set_shelf(edit state, [2, 4, 6]))
+  expect not is_allowed(before, "script", state => set_shelf(edit state, [2, 6]))
+  expect not is_allowed(before, "script", state => state.shelves.remove("saga"))
+}
+
 test "a patron can change only their own follows" {
   expect is_allowed(library(), "ann", state => state.follows.remove(("saga", "ann")))
   expect not is_allowed(library(), "bo", state => state.follows.remove(("saga", "ann")))

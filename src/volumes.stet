@@ -11,9 +11,16 @@ pub type Volume = Int where 0 <= it <= 2 * max_number + 1
 pub data Span { first: Volume, last: Volume } where first <= last
 pub Span is Json
 
+pub fn is_whole(volume: Int) -> Bool { volume % 2 == 0 }
+
+// "Omnibus 4–6" doesn't say whether there's a 4.5, so a half-volume counts only at either end.
+pub fn Span.covers(self, volume: Int) -> Bool {
+  volume == @first or volume == @last or (@first < volume < @last and is_whole(volume))
+}
+
 // Returns a volume as people write it, such as "7" or "7.5".
 pub fn volume_text(volume: Int) -> Text {
-  if volume % 2 == 0 { "{volume / 2}" } else { "{volume / 2}.5" }
+  if is_whole(volume) { "{volume / 2}" } else { "{volume / 2}.5" }
 }
 
 pub fn Span.text(self) -> Text {
