@@ -3,10 +3,11 @@ import error
 import json { Json }
 import server/http { Request, Response, SignedIn, Staff }
 import server/verbs { Verbs }
+import ./arrivals { add_record }
 import ./labels { Label, read_label }
 import ./paging { Paging }
-import ./series { SeriesName, series_key }
-import ./state { Record, State, database }
+import ./series { SeriesName }
+import ./state { Record, database }
 import ./volumes { Span }
 
 pub fn add_routes(edit router: http.Router<Text>) {
@@ -56,18 +57,9 @@ fn post_record(script: SignedIn<Text>, request: Request, new: NewRecord) -> Resp
       if known.span is not none { fail error.conflict(code: "already_catalogued") }
     }
 
-    add_record(edit state, new.id, record)
+    _ = add_record(edit state, new.id, record)
     http.json_of(201, view(new.id, record))
   })
-}
-
-fn add_record(edit state: State, id: Str, record: Record) {
-  state.records.put(id, record)
-  span = record.span else return
-  series = series_key(record.series)
-  var shelf = state.shelf(series)
-  shelf.add(span)
-  state.shelves.put(series, shelf)
 }
 
 data RecordPage { records: List<RecordView>, next: Text? }

@@ -28,6 +28,12 @@ pub FollowIndexes is store.Indexes<(Text, Text), Follow> {
   fn add_keys(edit self, key: (Text, Text), _follow: Follow) { @patron.add(key.1) }
 }
 
+// A patron, a series and a volume. There's at most one notice for each.
+pub type NoticeKey = (Text, Text, Int)
+
+// The news, for one patron, that a record has brought their next volume.
+pub data Notice { record_id: Text }
+
 // In a key, a series is its `series_key`, and a patron is their member id.
 pub type State {
   // By the catalogue's own id.
@@ -38,6 +44,8 @@ pub type State {
 
   // By series and patron.
   pub follows: store.Table<(Text, Text), Follow, store.InMemory, FollowIndexes> = store.Table(),
+
+  pub notices: store.Table<NoticeKey, Notice> = store.Table(),
 }
 
 pub State is store.Tables
@@ -49,8 +57,9 @@ pub fn State.shelf(self, series: Str) -> Shelf { @shelves.get(series) else Shelf
 // Deletes a removed member's rows. The library calls it as that member.
 pub fn State.remove_member(edit self, edit tx: Tx, _member_id: Str) {
   // A new table won't compile until it's listed here.
-  State { records: _, shelves: _, follows: _ } = self
+  State { records: _, shelves: _, follows: _, notices: _ } = self
   for key in @follows.all_with_key(it => it.patron, tx.user_id).keys() { @follows.remove(key) }
+  _ = @notices.remove_range(:under(tx.user_id))
 }
 
 pub State is saved_state.Stored {
@@ -61,7 +70,7 @@ pub State is saved_state.Stored {
   // saved.
   fn rules(before: State, after: State, edit tx: Tx) {
     // A new table won't compile until it's listed here.
-    State { records, shelves, follows } = after
+    State { records, shelves, follows, notices } = after
 
     records_stay = records.all_changes(before.records, (_, was, now) => {
       now is not none and (was?.span is none or was == now)
@@ -76,6 +85,12 @@ pub State is saved_state.Stored {
 
     tx.guard_rule("a volume that's held stays held", volumes_stay)
 
+    only_arrivals = notices.all_changes(before.notices, (key, was, _) => {
+      was is not none or is_arrival(before, after, key)
+    })
+
+    tx.guard_rule("a notice is added only as its patron's next volume arrives", only_arrivals)
+
     only_own_follows =
       follows.all_changes(before.follows, ((_, patron), _, _) => patron == tx.user_id)
     tx.guard_rule("a patron can change only their own follows", only_own_follows)
@@ -86,4 +101,14 @@ pub State is saved_state.Stored {
       message: "You can follow at most 1,000 series.",
     )
   }
+}
+
+// Returns whether a change brought the library the volume just after the last that a patron read.
+fn is_arrival(before: State, after: State, key: NoticeKey) -> Bool {
+  (patron, series, volume) = key
+  follow = before.follows.get((series, patron)) else return false
+  shelf = after.shelf(series)
+  volume == shelf.next_unread(follow.last_read)
+    and shelf.holds(volume)
+    and not before.shelf(series).holds(volume)
 }

@@ -43,6 +43,22 @@ test "a volume that's held stays held" {
   expect not is_allowed(before, "script", state => state.shelves.remove("saga"))
 }
 
+fn shelve_and_tell(edit state: State, volumes: [Int], patron: Str, volume: Int) {
+  set_shelf(edit state, volumes)
+  state.notices.put((patron, "saga", volume), Notice { record_id: "b1" })
+}
+
+test "a notice is added only as its patron's next volume arrives" {
+  var before = library()
+  expect is_allowed(before, "script", state => shelve_and_tell(edit state, [8], "ann", 8))
+  expect not is_allowed(before, "script", state => shelve_and_tell(edit state, [8], "bo", 8))
+  expect not is_allowed(before, "script", state => shelve_and_tell(edit state, [10], "ann", 10))
+  expect not is_allowed(before, "script", state => shelve_and_tell(edit state, [10], "ann", 8))
+
+  set_shelf(edit before, [8])
+  expect not is_allowed(before, "script", state => shelve_and_tell(edit state, [8], "ann", 8))
+}
+
 test "a patron can change only their own follows" {
   expect is_allowed(library(), "ann", state => state.follows.remove(("saga", "ann")))
   expect not is_allowed(library(), "bo", state => state.follows.remove(("saga", "ann")))
@@ -60,6 +76,8 @@ test "a patron follows at most 1,000 series" {
 test "a removed patron's rows are deleted, and nobody else's are" {
   var state = library(), tx = saved_state.fake_tx("ann", Moment.epoch())
   add_follow(edit state, "bo", "saga")
+  for patron in ["ann", "bo"] { shelve_and_tell(edit state, [8], patron, 8) }
   state.remove_member(edit tx, "ann")
+  expect state.notices.all().keys() == [("bo", "saga", 8)]
   expect state.follows.all().keys() == [("saga", "bo")]
 }
