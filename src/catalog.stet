@@ -5,6 +5,7 @@ import server/http { Request, Response, SignedIn, Staff }
 import server/verbs { Verbs }
 import ./arrivals { add_record }
 import ./labels { Label, read_label }
+import ./mailer { queue_mail }
 import ./paging { Paging }
 import ./series { SeriesName }
 import ./state { Record, database }
@@ -47,7 +48,7 @@ fn view(id: Str, record: Record) -> RecordView {
 
 fn post_record(script: SignedIn<Text>, request: Request, new: NewRecord) -> Response {
   record = Record { series: new.series, label: new.label, span: read_label(new.label) }
-  database.write(request, script, (state, _) => {
+  database.write(request, script, (state, tx) => {
     if state.records.get(new.id) is some(known) {
       if known.series == new.series and known.label == new.label {
         return http.json_of(200, view(new.id, known))
@@ -57,7 +58,7 @@ fn post_record(script: SignedIn<Text>, request: Request, new: NewRecord) -> Resp
       if known.span is not none { fail error.conflict(code: "already_catalogued") }
     }
 
-    _ = add_record(edit state, new.id, record)
+    for key in add_record(edit state, new.id, record) { queue_mail(edit tx, key) }
     http.json_of(201, view(new.id, record))
   })
 }

@@ -13,6 +13,7 @@ import server/saved_state
 import ./accounts
 import ./catalog
 import ./follows
+import ./mailer
 import ./postbox { Postbox, postbox_from_settings, relay_from_settings }
 import ./staff
 import ./state { database }
@@ -23,6 +24,7 @@ fn add_routes(edit router: http.Router<Text>, postbox: Postbox) {
   accounts.add_routes(edit router, postbox)
   catalog.add_routes(edit router)
   follows.add_routes(edit router)
+  mailer.add_routes(edit router, postbox)
   staff.add_routes(edit router)
   router.health("/healthz", () => true)
 }

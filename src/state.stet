@@ -31,8 +31,14 @@ pub FollowIndexes is store.Indexes<(Text, Text), Follow> {
 // A patron, a series and a volume. There's at most one notice for each.
 pub type NoticeKey = (Text, Text, Int)
 
+// `unconfirmed` means that the relay may have the mail, and `canceled` that the patron no longer
+// wanted it when its turn came.
+pub type Delivery = queued | unconfirmed | sent | failed | canceled
+
+pub fn Delivery.has_ended(self) -> Bool { self is :sent | :failed | :canceled }
+
 // The news, for one patron, that a record has brought their next volume.
-pub data Notice { record_id: Text }
+pub data Notice { record_id: Text, delivery: Delivery = :queued }
 
 // In a key, a series is its `series_key`, and a patron is their member id.
 pub type State {
@@ -90,6 +96,12 @@ pub State is saved_state.Stored {
     })
 
     tx.guard_rule("a notice is added only as its patron's next volume arrives", only_arrivals)
+
+    never_reopened = notices.all_changes(before.notices, ((patron, _, _), was, now) => {
+      if now is none { patron == tx.user_id } else { was?.delivery != :sent or was == now }
+    })
+
+    tx.guard_rule("a sent notice stays sent, and only its patron can remove one", never_reopened)
 
     only_own_follows =
       follows.all_changes(before.follows, ((_, patron), _, _) => patron == tx.user_id)

@@ -59,6 +59,15 @@ test "a notice is added only as its patron's next volume arrives" {
   expect not is_allowed(before, "script", state => shelve_and_tell(edit state, [8], "ann", 8))
 }
 
+test "a sent notice stays sent, and only its patron can remove one" {
+  key: NoticeKey = ("ann", "saga", 8)
+  var before = library()
+  before.notices.put(key, Notice { record_id: "b1", delivery: :sent })
+  expect not is_allowed(before, "", state => state.notices.put(key, Notice { record_id: "b1" }))
+  expect not is_allowed(before, "", state => state.notices.remove(key))
+  expect is_allowed(before, "ann", state => state.notices.remove(key))
+}
+
 test "a patron can change only their own follows" {
   expect is_allowed(library(), "ann", state => state.follows.remove(("saga", "ann")))
   expect not is_allowed(library(), "bo", state => state.follows.remove(("saga", "ann")))

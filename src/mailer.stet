@@ -1,0 +1,123 @@
+// Mails each notice at most once. A notice is saved as unconfirmed just before the relay gets the
+// line that completes its mail, and is only tried again if the relay is known not to have taken it.
+import json { Json }
+import smtp
+import tasks
+import server/http
+import server/jobs
+import server/mail
+import server/rules
+import server/saved_state { Tx }
+import ./postbox { Postbox }
+import ./state { Delivery, NoticeKey, Record, State, database }
+import ./volumes { volume_text }
+
+pub fn add_routes(edit router: http.Router<Text>, postbox: Postbox) {
+  from postbox
+
+  router.background(() => {
+    Mailings {}.run(database, :one_peer, job => deliver(postbox, job), save_outcome)
+  })
+}
+
+data Mailing { patron: Text, series: Text, volume: Int }
+Mailing is Json { is_saved = true }
+
+fn Mailing.key(self) -> NoticeKey { (@patron, @series, @volume) }
+
+data Mailings {}
+
+Mailings is jobs.Queue {
+  name = "notices"
+  Value = Mailing
+}
+
+// Call this in the change that adds the notice. Series take turns, so that a popular one doesn't
+// hold up the rest.
+pub fn queue_mail(edit tx: Tx, key: NoticeKey) {
+  (patron, series, volume) = key
+  Mailings {}.add(edit tx, series, Mailing { patron, series, volume })
+}
+
+// Returns how the notice ended, or none if this try has nothing to add to what's saved.
+fn deliver(postbox: Postbox, job: jobs.Job<Mailing>) -> Delivery? {
+  key = job.value.key()
+  (record, is_wanted) = try queued_notice(database.state(), key)
+  patron = try database.members().get(job.value.patron)
+  if not is_wanted { return :canceled }
+  address = smtp.Address.parse_international(patron.name) else return :failed
+
+  var is_marked = false
+  verdict = mail.try_send_smtp_if(
+    postbox.relay,
+    job.idempotency_key,
+    letter(postbox, address, record, job.value.volume),
+    confirm: () => {
+      is_marked = database.change(rules.no_caller(), (state, _) => mark_as_going(edit state, key))
+      is_marked
+    },
+  )
+
+  match verdict {
+    :done(_) => :sent
+    :give_up(_, _) => :failed
+    :outcome_unknown(_) => none
+    :retry(problem) | :busy(problem) => {
+      if job.is_last_try { return :failed }
+      if is_marked { tasks.uncanceled(5s, () => requeue(key)) }
+      fail problem
+    }
+  }
+}
+
+// Returns a notice's record and whether it's still wanted, or none unless the notice is queued.
+fn queued_notice(state: State, key: NoticeKey) -> (Record, Bool)? {
+  notice = try state.notices.get(key)
+  if notice.delivery is not :queued { return none }
+  record = state.records.get(notice.record_id) else panic("a record is never removed")
+  (record, is_still_wanted(state, key))
+}
+
+// A mail may wait for days, in which the patron can read the volume or drop the series.
+fn is_still_wanted(state: State, key: NoticeKey) -> Bool {
+  (patron, series, volume) = key
+  state.follows.get((series, patron)) is some(follow) and follow.last_read < volume
+}
+
+// Returns whether the mail may be completed.
+fn mark_as_going(edit state: State, key: NoticeKey) -> Bool {
+  if state.notices.get(key)?.delivery != :queued or not is_still_wanted(state, key) { return false }
+  set_delivery(edit state, key, :unconfirmed)
+  true
+}
+
+fn requeue(key: NoticeKey) {
+  database.change(rules.no_caller(), (state, _) => set_delivery(edit state, key, :queued))
+}
+
+fn save_outcome(edit state: State, edit _tx: Tx, mailing: Mailing, outcome: Delivery?) {
+  if outcome is some(delivery) { set_delivery(edit state, mailing.key(), delivery) }
+}
+
+// The notice may have gone with its patron's account, and one that has ended stays as it is.
+fn set_delivery(edit state: State, key: NoticeKey, delivery: Delivery) {
+  _ = state.notices.update(key, notice => {
+    if not notice.delivery.has_ended() { notice.delivery = delivery }
+  })
+}
+
+// It uses the catalogue's name for the series, and nothing that a patron typed.
+fn letter(postbox: Postbox, to: smtp.Address, record: Record, volume: Int) -> smtp.Mail {
+  title = "{record.series}, volume {volume_text(volume)}"
+  postbox.letter(
+    to,
+    "Now at the library: {title}",
+    """
+      Your next unread volume has just been catalogued: {title}.
+      Look for it under "{record.label}".
+
+      You're getting this because you follow the series. Once you've read this volume, mark it as
+      read, and we'll watch for the next one.
+      """,
+  )
+}
