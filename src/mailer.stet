@@ -74,8 +74,7 @@ fn deliver(postbox: Postbox, job: jobs.Job<Mailing>) -> Delivery? {
 fn queued_notice(state: State, key: NoticeKey) -> (Record, Bool)? {
   notice = try state.notices.get(key)
   if notice.delivery is not :queued { return none }
-  record = state.records.get(notice.record_id) else panic("a record is never removed")
-  (record, is_still_wanted(state, key))
+  (state.record_for(notice), is_still_wanted(state, key))
 }
 
 // A mail may wait for days, in which the patron can read the volume or drop the series.

@@ -2,7 +2,7 @@ import server/scenarios {
   Checkpoint, PeerResponse, becomes_true, checkpoint, day, kill, last_as_reply, power_loss,
   set_peer, start, wait,
 }
-import ./scenes { cataloguer, follow, send_record, sign_up, with_server }
+import ./scenes { cataloguer, follow, log_in, send_record, sign_up, with_server }
 
 with scenarios
 
@@ -100,6 +100,8 @@ test "a mail that the relay took without answering isn't sent again" {
     set_peer("smtp", :ok)
     wait(day)
     expect subjects(since, "ann") == [volume_4]
+    expect log_in("admin").get("/undelivered").json_at("notices")
+      == `[{"patron":"ann@example.com","series":"Saga","volume":"4","delivery":"unconfirmed"}]`
   })
 }
 
@@ -115,5 +117,57 @@ test "records that arrive together send one mail" {
     })
 
     expect subjects(since, "ann") == [volume_4]
+  })
+}
+
+test "a mail that the relay puts off is tried again" {
+  with_server(() => {
+    (script, admin) = (cataloguer(), log_in("admin"))
+    _ = follow(sign_up("ann"), "Saga", "3")
+    set_peer("smtp", :status(451))
+    _ = send_record(script, "b1", "Saga", "4")
+    wait(1m)
+    expect admin.get("/undelivered").text_at("notices.0.delivery") == "queued"
+
+    set_peer("smtp", :ok)
+    since = checkpoint()
+    wait(1h)
+    expect subjects(since, "ann") == [volume_4]
+    expect admin.get("/undelivered").int_at("notices.size") == 0
+  })
+}
+
+test "a mail that's refused, or can't be sent for days, is listed as failed" {
+  with_server(() => {
+    script = cataloguer()
+    _ = follow(sign_up("ann"), "Saga", "3")
+    set_peer("smtp", each(PeerResponse.status(550), :down))
+    _ = send_record(script, "b1", "Saga", "4")
+    wait(day * 4)
+    expect log_in("admin").get("/undelivered").text_at("notices.0.delivery") == "failed"
+  })
+}
+
+test "whatever fails, a patron gets one mail, or else none and is listed for the librarians" {
+  set_time_limit(5m)
+  with_server(() => {
+    (script, admin) = (cataloguer(), log_in("admin"))
+    _ = follow(sign_up("ann"), "Saga", "3")
+    since = checkpoint()
+    simulate(() => {
+      _ = send_record(script, "b1", "Saga", "4")
+      wait(2s)
+    })
+
+    // The script may have had no reply, so it sends the record again.
+    expect send_record(script, "b1", "Saga", "4").status() is 200 | 201
+    wait(1h, jumps: 10)
+    undelivered = admin.get("/undelivered")
+    if undelivered.int_at("notices.size") == 0 {
+      expect subjects(since, "ann") == [volume_4]
+    } else {
+      expect undelivered.text_at("notices.0.delivery") == "unconfirmed"
+      expect subjects(since, "ann").size <= 1
+    }
   })
 }

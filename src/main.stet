@@ -15,6 +15,7 @@ import ./catalog
 import ./follows
 import ./mailer
 import ./postbox { Postbox, postbox_from_settings, relay_from_settings }
+import ./reports
 import ./staff
 import ./state { database }
 
@@ -25,6 +26,7 @@ fn add_routes(edit router: http.Router<Text>, postbox: Postbox) {
   catalog.add_routes(edit router)
   follows.add_routes(edit router)
   mailer.add_routes(edit router, postbox)
+  reports.add_routes(edit router)
   staff.add_routes(edit router)
   router.health("/healthz", () => true)
 }

@@ -1,4 +1,5 @@
 // The stored data, and the rules that every change to it has to follow.
+import json { Json }
 import server/saved_state { Tx }
 import server/store
 import ./labels { Label }
@@ -34,11 +35,20 @@ pub type NoticeKey = (Text, Text, Int)
 // `unconfirmed` means that the relay may have the mail, and `canceled` that the patron no longer
 // wanted it when its turn came.
 pub type Delivery = queued | unconfirmed | sent | failed | canceled
+pub Delivery is Json
 
 pub fn Delivery.has_ended(self) -> Bool { self is :sent | :failed | :canceled }
 
 // The news, for one patron, that a record has brought their next volume.
 pub data Notice { record_id: Text, delivery: Delivery = :queued }
+
+pub data NoticeIndexes { undelivered: store.Index<NoticeKey> }
+
+pub NoticeIndexes is store.Indexes<NoticeKey, Notice> {
+  fn add_keys(edit self, key: NoticeKey, notice: Notice) {
+    if notice.delivery is :queued | :unconfirmed | :failed { @undelivered.add(key) }
+  }
+}
 
 // In a key, a series is its `series_key`, and a patron is their member id.
 pub type State {
@@ -51,7 +61,7 @@ pub type State {
   // By series and patron.
   pub follows: store.Table<(Text, Text), Follow, store.InMemory, FollowIndexes> = store.Table(),
 
-  pub notices: store.Table<NoticeKey, Notice> = store.Table(),
+  pub notices: store.Table<NoticeKey, Notice, store.InMemory, NoticeIndexes> = store.Table(),
 }
 
 pub State is store.Tables
@@ -59,6 +69,10 @@ pub State is store.Tables
 pub const database = saved_state.Database<State>.new()
 
 pub fn State.shelf(self, series: Str) -> Shelf { @shelves.get(series) else Shelf {} }
+
+pub fn State.record_for(self, notice: Notice) -> Record {
+  @records.get(notice.record_id) else panic("a record is never removed")
+}
 
 // Deletes a removed member's rows. The library calls it as that member.
 pub fn State.remove_member(edit self, edit tx: Tx, _member_id: Str) {
