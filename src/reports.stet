@@ -1,14 +1,67 @@
 // What librarians can see of patrons. A removed patron is left out at once, though their rows are
 // deleted a moment later.
+import csv
 import json { Json }
-import server/http { Request, Staff }
+import server/http { Request, Response, Staff }
+import server/members { Members }
+import server/sheets
 import server/verbs { Verbs }
 import ./paging { Paging }
-import ./state { Delivery, database }
+import ./series { SeriesName, series_key }
+import ./state { Delivery, State, database }
 import ./volumes { volume_text }
 
 pub fn add_routes(edit router: http.Router<Text>) {
+  router.read("GET /waiting.csv", download_waiting)
   router.read("GET /undelivered", list_undelivered)
+}
+
+// A blank `series` is refused, and not taken to mean every series.
+data WaitingFilter { series: SeriesName? }
+WaitingFilter is http.Query { null_is_none = false }
+
+fn download_waiting(_: Staff<Text>, request: Request, filter: WaitingFilter) -> Response {
+  patrons = database.members()
+  database.read(request, state => {
+    var sheet = csv.Writer.for_people(',', [:words, :general, :words, :general])
+    sheet.write_row(["series", "waiting_for", "patron", "last_read"])
+    if filter.series is some(name) {
+      write_waiting(edit sheet, state, patrons, series_key(name))
+    } else {
+      for series in followed_series(state) { write_waiting(edit sheet, state, patrons, series) }
+    }
+
+    sheets.download("waiting.csv", sheet)
+  })
+}
+
+fn followed_series(state: State) -> List<Text> {
+  var found = List<Text>()
+  for row in state.follows.all() {
+    (series, _) = row.key()
+    if found.last() != series { found.push(series) }
+  }
+
+  found
+}
+
+// Adds a row for each follower whose next volume isn't held, in order of that volume.
+fn write_waiting(edit sheet: csv.Writer, state: State, patrons: Members, series: Str) {
+  shelf = state.shelf(series)
+  var names = List<Text>(), waiting = List<(Int, Text, Int)>()
+  for ((_, patron), follow) in state.follows.all().under(series).to_list() {
+    member = patrons.get(patron) else continue
+    next = shelf.next_unread(follow.last_read)
+    if shelf.holds(next) { continue }
+    names.push(follow.series)
+    waiting.push((next, member.name, follow.last_read))
+  }
+
+  // Every row has the same spelling, so that a spreadsheet can group them.
+  name = names.first() else return
+  for (next, email, last_read) in waiting.sorted() {
+    sheet.write_row([name, volume_text(next), email, volume_text(last_read)])
+  }
 }
 
 data NoticeView is Json { patron: Text, series: Text, volume: Text, delivery: Delivery }

@@ -1,0 +1,52 @@
+import server/scenarios { TestClient, anonymous }
+import ./scenes { appoint, cataloguer, follow, log_in, send_record, sign_up, with_server }
+
+with scenarios
+
+data Waiting is csv.Csv { series: Text, waiting_for: Text, patron: Text, last_read: Text }
+
+fn waiting_rows(librarian: TestClient, query: Str) -> List<Text> {
+  csv.decode<Waiting>(librarian.get("/waiting.csv{query}").body, ',')
+    .map(row => "{row.series}|{row.waiting_for}|{row.patron}|{row.last_read}")
+}
+
+test "the sheet has the patrons whose next volume isn't held, by series and volume" {
+  with_server(() => {
+    (admin, script) = (log_in("admin"), cataloguer())
+    (ann, bo, cy) = (sign_up("ann"), sign_up("bo"), sign_up("cy"))
+    _ = send_record(script, "b1", "Saga", "1-3")
+    _ = follow(ann, "Saga", "9.5")
+    _ = follow(bo, "SAGA", "3")
+    _ = follow(cy, "saga", "2")
+    _ = follow(cy, "Dune, Messiah", "0")
+    dune = "Dune, Messiah|1|cy@example.com|0"
+    saga: List<Text> = ["Saga|4|bo@example.com|3", "Saga|10|ann@example.com|9.5"]
+    expect waiting_rows(admin, "") == [dune, saga[0], saga[1]]
+    expect waiting_rows(admin, "?series=saga") == saga
+    expect waiting_rows(admin, "?series=Dune") == []
+    expect admin.get("/waiting.csv?series=").status() == 400
+
+    _ = send_record(script, "b2", "Saga", "Book X")
+    _ = bo.delete("/me")
+    expect waiting_rows(admin, "") == [dune]
+  })
+}
+
+test "a series' name can't run as a formula" {
+  with_server(() => {
+    _ = follow(sign_up("ann"), "=cmd|calc", "1")
+    expect waiting_rows(log_in("admin"), "") == ["'=cmd|calc|2|ann@example.com|1"]
+  })
+}
+
+test "only librarians get the reports" {
+  with_server(() => {
+    lee = sign_up("lee")
+    path = each("/waiting.csv", "/undelivered")
+    expect anonymous().get(path).status() == 401
+    expect cataloguer().get(path).status() == 401
+    expect lee.get(path).status() == 403
+    _ = appoint(log_in("admin"), "lee", true)
+    expect lee.get(path).status() == 200
+  })
+}
