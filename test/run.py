@@ -1,21 +1,97 @@
 #!/usr/bin/env python3
-"""Checks the built server, for what a simulation can't show: real sockets, files and sizes."""
+"""Checks the built server, for what a simulation can't show: real sockets, files and sizes, and a
+relay that asks for a login and puts a mail off after it has received all of it."""
+import base64
+import csv
+import email
+import email.policy
 import http.client
+import io
 import json
 import os
 import re
+import socketserver
+import ssl
 import subprocess
+import threading
 import time
 
-SETTINGS = {"SMTP": "log", "MAIL_FROM": "library@example.org"}
 PASSWORD = "a long password"
 
 
-def start():
-    with open("server.log", "a") as log:
-        server = subprocess.Popen(
-            [os.environ["PROGRAM"]], env=os.environ | SETTINGS, stdout=subprocess.PIPE, stderr=log
-        )
+class Relay(socketserver.BaseRequestHandler):
+    """An SMTP relay with STARTTLS, which answers 451 to the first copy of each mail in `put_off`."""
+
+    accepted = {}  # The mails that it took, by recipient.
+    put_off = set()
+
+    def say(self, line):
+        self.request.sendall(line.encode() + b"\r\n")
+
+    def handle(self):
+        self.lines = self.request.makefile("rb")
+        self.say("220 ready")
+        while line := self.lines.readline().decode().strip():
+            if line == "STARTTLS":
+                self.say("220 go on")
+                self.request = self.server.tls.wrap_socket(self.request, server_side=True)
+                self.lines = self.request.makefile("rb")
+            elif line.startswith("EHLO"):
+                self.say("250-relay\r\n250-STARTTLS\r\n250 AUTH PLAIN")
+            elif line.startswith("AUTH"):
+                is_right = base64.b64decode(line.split()[2]) == b"\0library\0secret"
+                self.say("235 welcome" if is_right else "535 no")
+            elif line == "DATA":
+                self.receive_mail()
+            elif line == "QUIT":
+                return
+            else:
+                self.say("250 ok")
+
+    def receive_mail(self):
+        self.say("354 go on")
+        data = b""
+        while (line := self.lines.readline()) != b".\r\n":
+            if not line:
+                return
+            data += line
+        mail = email.message_from_bytes(data, policy=email.policy.default)
+        if mail["subject"] in self.put_off:
+            self.put_off.remove(mail["subject"])
+            self.say("451 later")
+        else:
+            self.accepted.setdefault(str(mail["to"]), []).append(mail)
+            self.say("250 taken")
+
+
+def start_relay():
+    subprocess.run(
+        "openssl req -x509 -newkey ec -pkeyopt ec_paramgen_curve:P-256 -nodes -days 1"
+        " -subj /CN=relay -addext subjectAltName=IP:127.0.0.1"
+        " -addext basicConstraints=critical,CA:false -keyout key.pem -out cert.pem".split(),
+        check=True,
+        capture_output=True,
+    )
+    relay = socketserver.ThreadingTCPServer(("127.0.0.1", 0), Relay)
+    relay.daemon_threads = True
+    relay.tls = ssl.SSLContext(ssl.PROTOCOL_TLS_SERVER)
+    relay.tls.load_cert_chain("cert.pem", "key.pem")
+    threading.Thread(target=relay.serve_forever, daemon=True).start()
+    return relay
+
+
+def start_server(relay):
+    settings = {
+        "SMTP": f"127.0.0.1:{relay.server_address[1]}",
+        "SMTP_LOGIN": "library:secret@127.0.0.1",
+        "SSL_CERT_FILE": os.path.abspath("cert.pem"),
+        "MAIL_FROM": "library@example.org",
+        "ADMIN_EMAIL": "admin@example.org",
+        "ADMIN_PASSWORD": PASSWORD,
+    }
+    server = subprocess.Popen(
+        [os.environ["PROGRAM"]], env=os.environ | settings, stdout=subprocess.PIPE
+    )
     assert server.stdout.readline(), "the server didn't start"
     return server
 
@@ -33,34 +109,65 @@ def call(method, path, body=None, token=None, status=200):
     return json.loads(text) if "json" in reply.getheader("content-type", "") else text
 
 
-def logged(pattern):
-    """Waits for the pattern to be in the log, where mail goes, and returns its matches."""
-    for _ in range(600):
-        with open("server.log") as log:
-            if matches := re.findall(pattern, log.read()):
-                return matches
-        time.sleep(0.05)
-    raise AssertionError(f"{pattern} wasn't logged")
+def wait_until(condition):
+    deadline = time.monotonic() + 30
+    while not (found := condition()):
+        assert time.monotonic() < deadline, "it didn't happen in time"
+        time.sleep(0.02)
+    return found
 
 
-def join(email):
-    call("POST", "/join/code", {"email": email}, status=202)
-    code = logged(r"use this code: ([\w-]+)")[-1]
-    joining = {"email": email, "password": PASSWORD, "code": code}
+def join(address):
+    call("POST", "/join/code", {"email": address}, status=202)
+    wait_until(lambda: Relay.accepted.get(address))
+    code = re.search(r"code: (\S+)", Relay.accepted.pop(address)[0].get_content())[1]
+    joining = {"email": address, "password": PASSWORD, "code": code}
     return call("POST", "/join", joining, status=201)["token"]
 
 
-server = start()
-try:
-    ann = join("ann@example.com")
-    call("PUT", "/follows", {"series": "Saga", "last_read": "3"}, ann)
+def waiting(admin):
+    return list(csv.DictReader(io.StringIO(call("GET", "/waiting.csv", token=admin))))
 
-    server.kill()
-    server.wait()
-    server = start()
-    assert call("GET", "/follows", token=ann)["follows"][0]["last_read"] == "3"
 
-    server.terminate()
-    assert server.wait(30) == 0, "the server didn't stop cleanly"
-finally:
-    server.kill()
+def main():
+    relay = start_relay()
+    server = start_server(relay)
+    try:
+        admin = call("POST", "/login", {"email": "admin@example.org", "password": PASSWORD})["token"]
+        key = call("POST", "/keys", {"label": "script", "password": PASSWORD}, admin, 201)["key"]
+        ann = join("ann@example.com")
+
+        # As many follows as a patron may have, with names as long as they may be.
+        names = [f"{i:04}" + "本" * 196 for i in range(1000)]
+        for name in names:
+            call("PUT", "/follows", {"series": name, "last_read": "998"}, ann)
+        call("PUT", "/follows", {"series": "One more", "last_read": "1"}, ann, 409)
+
+        server.kill()
+        server.wait()
+        server = start_server(relay)
+        assert [row["series"] for row in waiting(admin)] == names
+
+        # The widest range, in the longest label.
+        record = {"id": "1" * 200, "series": names[0], "label": "Omnibus 0–999.5".ljust(200)}
+        call("POST", "/records", record, key, 201)
+        mail = wait_until(lambda: Relay.accepted.get("ann@example.com"))[0]
+        assert mail["subject"] == f"Now at the library: {names[0]}, volume 999"
+        assert len(waiting(admin)) == 999
+
+        # The relay didn't take this one, so it goes back in the queue.
+        Relay.put_off.add(f"Now at the library: {names[1]}, volume 999")
+        call("POST", "/records", {"id": "2", "series": names[1], "label": "999"}, key, 201)
+        wait_until(lambda: not Relay.put_off)
+        undelivered = lambda: call("GET", "/undelivered", token=admin)["notices"]
+        wait_until(lambda: [notice["delivery"] for notice in undelivered()] == ["queued"])
+        assert len(Relay.accepted["ann@example.com"]) == 1
+
+        server.terminate()
+        assert server.wait(30) == 0, "the server didn't stop cleanly"
+    finally:
+        server.kill()
+
+
+if __name__ == "__main__":
+    main()
