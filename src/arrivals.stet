@@ -7,6 +7,13 @@ import ./volumes { Volume }
 
 // Returns the notices that it added.
 pub fn add_record(edit state: State, id: Str, record: Record) -> List<NoticeKey> {
+  claim state.records.row(id) == record
+
+  // A flagged record counts for nothing.
+  claim if record.span is none {
+    result.is_empty() and identical(state.shelves, old state.shelves)
+  }
+
   state.records.put(id, record)
   span = record.span else return []
   series = series_key(record.series)
@@ -27,6 +34,26 @@ pub fn add_record(edit state: State, id: Str, record: Record) -> List<NoticeKey>
 
 // Returns the volume to tell a reader about, when the shelf goes from `before` to `after`.
 fn awaited_volume(before: Shelf, after: Shelf, last_read: Volume) -> Int? {
+  // It's never a reprint, something that they've read, or something that isn't there.
+  claim if result is some(volume) {
+    not before.volumes.has(volume) and volume > last_read and after.volumes.has(volume)
+  }
+
+  // It's never out of order: nothing whole or held lies between it and the last that they read.
+  claim if result is some(volume) {
+    every skipped in last_read + 1..volume { skipped % 2 == 1 and not after.volumes.has(skipped) }
+  }
+
+  // A new volume that's next in line is never missed.
+  claim every volume in last_read + 1..last_read + 3 {
+    if after.volumes.has(volume)
+        and not before.volumes.has(volume)
+        and (volume == last_read + 1
+          or (last_read % 2 == 0 and not after.volumes.has(last_read + 1))) {
+      result == volume
+    }
+  }
+
   next = after.next_unread(last_read)
   if after.holds(next) and not before.holds(next) { next } else { none }
 }

@@ -41,6 +41,11 @@ pub fn queue_mail(edit tx: Tx, key: NoticeKey) {
 
 // Returns how the notice ended, or none if this try has nothing to add to what's saved.
 fn deliver(postbox: Postbox, job: jobs.Job<Mailing>) -> Delivery? {
+  // A mail goes back in the queue only if the relay is known not to have taken it.
+  claim before requeue(_) {
+    any mail.try_send_smtp_if returned verdict { verdict is :retry(_) | :busy(_) }
+  }
+
   key = job.value.key()
   (record, is_wanted) = try queued_notice(database.state(), key)
   patron = try database.members().get(job.value.patron)
@@ -85,6 +90,11 @@ fn is_still_wanted(state: State, key: NoticeKey) -> Bool {
 
 // Returns whether the mail may be completed.
 fn mark_as_going(edit state: State, key: NoticeKey) -> Bool {
+  claim if result {
+    (old state).notices.row(key)?.delivery == :queued
+      and state.notices.row(key)?.delivery == :unconfirmed
+  }
+
   if state.notices.get(key)?.delivery != :queued or not is_still_wanted(state, key) { return false }
   set_delivery(edit state, key, :unconfirmed)
   true

@@ -87,7 +87,7 @@ pub State is saved_state.Stored {
   keeps_jobs = true
 
   // This runs after every change, whichever route or job made it. If a rule is broken, nothing is
-  // saved.
+  // saved. Apart from the quota, it's also proved that no change can break one.
   fn rules(before: State, after: State, edit tx: Tx) {
     // A new table won't compile until it's listed here.
     State { records, shelves, follows, notices } = after
@@ -96,30 +96,39 @@ pub State is saved_state.Stored {
       now is not none and (was?.span is none or was == now)
     })
 
-    tx.guard_rule("a record is kept, and only a flagged one can change", records_stay)
+    kept_records_stay =
+      tx.keeps_rule("a record is kept, and only a flagged one can change", records_stay)
+    proved require kept_records_stay
 
     // A volume that left the shelf could arrive again, and its reprint would count as new.
     volumes_stay = shelves.all_changes(before.shelves, (series, _, _) => {
       after.shelf(series).volumes.has_all(before.shelf(series).volumes)
     })
 
-    tx.guard_rule("a volume that's held stays held", volumes_stay)
+    kept_volumes_stay = tx.keeps_rule("a volume that's held stays held", volumes_stay)
+    proved require kept_volumes_stay
 
     only_arrivals = notices.all_changes(before.notices, (key, was, _) => {
       was is not none or is_arrival(before, after, key)
     })
 
-    tx.guard_rule("a notice is added only as its patron's next volume arrives", only_arrivals)
+    kept_only_arrivals =
+      tx.keeps_rule("a notice is added only as its patron's next volume arrives", only_arrivals)
+    proved require kept_only_arrivals
 
     never_reopened = notices.all_changes(before.notices, ((patron, _, _), was, now) => {
       if now is none { patron == tx.user_id } else { was?.delivery != :sent or was == now }
     })
 
-    tx.guard_rule("a sent notice stays sent, and only its patron can remove one", never_reopened)
+    kept_never_reopened =
+      tx.keeps_rule("a sent notice stays sent, and only its patron can remove one", never_reopened)
+    proved require kept_never_reopened
 
     only_own_follows =
       follows.all_changes(before.follows, ((_, patron), _, _) => patron == tx.user_id)
-    tx.guard_rule("a patron can change only their own follows", only_own_follows)
+    kept_only_own_follows =
+      tx.keeps_rule("a patron can change only their own follows", only_own_follows)
+    proved require kept_only_own_follows
 
     tx.guard_rule(
       "a patron follows at most 1,000 series",

@@ -15,6 +15,12 @@ pub fn is_whole(volume: Int) -> Bool { volume % 2 == 0 }
 
 // "Omnibus 4–6" doesn't say whether there's a 4.5, so a half-volume counts only at either end.
 pub fn Span.covers(self, volume: Int) -> Bool {
+  claim if volume % 2 == 0 {
+    result == (@first <= volume <= @last)
+  } else {
+    result == (volume == @first or volume == @last)
+  }
+
   volume == @first or volume == @last or (@first < volume < @last and is_whole(volume))
 }
 
