@@ -14,6 +14,14 @@ pub fn add_record(edit state: State, id: Str, record: Record) -> List<NoticeKey>
     result.is_empty() and identical(state.shelves, old state.shelves)
   }
 
+  // A readable one adds just the volumes that it covers to its series' shelf.
+  claim if record.span is some(span) {
+    every volume: Int {
+      state.shelf(series_key(record.series)).holds(volume)
+        == ((old state).shelf(series_key(record.series)).holds(volume) or span.covers(volume))
+    }
+  }
+
   state.records.put(id, record)
   span = record.span else return []
   series = series_key(record.series)
@@ -22,14 +30,32 @@ pub fn add_record(edit state: State, id: Str, record: Record) -> List<NoticeKey>
   after.add(span)
   state.shelves.put(series, after)
 
-  var added = List<NoticeKey>()
-  for ((_, patron), follow) in state.follows.all().under(series).to_list() {
-    volume = awaited_volume(before, after, follow.last_read) else continue
-    state.notices.insert((patron, series, volume), Notice { record_id: id })
-    added.push((patron, series, volume))
+  due = notices_due(state, series, before, after)
+  for key in due { state.notices.insert(key, Notice { record_id: id }) }
+
+  due
+}
+
+// Returns who is to be told of which volume, when a series' shelf goes from `before` to `after`.
+fn notices_due(state: State, series: Str, before: Shelf, after: Shelf) -> List<NoticeKey> {
+  // No follower is left out.
+  claim every patron: Text {
+    if state.follows.row((series, patron)) is some(follow)
+        and awaited_volume(before, after, follow.last_read) is some(volume) {
+      result.has((patron, series, volume))
+    }
   }
 
-  added
+  // And nobody else is told.
+  claim every key in result {
+    key.1 == series
+      and state.follows.row((series, key.0)) is some(follow)
+      and awaited_volume(before, after, follow.last_read) == key.2
+  }
+
+  state.follows.all().under(series).to_list().filter_map((((_, patron), follow)) => {
+    (patron, series, try awaited_volume(before, after, follow.last_read))
+  })
 }
 
 // Returns the volume to tell a reader about, when the shelf goes from `before` to `after`.
