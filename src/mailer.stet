@@ -42,6 +42,7 @@ pub fn queue_mail(edit tx: Tx, key: NoticeKey) {
 // Returns how the notice ended, or none if this try has nothing to add to what's saved.
 fn deliver(postbox: Postbox, job: jobs.Job<Mailing>) -> Delivery? {
   // A mail goes back in the queue only if the relay is known not to have taken it.
+  claim if succeeds { result != :queued }
   claim before requeue(_) {
     any mail.try_send_smtp_if returned verdict { verdict is :retry(_) | :busy(_) }
   }

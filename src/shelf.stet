@@ -11,6 +11,7 @@ pub fn Shelf.add(edit self, span: Span) {
   }
 
   for next in span.first..span.last + 1 {
+    // So far, it has gained just the covered volumes that come before `next`.
     invariant every volume: Int {
       @holds(volume) == ((old self).holds(volume) or (span.covers(volume) and volume < next))
     }
