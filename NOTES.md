@@ -7,7 +7,10 @@
 - **Does "Omnibus 4–6" contain 4.5 and 5.5?** The label doesn't say, so we don't guess. A range
   covers its two ends and the whole volumes between them, and a 5.5 that arrives later is new.
 - **Is a lost mail better than a second copy?** We take "never twice" to mean yes. If the server or
-  the connection dies just as the relay takes a mail, that mail isn't sent again.
+  the connection dies just as the relay takes a mail, that mail isn't sent again. It's
+  listed for librarians as unconfirmed.
+- **Can a record be withdrawn?** The spec has no way, so a volume that's held stays held. If a typo
+  makes volume 3 into 13, the real 13 will count as a reprint.
 
 ## Rules that always hold
 1. My library's labels become an exact range of half-volumes. One that can't be read is kept and
@@ -19,3 +22,24 @@
 5. When the volume that I'm waiting for arrives, I'm told.
 6. Only I can change what I follow, and only librarians and I can see it.
 7. Only the cataloguing script's key can add a record.
+
+## Other rules
+- A label is a number or a rising range, after an optional word: Vol., Volume, v., Book, Bk., Tome,
+  No. or #, or the plural of Vol., Volume, Book or Bk. A half is written ".5", "½" or " 1/2".
+- "Omnibus" needs a range. "Omnibus 2" is flagged, since it doesn't say which volumes it has.
+- Volumes go from 0 to 999.5. A larger number, such as a year, is flagged.
+- A Roman numeral needs its standard spelling, and one with L, C, D or M needs a word before it.
+  "Vol. C" and "Vol. D" are flagged, as is a range with one Roman end and one Arabic.
+- Volume 0 can be catalogued, but is nobody's next volume.
+- Names of series match whatever their case, spacing or style of apostrophe. A patron may follow one
+  that the library doesn't hold. A name or a label has at most 200 characters, and an id 200 bytes.
+- A patron's mark is read as a label is, and a range marks its last volume. It may move back.
+- Moving a mark sends no mail, even if the next volume is already held. The reply says that it is.
+- A record that's sent again gets 200 and does nothing. Another series or label under the same id
+  gets 409, unless the record is flagged. Then it replaces that record, and counts as new.
+- A patron is waiting if their next unread volume isn't held. The sheet spells each series as one of
+  its waiting patrons did.
+- A queued mail is canceled if, at its turn, its patron has read the volume, dropped the series or
+  left. One that the relay refuses, or that can't be sent for three days, is listed as failed.
+- Restoring a backup forgets what was sent since, so mail that was queued then can go again.
+- The script's keys belong to the library, and work until the admin revokes them.
