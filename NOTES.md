@@ -26,6 +26,7 @@
 ## Other rules
 - A label is a number or a rising range, after an optional word: Vol., Volume, v., Book, Bk., Tome,
   No. or #, or the plural of Vol., Volume, Book or Bk. A half is written ".5", "½" or " 1/2".
+- "Vol.5" is 5, but "#.5" and "Book.5" are flagged, since that stop may be a decimal point.
 - "Omnibus" needs a range. "Omnibus 2" is flagged, since it doesn't say which volumes it has.
 - Volumes go from 0 to 999.5. A larger number, such as a year, is flagged.
 - A Roman numeral needs its standard spelling, and one with L, C, D or M needs a word before it.

@@ -48,6 +48,10 @@ fn after_volume_word(text: Str) -> Str? {
   word = try volume_words.first_where(word => text.starts_with(word))
   rest = try text.strip_prefix(word)
   if rest.get(0) is some(next) and next.is_letter() { return none }
+
+  // "Vol.5" is 5, but the stop in "#.5" or "Book.5" may be a decimal point.
+  is_abbreviation = word is "vols" | "vol" | "bks" | "bk" | "no" | "v"
+  if not is_abbreviation and rest.get(0) == '.' and rest.get(1) is some('0'..='9') { return none }
   rest.trim_prefix(".").trim()
 }
 
