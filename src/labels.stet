@@ -1,6 +1,11 @@
 // Reads volume labels, such as "Vol. 3", "Book III", "7.5" and "Omnibus 4–6". Every character has
 // to be accounted for, so a label with anything else in it is unreadable.
 import unicode
+import ./label_forms {
+  after_word, is_arabic_for, is_label_for, names_numbers, is_not_both, names_volumes,
+  word_is_no_number,
+}
+import ./numerals { roman_numerals }
 import ./volumes { Span, Volume, max_number }
 
 pub type Label = Text where it.char_count() <= 200, "must be at most 200 characters"
@@ -12,6 +17,11 @@ const volume_words: List<Text> = [
 
 // Returns none if the label can't be read.
 pub fn read_label(label: Str) -> Span? {
+  claim if result is some(span) { is_label_for(tidy(label), span) }
+  claim every span: Span {
+    if is_label_for(tidy(label), span) { result == span }
+  }
+
   text = tidy(label)
   omnibus = text.strip_prefix("omnibus") else return read_volumes(text)
 
@@ -35,9 +45,15 @@ fn tidy(label: Str) -> Text {
 }
 
 fn read_volumes(text: Str) -> Span? {
+  claim if result is some(span) { names_volumes(text, span) }
+  claim every span: Span {
+    if names_volumes(text, span) { result == span }
+  }
+
   // Numbers alone are tried first, so that "VI" is 6 and not "v. I". Without a word before them,
   // "CD", "DC" and "XL" needn't be numbers at all.
   if not text.bytes.any(b => b is 'l' | 'c' | 'd' | 'm') and read_span(text) is some(span) {
+    proof word_is_no_number(text, span)
     return span
   }
 
@@ -45,6 +61,8 @@ fn read_volumes(text: Str) -> Span? {
 }
 
 fn after_volume_word(text: Str) -> Str? {
+  claim result?.bytes == after_word(text)
+
   word = try volume_words.first_where(word => text.starts_with(word))
   rest = try text.strip_prefix(word)
   if rest.get(0) is some(next) and next.is_letter() { return none }
@@ -56,8 +74,14 @@ fn after_volume_word(text: Str) -> Str? {
 }
 
 fn read_span(text: Str) -> Span? {
+  claim if result is some(span) { names_numbers(text, span) }
+  claim every span: Span {
+    if names_numbers(text, span) { result == span }
+  }
+
   (start, end) = text.cut('-')
   (from, to) = (start.trim(), (end else start).trim())
+  proof is_not_both(from)
   (first, last) = try (read_both(from, to, read_arabic) else read_both(from, to, read_roman))
   if first < last or (end is none and first == last) { Span { first, last } } else { none }
 }
@@ -68,45 +92,15 @@ fn read_both(from: Str, to: Str, read_one: fn(Str) -> Volume?) -> (Volume, Volum
 }
 
 fn read_arabic(text: Str) -> Volume? {
+  claim if result is some(volume) { is_arabic_for(text, volume) }
+  claim every volume: Volume {
+    if is_arabic_for(text, volume) { result == volume }
+  }
+
   half = text.strip_suffix(".5") else text.strip_suffix(" 1/2") else text.strip_suffix("½")?.trim()
   number = try (half else text.trim_suffix(".0")).to_u64()
   if number > max_number { return none }
   2 * Int(number) + if half is none { 0 } else { 1 }
-}
-
-const roman_digits: List<(Text, Int)> = [
-  ("cm", 900),
-  ("d", 500),
-  ("cd", 400),
-  ("c", 100),
-  ("xc", 90),
-  ("l", 50),
-  ("xl", 40),
-  ("x", 10),
-  ("ix", 9),
-  ("v", 5),
-  ("iv", 4),
-  ("i", 1),
-]
-
-// Only the standard spellings are numerals, so "IIII" and "IIX" aren't. Nor are "C" and "D" alone,
-// which are likelier to follow volumes A and B.
-const roman_numerals: Map<Text, Int> = Map.of_pairs(
-  List
-    .filled_by(max_number, i => (roman_text(i + 1), i + 1))
-    .filter(((text, _)) => text != "c" and text != "d")
-)
-
-fn roman_text(number: Int) -> Text {
-  var text = "", left = number
-  for (digit, value) in roman_digits {
-    while left >= value {
-      text.add(digit)
-      left -= value
-    }
-  }
-
-  text
 }
 
 fn read_roman(text: Str) -> Volume? { 2 * try roman_numerals.get(text) }

@@ -1,0 +1,54 @@
+// The Roman numerals that a label may use, in lower case.
+import ./volumes { max_number }
+
+pub type Numeral = Text where it.size > 0 and it.bytes.all(b => b.is_letter())
+pub type Number = Int where 1 <= it <= max_number
+
+const roman_digits: List<(Text, Int)> = [
+  ("cm", 900),
+  ("d", 500),
+  ("cd", 400),
+  ("c", 100),
+  ("xc", 90),
+  ("l", 50),
+  ("xl", 40),
+  ("x", 10),
+  ("ix", 9),
+  ("v", 5),
+  ("iv", 4),
+  ("i", 1),
+]
+
+// Only the standard spellings are numerals, so "IIII" and "IIX" aren't. Nor are "C" and "D" alone,
+// which are likelier to follow volumes A and B.
+pub const roman_numerals: Map<Numeral, Number> = Map.of_pairs(
+  List.filled_by<(Numeral, Number)>(max_number, i => (roman_text(i + 1), i + 1))
+    .filter(((text, _)) => text != "c" and text != "d")
+)
+
+fn roman_text(number: Int) -> Text {
+  var text = "", left = number
+  for (digit, value) in roman_digits {
+    while left >= value {
+      text.add(digit)
+      left -= value
+    }
+  }
+
+  text
+}
+
+// The table has the standard spelling of each number from 1 to 999 but 100 and 500, and no other.
+pub proof fn table_is_standard() { claim is_table_standard }
+
+// The build works this out, since a proof can't run the loops that make the table.
+const is_table_standard: Bool = roman_numerals.size == 997 and every number in 1..1_000 {
+  number is 100 | 500 or roman_numerals.get(spelled(number)) == number
+}
+
+// This spells a numeral a decimal place at a time, which isn't how the table is made.
+fn spelled(number: Int) -> Text {
+  ["", "c", "cc", "ccc", "cd", "d", "dc", "dcc", "dccc", "cm"][number / 100]
+    + ["", "x", "xx", "xxx", "xl", "l", "lx", "lxx", "lxxx", "xc"][number / 10 % 10]
+    + ["", "i", "ii", "iii", "iv", "v", "vi", "vii", "viii", "ix"][number % 10]
+}
