@@ -1,8 +1,12 @@
+import json { Json }
 import server/scenarios {
-  Checkpoint, PeerResponse, becomes_true, checkpoint, day, kill, last_as_reply, power_loss,
-  set_peer, start, wait,
+  Checkpoint, PeerResponse, Reply, TestClient, set_disk_fault, becomes_true, checkpoint, day, kill,
+  last_as_reply, power_loss, set_peer, start, wait,
 }
-import ./scenes { cataloguer, follow, log_in, send_record, sign_up, with_server }
+import ./scenes {
+  cataloguer, follow, log_in, send_record, sign_up, over_slow_link, with_server_and_slow_link,
+  with_server,
+}
 
 with scenarios
 
@@ -105,6 +109,77 @@ test "a mail that the relay took without answering isn't sent again" {
   })
 }
 
+type ChangeOfMind = reads | drops | leaves
+
+fn change_mind(patron: TestClient, change: ChangeOfMind) -> Reply {
+  match change {
+    :reads => follow(patron, "Saga", "4")
+    :drops => patron.delete("/follows?series=Saga")
+    :leaves => patron.delete("/me")
+  }
+}
+
+test "a patron who changes their mind part way through a mail gets it only if it's too late" {
+  set_time_limit(2m)
+  with_server_and_slow_link(() => {
+    (ann, script, admin) = (sign_up("ann"), cataloguer(), log_in("admin"))
+    _ = follow(ann, "Saga", "3")
+    start([over_slow_link])
+    since = checkpoint()
+    _ = send_record(script, "b1", "Saga", "4")
+
+    // This tries each step of the talk with the relay. The last line leaves after six of them.
+    steps = 6
+    step = each(0..=steps)
+    wait(1s * step + 500ms)
+    is_too_late = step == steps
+    expect admin.get("/undelivered").text_at("notices.0.delivery")
+      == if is_too_late { "unconfirmed" } else { "queued" }
+
+    expect change_mind(ann, each(ChangeOfMind.all)).status() is 200 | 204
+    wait(1m)
+    expect subjects(since, "ann") == if is_too_late { [volume_4] } else { [] }
+    expect admin.get("/undelivered").int_at("notices.size") == 0
+  })
+}
+
+test "a mail that the relay has all of goes once, whatever its patron does meanwhile" {
+  with_server(() => {
+    (ann, script, admin) = (sign_up("ann"), cataloguer(), log_in("admin"))
+    _ = follow(ann, "Saga", "3")
+    set_peer("smtp", :slow(10s))
+    since = checkpoint()
+    _ = send_record(script, "b1", "Saga", "4")
+    wait(2s)
+    expect admin.get("/undelivered").text_at("notices.0.delivery") == "unconfirmed"
+
+    change = each(ChangeOfMind.all)
+    expect change_mind(ann, change).status() is 200 | 204
+    if change is not :leaves { expect follow(ann, "Saga", "3").status() == 200 }
+    wait(1h)
+    expect subjects(since, "ann") == [volume_4]
+    expect admin.get("/undelivered").int_at("notices.size") == 0
+  })
+}
+
+test "a mail that's put off while the disk is slow still goes, once" {
+  with_server(() => {
+    (script, admin) = (cataloguer(), log_in("admin"))
+    _ = follow(sign_up("ann"), "Saga", "3")
+    set_peer("smtp", :status(451))
+    set_disk_fault(:slow(each(3s, 8s, 20s)))
+    _ = send_record(script, "b1", "Saga", "4")
+    wait(3m)
+
+    set_disk_fault(:ok)
+    set_peer("smtp", :ok)
+    since = checkpoint()
+    wait(1h)
+    expect subjects(since, "ann") == [volume_4]
+    expect admin.get("/undelivered").int_at("notices.size") == 0
+  })
+}
+
 test "records that arrive together send one mail" {
   with_server(() => {
     script = cataloguer()
@@ -168,6 +243,62 @@ test "whatever fails, a patron gets one mail, or else none and is listed for the
     } else {
       expect undelivered.text_at("notices.0.delivery") == "unconfirmed"
       expect subjects(since, "ann").size <= 1
+    }
+  })
+}
+
+fn post_each(script: TestClient) -> List<Reply> {
+  records = [("Saga", "Omnibus 4-6"), ("Saga", "Book IV"), ("Dune", "2")]
+  tasks.map_index(3, i => send_record(script, "b{i}", records[i].0, records[i].1))
+}
+
+data Listed is Json { patron: Text, series: Text, volume: Text, delivery: Text }
+
+test "whatever fails, several patrons each get just their own mails, once" {
+  set_time_limit(5m)
+  with_server(() => {
+    (script, admin) = (cataloguer(), log_in("admin"))
+    (ann, bo, cy) = (sign_up("ann"), sign_up("bo"), sign_up("cy"))
+    for patron in [ann, cy] { _ = follow(patron, "Saga", "3") }
+    _ = follow(ann, "Dune", "1")
+    _ = follow(bo, "Saga", "4")
+    _ = follow(bo, "Dune", "0")
+    since = checkpoint()
+    simulate(() => {
+      _ = tasks.all(
+        () => post_each(script),
+        () => {
+          wait(5ms)
+          change_mind(cy, :reads)
+        },
+      )
+
+      wait(2s)
+    })
+
+    expect post_each(script).all(reply => reply.status() is 200 | 201)
+    wait(1h, jumps: 10)
+    listed = json.decode<List<Listed>>(admin.get("/undelivered").json_at("notices"))
+    expect listed.all(notice => notice.delivery == "unconfirmed")
+
+    for (name, series, volume) in [
+      ("ann", "Saga", "4"),
+      ("ann", "Dune", "2"),
+      ("bo", "Saga", "5"),
+    ] {
+      is_listed =
+        listed.has(Listed { patron: "{name}@example.com", series, volume, delivery: "unconfirmed" })
+      expect is_listed or subjects(since, name).has("Now at the library: {series}, volume {volume}")
+    }
+
+    // Cy read volume 4 at about the time that it came, so she may have been waiting for 4 or 5.
+    (dune_2, volume_5) =
+      ("Now at the library: Dune, volume 2", "Now at the library: Saga, volume 5")
+    expect subjects(since, "ann").all(subject => subject == volume_4 or subject == dune_2)
+    expect subjects(since, "bo").all(subject => subject == volume_5)
+    expect subjects(since, "cy").all(subject => subject == volume_4 or subject == volume_5)
+    for name in ["ann", "bo", "cy"] {
+      expect Set.of(subjects(since, name)).size == subjects(since, name).size
     }
   })
 }

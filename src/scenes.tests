@@ -1,23 +1,46 @@
 // Steps that the scenario tests share. They run the real server on a simulated network, disk and
 // clock.
 import json
+import net
+import tasks
 import server/scenarios {
   Reply, TestClient, anonymous, as_user, becomes_true, checkpoint, last_as_reply,
-  mail_relay_address,
+  mail_relay_address, peer_port,
 }
 import ./main
 
-pub fn with_server(scene: fn()) {
-  scenarios.run(
-    main.main,
-    settings: [
-      "SMTP={mail_relay_address("smtp")}",
-      "MAIL_FROM=library@example.org",
-      "ADMIN_EMAIL=admin@example.com",
-      "ADMIN_PASSWORD=admin password",
-    ],
-    scene,
-  )
+fn usual_settings() -> List<Text> {
+  [
+    "SMTP={mail_relay_address("smtp")}",
+    "MAIL_FROM=library@example.org",
+    "ADMIN_EMAIL=admin@example.com",
+    "ADMIN_PASSWORD=admin password",
+  ]
+}
+
+pub fn with_server(scene: fn()) { scenarios.run(main.main, settings: usual_settings(), scene) }
+
+// After `start([over_slow_link])`, everything that the server sends to the relay takes a second.
+pub fn with_server_and_slow_link(scene: fn()) {
+  scenarios.run(main.main, settings: usual_settings(), beside: serve_slow_link, scene)
+}
+
+pub const over_slow_link = "SMTP=127.0.0.1:2525"
+
+fn serve_slow_link() {
+  listener = net.listen("127.0.0.1", 2525) catch e { panic("the link can't listen: {e}") }
+  while listener.next_client() is :ok(server) {
+    relay = net.connect("127.0.0.1", peer_port(1)) catch e { panic("the relay is down: {e}") }
+    _ = tasks.race(() => pass_on(relay, server, 0s), () => pass_on(server, relay, 1s))
+  }
+}
+
+// Returns once either end has hung up.
+fn pass_on(from: net.Conn, to: net.Conn, delay: Duration) {
+  while (from.next() catch _ { return }) is some(bytes) {
+    _ = tasks.sleep(delay)
+    to.add(bytes) catch _ { return }
+  }
 }
 
 // Asks for a code at `path`, and returns the one that's mailed.
