@@ -31,7 +31,7 @@ pub fn add_record(edit state: State, id: Str, record: Record) -> List<NoticeKey>
   state.shelves.put(series, after)
 
   due = notices_due(state, series, before, after)
-  for key in due { state.notices.insert(key, Notice { record_id: id }) }
+  for key in due { state.notices.insert(key, Notice(id)) }
 
   due
 }

@@ -39,12 +39,22 @@ pub fn queue_mail(edit tx: Tx, key: NoticeKey) {
   Mailings {}.add(edit tx, series, Mailing { patron, series, volume })
 }
 
+// What a try can make of a notice, apart from putting it back.
+type Outcome = Delivery where it is not :queued
+
 // Returns how the notice ended, or none if this try has nothing to add to what's saved.
-fn deliver(postbox: Postbox, job: jobs.Job<Mailing>) -> Delivery? {
+fn deliver(postbox: Postbox, job: jobs.Job<Mailing>) -> Outcome? {
   // A mail goes back in the queue only if the relay is known not to have taken it.
-  claim if succeeds { result != :queued }
-  claim before requeue(_) {
-    any mail.try_send_smtp_if returned verdict { verdict is :retry(_) | :busy(_) }
+  claim before requeue(requeued) {
+    requeued == job.value.key()
+      and (any mail.try_send_smtp_if returned verdict { verdict is :retry(_) | :busy(_) })
+      and any let_go(marked) returned true { marked == requeued }
+  }
+
+  // A try makes one mail, and it's sent just if the relay says that it took that.
+  claim mail.try_send_smtp_if.calls.size <= 1
+  claim if succeeds {
+    (result == :sent) == any mail.try_send_smtp_if returned verdict { verdict is :done(_) }
   }
 
   key = job.value.key()
@@ -59,7 +69,12 @@ fn deliver(postbox: Postbox, job: jobs.Job<Mailing>) -> Delivery? {
     job.idempotency_key,
     letter(postbox, address, record, job.value.volume),
     confirm: () => {
-      is_marked = database.change(rules.no_caller(), (state, _) => mark_as_going(edit state, key))
+      // The relay gets the last line only once this notice is saved as unconfirmed.
+      claim if succeeds and result {
+        any let_go(marked) returned true { marked == key }
+      }
+
+      is_marked = let_go(key)
       is_marked
     },
   )
@@ -90,7 +105,21 @@ fn is_still_wanted(state: State, key: NoticeKey) -> Bool {
 }
 
 // Returns whether the mail may be completed.
+fn let_go(key: NoticeKey) -> Bool {
+  claim if succeeds and result {
+    any mark_as_going(_, marked) returned true { marked == key }
+  }
+
+  database.change(rules.no_caller(), (state, _) => mark_as_going(edit state, key))
+}
+
 fn mark_as_going(edit state: State, key: NoticeKey) -> Bool {
+  // A mail is completed just if it's queued, and its patron still follows the series and hasn't
+  // read the volume.
+  claim result
+    == ((old state).notices.row(key)?.delivery == :queued
+      and state.follows.row((key.1, key.0)) is some(follow)
+      and follow.last_read < key.2)
   claim if result {
     (old state).notices.row(key)?.delivery == :queued
       and state.notices.row(key)?.delivery == :unconfirmed
@@ -102,15 +131,17 @@ fn mark_as_going(edit state: State, key: NoticeKey) -> Bool {
 }
 
 fn requeue(key: NoticeKey) {
-  database.change(rules.no_caller(), (state, _) => set_delivery(edit state, key, :queued))
+  database.change(rules.no_caller(), (state, _) => {
+    _ = state.notices.update(key, notice => notice.put_back())
+  })
 }
 
-fn save_outcome(edit state: State, edit _tx: Tx, mailing: Mailing, outcome: Delivery?) {
+fn save_outcome(edit state: State, edit _tx: Tx, mailing: Mailing, outcome: Outcome?) {
   if outcome is some(delivery) { set_delivery(edit state, mailing.key(), delivery) }
 }
 
 // The notice may have gone with its patron's account, and one that has ended stays as it is.
-fn set_delivery(edit state: State, key: NoticeKey, delivery: Delivery) {
+fn set_delivery(edit state: State, key: NoticeKey, delivery: Outcome) {
   _ = state.notices.update(key, notice => {
     if not notice.delivery.has_ended() { notice.delivery = delivery }
   })

@@ -19,6 +19,10 @@ import ./reports
 import ./staff
 import ./state { database }
 
+// Only a try at a mail can put its notice back in the queue, and `deliver` says when.
+claim never uses state.Notice.put_back except [mailer.requeue]
+claim never uses mailer.requeue except [mailer.deliver]
+
 fn add_routes(edit router: http.Router<Text>, postbox: Postbox) {
   from postbox
 

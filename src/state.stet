@@ -40,7 +40,25 @@ pub Delivery is Json
 pub fn Delivery.has_ended(self) -> Bool { self is :sent | :failed | :canceled }
 
 // The news, for one patron, that a record has brought their next volume.
-pub data Notice { record_id: Text, delivery: Delivery = :queued }
+pub type Notice {
+  pub readonly record_id: Text,
+  pub delivery: Delivery = :queued,
+
+  // Only `put_back` can raise this, so it shows the rules how a notice came to be queued again.
+  put_backs: Int = 0,
+}
+
+pub Notice is store.Row
+pub Notice is Equal
+
+pub fn Notice.new(record_id: Str) -> Notice { Notice { record_id } }
+
+// The rules allow no other way back into the queue, and main.stet says who may call this.
+pub fn Notice.put_back(edit self) {
+  if @delivery is not :unconfirmed { return }
+  @delivery = :queued
+  @put_backs += 1
+}
 
 pub data NoticeIndexes { undelivered: store.Index<NoticeKey> }
 
@@ -117,11 +135,15 @@ pub State is saved_state.Stored {
     proved require kept_only_arrivals
 
     never_reopened = notices.all_changes(before.notices, ((patron, _, _), was, now) => {
-      if now is none { patron == tx.user_id } else { was?.delivery != :sent or was == now }
+      match (was, now) {
+        (_, none) => patron == tx.user_id
+        (none, some(added)) => added.delivery is :queued
+        (some(earlier), some(later)) => may_become(earlier, later)
+      }
     })
 
     kept_never_reopened =
-      tx.keeps_rule("a sent notice stays sent, and only its patron can remove one", never_reopened)
+      tx.keeps_rule("a notice isn't reopened, and only its patron can remove one", never_reopened)
     proved require kept_never_reopened
 
     only_own_follows =
@@ -146,4 +168,14 @@ fn is_arrival(before: State, after: State, key: NoticeKey) -> Bool {
   volume == shelf.next_unread(follow.last_read)
     and shelf.holds(volume)
     and not before.shelf(series).holds(volume)
+}
+
+// A notice that has ended stays as it is, and one that the relay may have goes back in the queue
+// only by `put_back`.
+fn may_become(earlier: Notice, later: Notice) -> Bool {
+  later.record_id == earlier.record_id and match earlier.delivery {
+    :queued => true
+    :unconfirmed => later.delivery is not :queued or later.put_backs > earlier.put_backs
+    :sent | :failed | :canceled => later == earlier
+  }
 }

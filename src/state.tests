@@ -45,7 +45,7 @@ test "a volume that's held stays held" {
 
 fn shelve_and_tell(edit state: State, volumes: [Int], patron: Str, volume: Int) {
   set_shelf(edit state, volumes)
-  state.notices.put((patron, "saga", volume), Notice { record_id: "b1" })
+  state.notices.put((patron, "saga", volume), Notice("b1"))
 }
 
 test "a notice is added only as its patron's next volume arrives" {
@@ -59,13 +59,47 @@ test "a notice is added only as its patron's next volume arrives" {
   expect not is_allowed(before, "script", state => shelve_and_tell(edit state, [8], "ann", 8))
 }
 
-test "a sent notice stays sent, and only its patron can remove one" {
-  key: NoticeKey = ("ann", "saga", 8)
-  var before = library()
-  before.notices.put(key, Notice { record_id: "b1", delivery: :sent })
-  expect not is_allowed(before, "", state => state.notices.put(key, Notice { record_id: "b1" }))
-  expect not is_allowed(before, "", state => state.notices.remove(key))
-  expect is_allowed(before, "ann", state => state.notices.remove(key))
+const anns_notice: NoticeKey = ("ann", "saga", 8)
+
+fn library_with_notice(delivery: Delivery) -> State {
+  var state = library()
+  state.notices.put(anns_notice, Notice { record_id: "b1", delivery })
+  state
+}
+
+fn edit_notice(edit state: State, make_edit: fn(edit Notice)) {
+  _ = state.notices.update(anns_notice, make_edit)
+}
+
+test "a notice that has ended stays as it is, and none is simply queued again" {
+  (from, to) = (each(Delivery.all), each(Delivery.all))
+  is_fair = from == to or (from is :queued | :unconfirmed and to is not :queued)
+  expect is_fair == is_allowed(library_with_notice(from), each("", "ann"), state => {
+    edit_notice(edit state, notice => notice.delivery = to)
+  })
+}
+
+test "only an unconfirmed notice can be put back" {
+  delivery = each(Delivery.all)
+  var after = library_with_notice(delivery)
+  edit_notice(edit after, notice => notice.put_back())
+  expected = if delivery is :unconfirmed { :queued } else { delivery }
+  expect after.notices.get(anns_notice)?.delivery == expected
+  expect is_allowed(library_with_notice(delivery), "", state => {
+    edit_notice(edit state, notice => notice.put_back())
+  })
+}
+
+test "a notice starts in the queue, keeps its record, and is removed only by its patron" {
+  expect not is_allowed(library(), "script", state => {
+    shelve_and_tell(edit state, [8], "ann", 8)
+    edit_notice(edit state, notice => notice.delivery = :sent)
+  })
+
+  before = library_with_notice(each(Delivery.all))
+  expect not is_allowed(before, "", state => edit_notice(edit state, n => n.record_id = "b2"))
+  expect not is_allowed(before, "", state => state.notices.remove(anns_notice))
+  expect is_allowed(before, "ann", state => state.notices.remove(anns_notice))
 }
 
 test "a patron can change only their own follows" {
