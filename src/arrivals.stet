@@ -2,12 +2,13 @@
 // for one of them gets a notice.
 import ./series { series_key }
 import ./shelf { Shelf }
-import ./state { Notice, NoticeKey, Record, State }
+import ./state { Notice, NoticeKey, Record, State, shelves_only_records }
 import ./volumes { Volume }
 
 // Returns the notices that it added.
 pub fn add_record(edit state: State, id: Str, record: Record) -> List<NoticeKey> {
   claim state.records.row(id) == record
+  claim state.records.differs_only_at((old state).records, id)
 
   // A flagged record counts for nothing.
   claim if record.span is none {
@@ -19,6 +20,25 @@ pub fn add_record(edit state: State, id: Str, record: Record) -> List<NoticeKey>
     every volume: Int {
       state.shelf(series_key(record.series)).holds(volume)
         == ((old state).shelf(series_key(record.series)).holds(volume) or span.covers(volume))
+    }
+  }
+
+  // No other series' shelf changes.
+  claim if record.span is not none {
+    state.shelves.differs_only_at((old state).shelves, series_key(record.series))
+  }
+
+  claim shelves_only_records(old state, state)
+
+  // It saves a new, queued notice under each key that it returns, and leaves the others alone.
+  claim every key: NoticeKey {
+    if result.has(key) {
+      (old state).notices.row(key) is none
+        and state.notices.row(key) is some(notice)
+        and notice.record_id == id
+        and notice.delivery is :queued
+    } else {
+      state.notices.row(key) == (old state).notices.row(key)
     }
   }
 

@@ -47,7 +47,6 @@ fn view(id: Str, record: Record) -> RecordView {
 }
 
 fn post_record(script: SignedIn<Text>, request: Request, new: NewRecord) -> Response {
-  record = Record { series: new.series, label: new.label, span: read_label(new.label) }
   database.write(request, script, (state, tx) => {
     if state.records.get(new.id) is some(known) {
       if known.series == new.series and known.label == new.label {
@@ -58,6 +57,7 @@ fn post_record(script: SignedIn<Text>, request: Request, new: NewRecord) -> Resp
       if known.span is not none { fail error.conflict(code: "already_catalogued") }
     }
 
+    record = Record { series: new.series, label: new.label, span: read_label(new.label) }
     for key in add_record(edit state, new.id, record) { queue_mail(edit tx, key) }
     http.json_of(201, view(new.id, record))
   })

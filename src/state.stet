@@ -2,14 +2,18 @@
 import json { Json }
 import server/saved_state { Tx }
 import server/store
-import ./labels { Label }
-import ./series { SeriesName }
+import ./labels { Label, read_label }
+import ./series { SeriesName, series_key }
 import ./shelf { Shelf }
 import ./volumes { Span, Volume }
 
 // A catalogue record, as the script sent it. One whose label couldn't be read has no `span`, and is
 // flagged.
 pub data Record { series: SeriesName, label: Label, span: Span? }
+
+pub fn Record.brings(self, series: Str, volume: Int) -> Bool {
+  @span is some(span) and span.covers(volume) and series_key(@series) == series
+}
 
 pub data RecordIndexes { flagged: store.Index<Text> }
 
@@ -105,7 +109,7 @@ pub State is saved_state.Stored {
   keeps_jobs = true
 
   // This runs after every change, whichever route or job made it. If a rule is broken, nothing is
-  // saved. Apart from the quota, it's also proved that no change can break one.
+  // saved. A rule with a `proved require` is also proved of every change.
   fn rules(before: State, after: State, edit tx: Tx) {
     // A new table won't compile until it's listed here.
     State { records, shelves, follows, notices } = after
@@ -117,6 +121,34 @@ pub State is saved_state.Stored {
     kept_records_stay =
       tx.keeps_rule("a record is kept, and only a flagged one can change", records_stay)
     proved require kept_records_stay
+
+    labels_are_read = records.all_changes(before.records, (_, _, now) => {
+      now is not some(record) or record.span == read_label(record.label)
+    })
+
+    kept_labels_are_read = tx.keeps_rule("a record's range is its label's", labels_are_read)
+    proved require kept_labels_are_read
+
+    // With the next rule, this makes each shelf just what its series' records cover.
+    records_are_shelved = records.all_changes(before.records, (_, _, now) => {
+      now is not some(record) or is_shelved(after, record)
+    })
+
+    kept_records_are_shelved = tx.keeps_rule("a record's volumes are held", records_are_shelved)
+    proved require kept_records_are_shelved
+
+    only_recorded = shelves.all_changes(before.shelves, (series, _, _) => {
+      earlier = before.shelf(series)
+      after.shelf(series).volumes.all(volume => {
+        earlier.holds(volume) or is_brought(before, after, series, volume)
+      })
+    })
+
+    // A proof can't tell that `all_changes` finds a row, so the proof has its own wording.
+    tx.guard_rule("a volume is shelved only with its record", only_recorded)
+    if not tx.skips_proof {
+      proved require shelves_only_records(before, after)
+    }
 
     // A volume that left the shelf could arrive again, and its reprint would count as new.
     volumes_stay = shelves.all_changes(before.shelves, (series, _, _) => {
@@ -133,6 +165,15 @@ pub State is saved_state.Stored {
     kept_only_arrivals =
       tx.keeps_rule("a notice is added only as its patron's next volume arrives", only_arrivals)
     proved require kept_only_arrivals
+
+    names_its_record = notices.all_changes(before.notices, ((_, series, volume), was, now) => {
+      was is not none
+        or now is not some(notice)
+        or (records.get(notice.record_id) is some(record) and record.brings(series, volume))
+    })
+
+    kept_names_its_record = tx.keeps_rule("a notice's record has its volume", names_its_record)
+    proved require kept_names_its_record
 
     never_reopened = notices.all_changes(before.notices, ((patron, _, _), was, now) => {
       match (was, now) {
@@ -158,6 +199,37 @@ pub State is saved_state.Stored {
       message: "You can follow at most 1,000 series.",
     )
   }
+}
+
+// Each volume that's new on a shelf has a record of that series that covers it.
+pub spec fn shelves_only_records(before: State, after: State) -> Bool {
+  every series: Text {
+    every volume: Int {
+      if after.shelves.row(series)?.volumes.has(volume) == true
+          and before.shelves.row(series)?.volumes.has(volume) != true {
+        any id: Text {
+          after.records.row(id) is some(record)
+            and record.span is some(span)
+            and span.covers(volume)
+            and series_key(record.series) returns _
+            and series_key(record.series) == series
+        }
+      }
+    }
+  }
+}
+
+fn is_shelved(state: State, record: Record) -> Bool {
+  span = record.span else return true
+  shelf = state.shelf(series_key(record.series))
+  every volume in span.first..span.last + 1 { not span.covers(volume) or shelf.holds(volume) }
+}
+
+// Returns whether a change saved a record that covers this volume.
+fn is_brought(before: State, after: State, series: Str, volume: Int) -> Bool {
+  not after.records.all_changes(before.records, (_, _, now) => {
+    not (now is some(record) and record.brings(series, volume))
+  })
 }
 
 // Returns whether a change brought the library the volume just after the last that a patron read.

@@ -1,12 +1,17 @@
 // These tests break each rule in `State.rules` on purpose. The routes never do, so nothing else
 // would notice if a rule were weakened or removed.
+import ./volumes { volume_text }
 
-// Returns whether the rules let `user_id` make this edit to `before`.
-fn is_allowed(before: State, user_id: Str, make_edit: fn(edit State)) -> Bool {
+// Returns the name of the first rule that this edit to `before` breaks, if `user_id` makes it.
+fn broken_rule(before: State, user_id: Str, make_edit: fn(edit State)) -> Text? {
   var after = copy before, tx = saved_state.fake_tx(user_id, Moment.epoch())
   make_edit(edit after)
   saved_state.run_rules(before, after, edit tx)
-  tx.broken_rule is none
+  "{(try tx.broken_rule).text()}"
+}
+
+fn is_allowed(before: State, user_id: Str, make_edit: fn(edit State)) -> Bool {
+  broken_rule(before, user_id, make_edit) is none
 }
 
 fn add_follow(edit state: State, patron: Str, series: Str) {
@@ -20,43 +25,110 @@ fn library() -> State {
   state
 }
 
-test "a record is kept, and only a flagged one can change" {
-  flagged = Record { series: "Saga", label: "?", span: none }
-  readable = Record { series: "Saga", label: "1", span: Span { first: 2, last: 2 } }
-  var before = State {}
-  before.records.put("flagged", flagged)
-  before.records.put("readable", readable)
-  expect is_allowed(before, "script", state => state.records.put("flagged", readable))
-  expect not is_allowed(before, "script", state => state.records.put("readable", flagged))
-  expect not is_allowed(before, "script", state => state.records.remove("flagged"))
+fn put_record(edit state: State, id: Str, series: SeriesName, label: Label) {
+  state.records.put(id, Record { series, label, span: read_label(label) })
 }
 
 fn set_shelf(edit state: State, volumes: [Int]) {
   state.shelves.put("saga", Shelf { volumes: Set.of(volumes) })
 }
 
-test "a volume that's held stays held" {
-  var before = State {}
-  set_shelf(edit before, [2, 4])
-  expect is_allowed(before, "script", state => set_shelf(edit state, [2, 4, 6]))
-  expect not is_allowed(before, "script", state => set_shelf(edit state, [2, 6]))
-  expect not is_allowed(before, "script", state => state.shelves.remove("saga"))
+// Saves a record of Saga, and leaves just `volumes` on the shelf.
+fn catalog(edit state: State, id: Str, label: Label, volumes: [Int]) {
+  put_record(edit state, id, "Saga", label)
+  set_shelf(edit state, volumes)
 }
 
-fn shelve_and_tell(edit state: State, volumes: [Int], patron: Str, volume: Int) {
-  set_shelf(edit state, volumes)
-  state.notices.put((patron, "saga", volume), Notice("b1"))
+test "a record is kept, and only a flagged one can change" {
+  rule = "a record is kept, and only a flagged one can change"
+  var before = State {}
+  put_record(edit before, "flagged", "Saga", "?")
+  catalog(edit before, "readable", "1", [2])
+  expect is_allowed(before, "script", state => put_record(edit state, "flagged", "Saga", "1"))
+  expect broken_rule(before, "script", state => put_record(edit state, "readable", "Saga", "?"))
+    == rule
+  expect broken_rule(before, "script", state => state.records.remove("flagged")) == rule
+}
+
+test "a record's range is its label's" {
+  (label, span) = each(
+    ("4?", some(Span { first: 8, last: 8 })),
+    ("5", some(Span { first: 8, last: 8 })),
+    ("4", none),
+  )
+  expect "a record's range is its label's" == broken_rule(State {}, "script", state => {
+    state.records.put("b1", Record { series: "Saga", label, span })
+    if span is not none { set_shelf(edit state, [8]) }
+  })
+}
+
+test "a record's volumes are held" {
+  rule = "a record's volumes are held"
+  expect is_allowed(State {}, "script", state => catalog(edit state, "b1", "1-3", [2, 4, 6]))
+  for volumes in [[4, 6], [2, 6], [2, 4]] {
+    expect broken_rule(State {}, "script", state => catalog(edit state, "b1", "1-3", volumes))
+      == rule
+  }
+
+  expect rule == broken_rule(State {}, "script", state => {
+    put_record(edit state, "b1", "Dune", "1")
+    set_shelf(edit state, [2])
+  })
+}
+
+test "a volume is shelved only with its record" {
+  rule = "a volume is shelved only with its record"
+  expect broken_rule(State {}, "script", state => set_shelf(edit state, [2])) == rule
+  expect broken_rule(State {}, "script", state => catalog(edit state, "b1", "1?", [2])) == rule
+  expect broken_rule(State {}, "script", state => catalog(edit state, "b1", "1-2", [2, 3, 4]))
+    == rule
+  expect rule == broken_rule(State {}, "script", state => {
+    catalog(edit state, "b1", "1", [2])
+    state.shelves.put("dune", state.shelf("saga"))
+  })
+
+  expect is_allowed(State {}, "script", state => {
+    catalog(edit state, "b1", "1", [2])
+    catalog(edit state, "b2", "2", [2, 4])
+  })
+}
+
+test "a volume that's held stays held" {
+  rule = "a volume that's held stays held"
+  var before = State {}
+  catalog(edit before, "b1", "1-2", [2, 4])
+  expect is_allowed(before, "script", state => catalog(edit state, "b2", "3", [2, 4, 6]))
+  expect broken_rule(before, "script", state => catalog(edit state, "b2", "3", [2, 6])) == rule
+  expect broken_rule(before, "script", state => state.shelves.remove("saga")) == rule
+}
+
+// Catalogues the first volume of Saga that the library holds, and adds a notice of `told`.
+fn shelve_and_tell(edit state: State, held: Int, patron: Str, told: Int) {
+  catalog(edit state, "b1", volume_text(held), [held])
+  state.notices.put((patron, "saga", told), Notice("b1"))
 }
 
 test "a notice is added only as its patron's next volume arrives" {
+  rule = "a notice is added only as its patron's next volume arrives"
   var before = library()
-  expect is_allowed(before, "script", state => shelve_and_tell(edit state, [8], "ann", 8))
-  expect not is_allowed(before, "script", state => shelve_and_tell(edit state, [8], "bo", 8))
-  expect not is_allowed(before, "script", state => shelve_and_tell(edit state, [10], "ann", 10))
-  expect not is_allowed(before, "script", state => shelve_and_tell(edit state, [10], "ann", 8))
+  expect is_allowed(before, "script", state => shelve_and_tell(edit state, 8, "ann", 8))
+  expect broken_rule(before, "script", state => shelve_and_tell(edit state, 8, "bo", 8)) == rule
+  expect broken_rule(before, "script", state => shelve_and_tell(edit state, 10, "ann", 10)) == rule
+  expect broken_rule(before, "script", state => shelve_and_tell(edit state, 10, "ann", 8)) == rule
 
-  set_shelf(edit before, [8])
-  expect not is_allowed(before, "script", state => shelve_and_tell(edit state, [8], "ann", 8))
+  catalog(edit before, "b0", "4", [8])
+  expect broken_rule(before, "script", state => shelve_and_tell(edit state, 8, "ann", 8)) == rule
+}
+
+test "a notice's record has its volume" {
+  var before = library()
+  put_record(edit before, "earlier", "Saga", "3")
+  put_record(edit before, "other series", "Dune", "4")
+  record_id = each("earlier", "other series", "missing")
+  expect "a notice's record has its volume" == broken_rule(before, "script", state => {
+    catalog(edit state, "b1", "4", [8])
+    state.notices.put(anns_notice, Notice(record_id))
+  })
 }
 
 const anns_notice: NoticeKey = ("ann", "saga", 8)
@@ -92,7 +164,7 @@ test "only an unconfirmed notice can be put back" {
 
 test "a notice starts in the queue, keeps its record, and is removed only by its patron" {
   expect not is_allowed(library(), "script", state => {
-    shelve_and_tell(edit state, [8], "ann", 8)
+    shelve_and_tell(edit state, 8, "ann", 8)
     edit_notice(edit state, notice => notice.delivery = :sent)
   })
 
@@ -119,7 +191,7 @@ test "a patron follows at most 1,000 series" {
 test "a removed patron's rows are deleted, and nobody else's are" {
   var state = library(), tx = saved_state.fake_tx("ann", Moment.epoch())
   add_follow(edit state, "bo", "saga")
-  for patron in ["ann", "bo"] { shelve_and_tell(edit state, [8], patron, 8) }
+  for patron in ["ann", "bo"] { shelve_and_tell(edit state, 8, patron, 8) }
   state.remove_member(edit tx, "ann")
   expect state.notices.all().keys() == [("bo", "saga", 8)]
   expect state.follows.all().keys() == [("saga", "bo")]
