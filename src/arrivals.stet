@@ -2,7 +2,7 @@
 // for one of them gets a notice.
 import ./series { series_key }
 import ./shelf { Shelf }
-import ./state { Notice, NoticeKey, Record, State, shelves_only_records }
+import ./state { Notice, NoticeKey, Record, State, shelves_only_records, tells_all_who_waited }
 import ./volumes { Volume }
 
 // Returns the notices that it added.
@@ -29,6 +29,9 @@ pub fn add_record(edit state: State, id: Str, record: Record) -> List<NoticeKey>
   }
 
   claim shelves_only_records(old state, state)
+
+  // Nobody who was waiting for one of its volumes is left without a notice.
+  claim tells_all_who_waited(old state, state)
 
   // It saves a new, queued notice under each key that it returns, and leaves the others alone.
   claim every key: NoticeKey {

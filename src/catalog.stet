@@ -2,13 +2,14 @@
 import error
 import json { Json }
 import server/http { Request, Response, SignedIn, Staff }
+import server/saved_state { Tx }
 import server/verbs { Verbs }
 import ./arrivals { add_record }
 import ./labels { Label, read_label }
 import ./mailer { queue_mail }
 import ./paging { Paging }
 import ./series { SeriesName }
-import ./state { Record, database }
+import ./state { NoticeKey, Record, State, database }
 import ./volumes { Span }
 
 pub fn add_routes(edit router: http.Router<Text>) {
@@ -48,19 +49,50 @@ fn view(id: Str, record: Record) -> RecordView {
 
 fn post_record(script: SignedIn<Text>, request: Request, new: NewRecord) -> Response {
   database.write(request, script, (state, tx) => {
-    if state.records.get(new.id) is some(known) {
-      if known.series == new.series and known.label == new.label {
-        return http.json_of(200, view(new.id, known))
-      }
+    (record, is_new) = accept(edit state, edit tx, new)
+    http.json_of(if is_new { 201 } else { 200 }, view(new.id, record))
+  })
+}
 
-      // A flagged record hasn't counted for anything, so it can be corrected.
-      if known.span is not none { fail error.conflict(code: "already_catalogued") }
+// Returns the record as it's now stored, and whether it's new.
+fn accept(edit state: State, edit tx: Tx, new: NewRecord) -> (Record, Bool) {
+  // It's refused only if it would change a readable record. Otherwise it's stored as it was sent.
+  claim fails
+    == ((old state).records.row(new.id) is some(known)
+      and known.span is not none
+      and (known.series != new.series or known.label != new.label))
+  claim if succeeds {
+    state.records.row(new.id) == result.0
+      and result.0.series == new.series
+      and result.0.label == new.label
+  }
+
+  // A mail is queued for each notice that it adds, and for no other.
+  claim if succeeds {
+    every key: NoticeKey {
+      (any queue_mail(_, queued) returned _ { queued == key })
+        == (state.notices.row(key) is not none and (old state).notices.row(key) is none)
+    }
+  }
+
+  if state.records.get(new.id) is some(known) {
+    if known.series == new.series and known.label == new.label { return (known, false) }
+
+    // A flagged record hasn't counted for anything, so it can be corrected.
+    if known.span is not none { fail error.conflict(code: "already_catalogued") }
+  }
+
+  record = Record { series: new.series, label: new.label, span: read_label(new.label) }
+  due = add_record(edit state, new.id, record)
+  for at, key in due {
+    invariant every other: NoticeKey {
+      (any queue_mail(_, queued) returned _ { queued == other }) == due[..at].has(other)
     }
 
-    record = Record { series: new.series, label: new.label, span: read_label(new.label) }
-    for key in add_record(edit state, new.id, record) { queue_mail(edit tx, key) }
-    http.json_of(201, view(new.id, record))
-  })
+    queue_mail(edit tx, key)
+  }
+
+  (record, true)
 }
 
 data RecordPage { records: List<RecordView>, next: Text? }

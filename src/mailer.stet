@@ -35,6 +35,8 @@ Mailings is jobs.Queue {
 // Call this in the change that adds the notice. Series take turns, so that a popular one doesn't
 // hold up the rest.
 pub fn queue_mail(edit tx: Tx, key: NoticeKey) {
+  claim jobs.Queue.add.calls.size == 1
+
   (patron, series, volume) = key
   Mailings {}.add(edit tx, series, Mailing { patron, series, volume })
 }

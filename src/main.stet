@@ -11,6 +11,7 @@ import server/mail
 import server/members
 import server/saved_state
 import ./accounts
+import ./arrivals
 import ./catalog
 import ./follows
 import ./mailer
@@ -18,6 +19,10 @@ import ./postbox { Postbox, postbox_from_settings, relay_from_settings }
 import ./reports
 import ./staff
 import ./state { database }
+
+// Records come in only by the script's route, through `accept`, which queues their notices' mail.
+claim never uses arrivals.add_record except [catalog.accept]
+claim never uses catalog.accept except [catalog.post_record]
 
 // Only a try at a mail can put its notice back in the queue, and `deliver` says when.
 claim never uses state.Notice.put_back except [mailer.requeue]

@@ -166,6 +166,11 @@ pub State is saved_state.Stored {
       tx.keeps_rule("a notice is added only as its patron's next volume arrives", only_arrivals)
     proved require kept_only_arrivals
 
+    // This is proved and never run, since it would have to look at all of a series' followers.
+    if not tx.skips_proof {
+      proved require tells_all_who_waited(before, after)
+    }
+
     names_its_record = notices.all_changes(before.notices, ((_, series, volume), was, now) => {
       was is not none
         or now is not some(notice)
@@ -230,6 +235,13 @@ fn is_brought(before: State, after: State, series: Str, volume: Int) -> Bool {
   not after.records.all_changes(before.records, (_, _, now) => {
     not (now is some(record) and record.brings(series, volume))
   })
+}
+
+// Each patron whose next volume has just arrived has a notice of it in the queue.
+pub spec fn tells_all_who_waited(before: State, after: State) -> Bool {
+  every key: NoticeKey {
+    if is_arrival(before, after, key) { after.notices.row(key)?.delivery == :queued }
+  }
 }
 
 // Returns whether a change brought the library the volume just after the last that a patron read.
