@@ -1,5 +1,5 @@
 import server/scenarios { anonymous, as_user, kill, start }
-import ./scenes { appoint, cataloguer, log_in, new_key, send_record, sign_up, with_server }
+import ./scenes { appoint, cataloguer, log_in, new_key, pages, send_record, sign_up, with_server }
 
 with scenarios
 
@@ -68,5 +68,32 @@ test "the flagged list is for librarians, while they are librarians" {
     expect lee.get("/records/flagged").status() == 200
     _ = appoint(admin, "lee", false)
     expect lee.get("/records/flagged").status() == 403
+  })
+}
+
+test "the flagged list's pages have each flagged record once, and no other" {
+  with_server(() => {
+    (script, admin) = (cataloguer(), log_in("admin"))
+    ids: List<Text> = ["a", "a\u{0}", "b c&d=%", "z".repeat(200), "é/#"]
+    for id in ids.reversed() { _ = send_record(script, id, "Saga", "?") }
+    for id in ["0", "b", "本"] { _ = send_record(script, id, "Saga", "1") }
+
+    limit = each(1, 2, 5, 200)
+    expect pages(admin, "/records/flagged?limit={limit}", "records", "id")
+      == ids.chunks(limit).map(page => copy page)
+  })
+}
+
+test "correcting a page's records doesn't make the next page skip any" {
+  with_server(() => {
+    (script, admin) = (cataloguer(), log_in("admin"))
+    for i in 100..153 { _ = send_record(script, "b{i}", "Saga", "?") }
+    first = admin.get("/records/flagged")
+    expect first.int_at("records.size") == 50
+    for i in 100..150 { _ = send_record(script, "b{i}", "Saga", "{i}") }
+
+    second = admin.get("/records/flagged?from={first.text_at("next")}")
+    expect second.int_at("records.size") == 3 and second.text_at("records.0.id") == "b150"
+    expect admin.get("/records/flagged?limit={each(0, 201)}").status() == 400
   })
 }

@@ -1,5 +1,5 @@
-import server/scenarios { TestClient, anonymous }
-import ./scenes { appoint, cataloguer, follow, log_in, send_record, sign_up, with_server }
+import server/scenarios { PeerResponse, TestClient, anonymous, set_peer, wait }
+import ./scenes { appoint, cataloguer, follow, log_in, pages, send_record, sign_up, with_server }
 
 with scenarios
 
@@ -48,5 +48,39 @@ test "only librarians get the reports" {
     expect lee.get(path).status() == 403
     _ = appoint(log_in("admin"), "lee", true)
     expect lee.get(path).status() == 200
+  })
+}
+
+test "the undelivered list's pages have each queued, failed or unconfirmed mail once" {
+  with_server(() => {
+    (admin, script) = (log_in("admin"), cataloguer())
+    (ann, bo, cy) = (sign_up("ann"), sign_up("bo"), sign_up("cy"))
+
+    // A page's cursor holds a series' key, which for this name is 2,400 bytes.
+    long = "\u{1d160}".repeat(200)
+    rounds: List<(Text, PeerResponse)> = [
+      ("Sent", :ok),
+      ("Failed", :status(550)),
+      (long, :drop),
+      ("Queued", :down),
+    ]
+    for (series, relay) in rounds {
+      for patron in [ann, bo, cy] { _ = follow(patron, series, "3") }
+      set_peer("smtp", relay)
+      _ = send_record(script, series.first_bytes(6), series, "4")
+      wait(1m)
+    }
+
+    _ = bo.delete("/me")
+    limit = each(1, 2, 4, 6)
+    path = "/undelivered?limit={limit}"
+    patrons = pages(admin, path, "notices", "patron")
+    expect patrons.size == 6.ceil_div(limit)
+    expect patrons.flat_map(page => copy page)
+      == List.filled_by(6, i => "{["ann", "cy"][i / 3]}@example.com")
+    expect pages(admin, path, "notices", "series").flat_map(page => copy page)
+      == ["Failed", "Queued", long, "Failed", "Queued", long]
+    expect pages(admin, path, "notices", "delivery").flat_map(page => copy page)
+      == ["failed", "queued", "unconfirmed", "failed", "queued", "unconfirmed"]
   })
 }

@@ -94,3 +94,15 @@ pub fn send_record(script: TestClient, id: Str, series: Str, label: Str) -> Repl
 pub fn follow(patron: TestClient, series: Str, last_read: Str) -> Reply {
   patron.put("/follows", json.object().put("series", series).put("last_read", last_read).finish())
 }
+
+// Follows a list's `next` to its end, and returns the given field of each item, page by page.
+pub fn pages(reader: TestClient, path: Str, list: Str, field: Str) -> List<List<Text>> {
+  var found = List<List<Text>>(), from = ""
+  loop {
+    page = reader.get("{path}&from={from.percent_encode()}")
+    found.push(List.filled_by(page.int_at("{list}.size"), i => page.text_at("{list}.{i}.{field}")))
+    if page.json_at("next") == "null" { return found }
+    from = page.text_at("next")
+    expect found.size < 100
+  }
+}
