@@ -7,7 +7,7 @@ import ./labels { Label, read_label }
 import ./paging { Paging }
 import ./series { SeriesName, series_key }
 import ./shelf { Shelf }
-import ./state { Follow, database }
+import ./state { Follow, State, database }
 import ./volumes { volume_text }
 
 pub fn add_routes(edit router: http.Router<Text>) {
@@ -32,15 +32,24 @@ data FollowPage { follows: List<FollowView>, next: Text? }
 FollowPage is Json { writes_null = true }
 
 fn list(caller: SignedIn<Text>, request: Request, paging: Paging) -> FollowPage {
-  database.read(request, state => {
-    rows = state.follows.all_with_key(it => it.patron, caller.id)
-    page = rows.page(
-      paging.from,
-      paging.limit,
-      ((series, _), follow) => view(follow, state.shelf(series)),
-    )
-    FollowPage { follows: page.items, next: page.next }
-  })
+  claim before page_of_follows(_, patron, _) { patron == caller.id }
+
+  database.read(request, state => page_of_follows(state, caller.id, paging))
+}
+
+fn page_of_follows(state: State, patron: Text, paging: Paging) -> FollowPage {
+  // It shows nothing but this patron's own follows, and the shelves of those series.
+  claim every shown in result.follows {
+    any series: Text {
+      state.follows.row((series, patron)) is some(follow)
+        and shown == view(follow, state.shelf(series))
+    }
+  }
+
+  rows = state.follows.all_with_key(it => it.patron, patron)
+  page =
+    rows.page(paging.from, paging.limit, ((series, _), follow) => view(follow, state.shelf(series)))
+  FollowPage { follows: page.items, next: page.next }
 }
 
 data Bookmark is Json { series: SeriesName, last_read: Label }

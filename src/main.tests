@@ -39,3 +39,16 @@ test "no other patron can tell what Ann follows" with scenarios {
     _ = worlds.secretly(owner: ann, outsiders: [bo, anonymous()], () => follow(ann, "Dune", "3"))
   })
 }
+
+test "neither another follower nor the script can tell that Ann was waiting for a volume"
+    with scenarios {
+  two_worlds.run(with_server, worlds => {
+    (ann, bo, script) = (sign_up("ann"), sign_up("bo"), cataloguer())
+    _ = follow(bo, "DUNE", "1")
+    _ = worlds.secretly(owner: ann, outsiders: [bo, script], () => follow(ann, "Dune", "3"))
+    _ = send_record(script, "b1", "dune", "4")
+    _ = follow(bo, "DUNE", "3")
+    _ = bo.delete("/follows?series=Dune")
+    _ = bo.delete("/follows?series=Dune")
+  })
+}

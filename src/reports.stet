@@ -12,6 +12,8 @@ import ./state { Delivery, State, database }
 import ./volumes { volume_text }
 
 pub fn add_routes(edit router: http.Router<Text>) {
+  claim before http.Router.adds(_, route, _) { route.entry is :staff }
+
   router.read("GET /waiting.csv", download_waiting)
   router.read("GET /undelivered", list_undelivered)
 }

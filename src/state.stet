@@ -122,6 +122,11 @@ pub State is saved_state.Stored {
       tx.keeps_rule("a record is kept, and only a flagged one can change", records_stay)
     proved require kept_records_stay
 
+    // server/api_keys gives a team's key this kind of id, and the cataloguers are the only team.
+    only_the_script =
+      records.all_changes(before.records, (_, _, _) => tx.user_id.starts_with("key:"))
+    tx.guard_rule("only the script's key can save a record", only_the_script)
+
     labels_are_read = records.all_changes(before.records, (_, _, now) => {
       now is not some(record) or record.span == read_label(record.label)
     })

@@ -14,6 +14,8 @@ fn is_allowed(before: State, user_id: Str, make_edit: fn(edit State)) -> Bool {
   broken_rule(before, user_id, make_edit) is none
 }
 
+const script = "key:1"
+
 fn add_follow(edit state: State, patron: Str, series: Str) {
   state.follows.put((series, patron), Follow { series: "Saga", last_read: 6 })
 }
@@ -44,10 +46,15 @@ test "a record is kept, and only a flagged one can change" {
   var before = State {}
   put_record(edit before, "flagged", "Saga", "?")
   catalog(edit before, "readable", "1", [2])
-  expect is_allowed(before, "script", state => put_record(edit state, "flagged", "Saga", "1"))
-  expect broken_rule(before, "script", state => put_record(edit state, "readable", "Saga", "?"))
+  expect is_allowed(before, script, state => put_record(edit state, "flagged", "Saga", "1"))
+  expect broken_rule(before, script, state => put_record(edit state, "readable", "Saga", "?"))
     == rule
-  expect broken_rule(before, "script", state => state.records.remove("flagged")) == rule
+  expect broken_rule(before, script, state => state.records.remove("flagged")) == rule
+}
+
+test "only the script's key can save a record" {
+  expect broken_rule(State {}, each("ann", ""), state => put_record(edit state, "b1", "Saga", "?"))
+    == "only the script's key can save a record"
 }
 
 test "a record's range is its label's" {
@@ -56,7 +63,7 @@ test "a record's range is its label's" {
     ("5", some(Span { first: 8, last: 8 })),
     ("4", none),
   )
-  expect "a record's range is its label's" == broken_rule(State {}, "script", state => {
+  expect "a record's range is its label's" == broken_rule(State {}, script, state => {
     state.records.put("b1", Record { series: "Saga", label, span })
     if span is not none { set_shelf(edit state, [8]) }
   })
@@ -64,13 +71,12 @@ test "a record's range is its label's" {
 
 test "a record's volumes are held" {
   rule = "a record's volumes are held"
-  expect is_allowed(State {}, "script", state => catalog(edit state, "b1", "1-3", [2, 4, 6]))
+  expect is_allowed(State {}, script, state => catalog(edit state, "b1", "1-3", [2, 4, 6]))
   for volumes in [[4, 6], [2, 6], [2, 4]] {
-    expect broken_rule(State {}, "script", state => catalog(edit state, "b1", "1-3", volumes))
-      == rule
+    expect broken_rule(State {}, script, state => catalog(edit state, "b1", "1-3", volumes)) == rule
   }
 
-  expect rule == broken_rule(State {}, "script", state => {
+  expect rule == broken_rule(State {}, script, state => {
     put_record(edit state, "b1", "Dune", "1")
     set_shelf(edit state, [2])
   })
@@ -78,16 +84,15 @@ test "a record's volumes are held" {
 
 test "a volume is shelved only with its record" {
   rule = "a volume is shelved only with its record"
-  expect broken_rule(State {}, "script", state => set_shelf(edit state, [2])) == rule
-  expect broken_rule(State {}, "script", state => catalog(edit state, "b1", "1?", [2])) == rule
-  expect broken_rule(State {}, "script", state => catalog(edit state, "b1", "1-2", [2, 3, 4]))
-    == rule
-  expect rule == broken_rule(State {}, "script", state => {
+  expect broken_rule(State {}, script, state => set_shelf(edit state, [2])) == rule
+  expect broken_rule(State {}, script, state => catalog(edit state, "b1", "1?", [2])) == rule
+  expect broken_rule(State {}, script, state => catalog(edit state, "b1", "1-2", [2, 3, 4])) == rule
+  expect rule == broken_rule(State {}, script, state => {
     catalog(edit state, "b1", "1", [2])
     state.shelves.put("dune", state.shelf("saga"))
   })
 
-  expect is_allowed(State {}, "script", state => {
+  expect is_allowed(State {}, script, state => {
     catalog(edit state, "b1", "1", [2])
     catalog(edit state, "b2", "2", [2, 4])
   })
@@ -97,9 +102,9 @@ test "a volume that's held stays held" {
   rule = "a volume that's held stays held"
   var before = State {}
   catalog(edit before, "b1", "1-2", [2, 4])
-  expect is_allowed(before, "script", state => catalog(edit state, "b2", "3", [2, 4, 6]))
-  expect broken_rule(before, "script", state => catalog(edit state, "b2", "3", [2, 6])) == rule
-  expect broken_rule(before, "script", state => state.shelves.remove("saga")) == rule
+  expect is_allowed(before, script, state => catalog(edit state, "b2", "3", [2, 4, 6]))
+  expect broken_rule(before, script, state => catalog(edit state, "b2", "3", [2, 6])) == rule
+  expect broken_rule(before, script, state => state.shelves.remove("saga")) == rule
 }
 
 // Catalogues the first volume of Saga that the library holds, and adds a notice of `told`.
@@ -111,13 +116,13 @@ fn shelve_and_tell(edit state: State, held: Int, patron: Str, told: Int) {
 test "a notice is added only as its patron's next volume arrives" {
   rule = "a notice is added only as its patron's next volume arrives"
   var before = library()
-  expect is_allowed(before, "script", state => shelve_and_tell(edit state, 8, "ann", 8))
-  expect broken_rule(before, "script", state => shelve_and_tell(edit state, 8, "bo", 8)) == rule
-  expect broken_rule(before, "script", state => shelve_and_tell(edit state, 10, "ann", 10)) == rule
-  expect broken_rule(before, "script", state => shelve_and_tell(edit state, 10, "ann", 8)) == rule
+  expect is_allowed(before, script, state => shelve_and_tell(edit state, 8, "ann", 8))
+  expect broken_rule(before, script, state => shelve_and_tell(edit state, 8, "bo", 8)) == rule
+  expect broken_rule(before, script, state => shelve_and_tell(edit state, 10, "ann", 10)) == rule
+  expect broken_rule(before, script, state => shelve_and_tell(edit state, 10, "ann", 8)) == rule
 
   catalog(edit before, "b0", "4", [8])
-  expect broken_rule(before, "script", state => shelve_and_tell(edit state, 8, "ann", 8)) == rule
+  expect broken_rule(before, script, state => shelve_and_tell(edit state, 8, "ann", 8)) == rule
 }
 
 test "a notice's record has its volume" {
@@ -125,7 +130,7 @@ test "a notice's record has its volume" {
   put_record(edit before, "earlier", "Saga", "3")
   put_record(edit before, "other series", "Dune", "4")
   record_id = each("earlier", "other series", "missing")
-  expect "a notice's record has its volume" == broken_rule(before, "script", state => {
+  expect "a notice's record has its volume" == broken_rule(before, script, state => {
     catalog(edit state, "b1", "4", [8])
     state.notices.put(anns_notice, Notice(record_id))
   })
@@ -163,7 +168,7 @@ test "only an unconfirmed notice can be put back" {
 }
 
 test "a notice starts in the queue, keeps its record, and is removed only by its patron" {
-  expect not is_allowed(library(), "script", state => {
+  expect not is_allowed(library(), script, state => {
     shelve_and_tell(edit state, 8, "ann", 8)
     edit_notice(edit state, notice => notice.delivery = :sent)
   })
