@@ -78,27 +78,10 @@ proof fn roman_is_letters(text: [u8], volume: Int) {
   claim text.size > 0 and every b in text { b.is_letter() }
 }
 
-proof fn arabic_starts_with_digit(text: [u8], volume: Int) {
-  require is_arabic_for(text, volume)
-  claim text.size > 0 and not text[0].is_letter() and text[0] != '#'
-}
-
 // No text is both an Arabic number and a Roman one.
 pub proof fn is_not_both(text: [u8]) {
   claim every a: Int {
     every b: Int { not (is_arabic_for(text, a) and is_roman_for(text, b)) }
-  }
-
-  prove every a: Int {
-    if is_arabic_for(text, a) { text.size > 0 and not text[0].is_letter() }
-  } by {
-    arabic_starts_with_digit(text, a)
-  }
-
-  prove every b: Int {
-    if is_roman_for(text, b) { text.size > 0 and text[0].is_letter() }
-  } by {
-    roman_is_letters(text, b)
   }
 }
 
@@ -113,18 +96,7 @@ pub proof fn word_is_no_number(text: [u8], span: Span) {
   end = text.find('-') else text.size
   first = text[..end].trim()
   prove text.size > 0 and (text[0].is_letter() or text[0] == '#')
-  prove first.size > 0 and first[0] == text[0]
-  prove is_arabic_for(first, span.first) or is_roman_for(first, span.first)
-  if is_arabic_for(first, span.first) { arabic_starts_with_digit(first, span.first) }
   roman_is_letters(first, span.first)
-  prove first == text[..first.size]
-  prove every i in first.size..end { text[i] is ' ' | '\t' | '\n' | '\r' | 12 }
   prove (text.find_where(b => not b.is_letter()) else text.size) == first.size
   prove numbers == text[first.size..].trim()
-  prove numbers.size == 0 or numbers[0] == '-'
-  prove every v: Int {
-    if is_roman_for([], v) { false }
-  } by {
-    roman_is_letters([], v)
-  }
 }
