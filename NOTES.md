@@ -25,7 +25,8 @@
 
 ## Other rules
 - A label is a number or a rising range, after an optional word: Vol., Volume, v., Book, Bk., Tome,
-  No. or #, or the plural of Vol., Volume, Book or Bk. A half is written ".5", "½" or " 1/2".
+  No. or #, or the plural of Vol., Volume, Book or Bk. A whole number may end in ".0". A half
+  is written ".5", "½" or " 1/2".
 - "Vol.5" is 5, but "#.5" and "Book.5" are flagged, since that stop may be a decimal point.
 - "Omnibus" needs a range. "Omnibus 2" is flagged, since it doesn't say which volumes it has.
 - Volumes go from 0 to 999.5. A larger number, such as a year, is flagged.
@@ -40,7 +41,8 @@
   gets 409, unless the record is flagged. Then it replaces that record, and counts as new.
 - A patron is waiting if their next unread volume isn't held. The sheet spells each series as one of
   its waiting patrons did.
-- A queued mail is canceled if, at its turn, its patron has read the volume, dropped the series or
-  left. One that the relay refuses, or that can't be sent for three days, is listed as failed.
+- A queued mail is canceled if, at its turn or while it's going to the relay, its patron has read
+  the volume, dropped the series or left. One that the relay refuses, or that can't be sent for
+  three days, is listed as failed. Neither is ever queued again.
 - Restoring a backup forgets what was sent since, so mail that was queued then can go again.
 - The script's keys belong to the library, and work until the admin revokes them.

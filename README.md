@@ -64,26 +64,46 @@ up to 200 as `limit`.
 
 ## What's proved and what's tested
 
-A *notice* is the saved decision to mail one patron about one volume. These are proved, taking the
-store library on trust:
-- A notice is added only in the change that first brings its volume to the library, and only for a
-  follower whose next unread volume that is. A held volume stays held. So a reprint or a later
-  volume adds no notice, and no patron has two for one volume.
-- Adding a readable record shelves just the volumes that its range covers, and the search for whom
-  to tell leaves out no follower who was waiting for one. A flagged record shelves nothing and adds
-  no notice.
-- No record is ever removed, and only a flagged one can change.
-- A notice that's marked as sent stays sent. The mailer puts one back in the queue only after the
-  mail library has said that the relay didn't take it.
-- Only a patron can change their own follows.
+A *notice* is the saved decision to mail one patron about one volume. The proofs take the store,
+job and mail libraries on trust. Those about stored rows cover every route and job, but not rows
+that were saved before a rule was added.
+
+These are proved:
+- **Labels.** A label is read just if it has one of the forms in NOTES.md, and then as the volumes
+  that it names. src/label_forms.stet spells the forms out. The proof starts once case, spaces,
+  dashes and a final stop have been evened out, which is only tested.
+- **Records.** A record is saved with the reading of its label, or flagged if there's none. It's
+  refused as a conflict only if it would change a readable one. No record is ever removed, and only
+  a flagged one can change.
+- **Shelves.** A readable record's volumes go on its series' shelf, and no volume goes there without
+  a record that covers it. A held volume stays held. A flagged record shelves nothing and adds no
+  notice.
+- **Who is told.** A notice is added only in the change that first brings its volume to the library,
+  and only for a follower whose next unread volume that is. So a reprint or a later volume adds no
+  notice, and no patron has two for one volume. Every such follower gets one, it names a record
+  that covers the volume, and the script's route adds a mail job for it in the same change. That the
+  job names the right notice, and then runs, is only tested.
+- **Never twice.** A try at a mail lets the relay have its last line only after changing the notice
+  from queued to unconfirmed, which it does just if the patron still follows the series and hasn't
+  read the volume. The notice goes back in the queue only if the mail library then tells that try
+  that the relay didn't take it. One that's sent, failed or canceled stays so.
+- **Follows.** Only a patron can change their own follows, and their list has no one else's. The
+  waiting sheet and the list of undelivered mail are for staff only. That a token is the caller's,
+  and that staff means librarians and the admin, is only tested.
 
 These are only tested:
-- Reading labels, and matching the names of series.
-- That each notice becomes one mail to the right address, and never two. This is tested through
-  simulated crashes, power cuts, full disks, outages, lost replies and simultaneous records.
-- Who may call each route and see each row, and what's in the lists and the sheet.
+- Matching the names of series, which the proofs about a series' shelf and followers rely on.
+- That each notice becomes one mail, with the right address and words, or else is canceled or listed
+  as undelivered. This is tested for several patrons and simultaneous records, through simulated
+  crashes, power cuts, full disks, outages and lost replies. It's also tested with a patron who
+  reads the volume, drops the series or leaves at each step of their mail.
+- What's in the sheet, and that a patron's list is complete. Both are compared with a plain model,
+  as is the mail. The lists of flagged records and undelivered mail are read to their last page.
+- Who may call the other routes, and that no reply tells another patron or the script what someone
+  follows.
 
-The limit of 1,000 follows is checked on every change.
+These are checked on every change, and not proved: that only the script's key saves a record, and
+the limit of 1,000 follows.
 
 A record's notices are all saved in one change, which the store allows about a second. With 20,000
 patrons waiting for the same volume, that took a third of a second, and a sheet of 80,000 rows took
