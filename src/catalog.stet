@@ -49,6 +49,9 @@ fn view(id: Str, record: Record) -> RecordView {
 
 fn post_record(script: SignedIn<Text>, request: Request, new: NewRecord) -> Response {
   database.write(request, script, (state, tx) => {
+    claim fails == accept failed _
+    claim accept called
+
     (record, is_new) = accept(edit state, edit tx, new)
     http.json_of(if is_new { 201 } else { 200 }, view(new.id, record))
   })

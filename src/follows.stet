@@ -33,6 +33,9 @@ FollowPage is Json { writes_null = true }
 
 fn list(caller: SignedIn<Text>, request: Request, paging: Paging) -> FollowPage {
   claim before page_of_follows(_, patron, _) { patron == caller.id }
+  claim if succeeds {
+    any page_of_follows returned page { page == result }
+  }
 
   database.read(request, state => page_of_follows(state, caller.id, paging))
 }
