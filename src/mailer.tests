@@ -121,7 +121,7 @@ fn change_mind(patron: TestClient, change: ChangeOfMind) -> Reply {
 
 test "a patron who changes their mind part way through a mail gets it only if it's too late" {
   set_time_limit(2m)
-  with_server_and_slow_link(() => {
+  with_server_and_slow_link(1s, () => {
     (ann, script, admin) = (sign_up("ann"), cataloguer(), log_in("admin"))
     _ = follow(ann, "Saga", "3")
     start([over_slow_link])
@@ -177,6 +177,18 @@ test "a mail that's put off while the disk is slow still goes, once" {
     wait(1h)
     expect subjects(since, "ann") == [volume_4]
     expect admin.get("/undelivered").int_at("notices.size") == 0
+  })
+}
+
+test "a relay that takes 12 seconds over each step still gets the mail" {
+  with_server_and_slow_link(12s, () => {
+    (ann, script) = (sign_up("ann"), cataloguer())
+    _ = follow(ann, "Saga", "3")
+    start([over_slow_link])
+    since = checkpoint()
+    _ = send_record(script, "b1", "Saga", "4")
+    wait(5m, jumps: 300)
+    expect subjects(since, "ann") == [volume_4]
   })
 }
 

@@ -20,18 +20,18 @@ fn usual_settings() -> List<Text> {
 
 pub fn with_server(scene: fn()) { scenarios.run(main.main, settings: usual_settings(), scene) }
 
-// After `start([over_slow_link])`, everything that the server sends to the relay takes a second.
-pub fn with_server_and_slow_link(scene: fn()) {
-  scenarios.run(main.main, settings: usual_settings(), beside: serve_slow_link, scene)
+// After `start([over_slow_link])`, everything that the server sends to the relay takes `delay`.
+pub fn with_server_and_slow_link(delay: Duration, scene: fn()) {
+  scenarios.run(main.main, settings: usual_settings(), beside: () => serve_slow_link(delay), scene)
 }
 
 pub const over_slow_link = "SMTP=127.0.0.1:2525"
 
-fn serve_slow_link() {
+fn serve_slow_link(delay: Duration) {
   listener = net.listen("127.0.0.1", 2525) catch e { panic("the link can't listen: {e}") }
   while listener.next_client() is :ok(server) {
     relay = net.connect("127.0.0.1", peer_port(1)) catch e { panic("the relay is down: {e}") }
-    _ = tasks.race(() => pass_on(relay, server, 0s), () => pass_on(server, relay, 1s))
+    _ = tasks.race(() => pass_on(relay, server, 0s), () => pass_on(server, relay, delay))
   }
 }
 
