@@ -1,7 +1,7 @@
 import json { Json }
 import server/scenarios {
-  Checkpoint, PeerResponse, Reply, TestClient, set_disk_fault, becomes_true, checkpoint, day, kill,
-  last_as_reply, power_loss, set_peer, start, wait,
+  Checkpoint, PeerResponse, Reply, TestClient, anonymous, set_disk_fault, becomes_true, checkpoint,
+  day, kill, last_as_reply, power_loss, set_peer, start, wait,
 }
 import ./scenes {
   cataloguer, follow, log_in, send_record, sign_up, over_slow_link, with_server_and_slow_link,
@@ -187,8 +187,26 @@ test "a relay that takes 12 seconds over each step still gets the mail" {
     start([over_slow_link])
     since = checkpoint()
     _ = send_record(script, "b1", "Saga", "4")
-    wait(5m, jumps: 300)
+    wait(5m)
     expect subjects(since, "ann") == [volume_4]
+  })
+}
+
+test "however slow the relay is, a notice gets through if a code for joining does" {
+  set_time_limit(2m)
+  with_server_and_slow_link(1s * each(0..=25), () => {
+    (ann, script) = (sign_up("ann"), cataloguer())
+    _ = follow(ann, "Saga", "3")
+    start([over_slow_link])
+    since = checkpoint()
+
+    // The link takes one connection at a time.
+    _ = anonymous().post("/join/code", `{"email":"bo@example.com"}`)
+    wait(4m)
+    can_join = not subjects(since, "bo").is_empty()
+    _ = send_record(script, "b1", "Saga", "4")
+    wait(4m)
+    expect subjects(since, "ann") == if can_join { [volume_4] } else { [] }
   })
 }
 
