@@ -16,7 +16,8 @@ pub fn add_routes(edit router: http.Router<Text>, postbox: Postbox) {
   from postbox
 
   router.background(() => {
-    Mailings {}.run(database, :one_peer, job => deliver(postbox, job), save_outcome)
+    options = jobs.Options { try_timeout: mail.try_timeout }
+    Mailings {}.run(database, :one_peer, job => deliver(postbox, job), save_outcome, options)
   })
 }
 
