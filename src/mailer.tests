@@ -93,6 +93,22 @@ test "mail outlasts an outage, unless it's no longer wanted" {
   })
 }
 
+test "a queued mail isn't sent once the patron needs an earlier volume first" {
+  with_server(() => {
+    (ann, script, admin) = (sign_up("ann"), cataloguer(), log_in("admin"))
+    _ = follow(ann, "Saga", "3")
+    set_peer("smtp", :down)
+    since = checkpoint()
+    _ = send_record(script, "b1", "Saga", "4")
+    expect follow(ann, "Saga", "1").text_at("next_unread") == "2"
+
+    set_peer("smtp", :ok)
+    wait(1h)
+    expect subjects(since, "ann") == []
+    expect admin.get("/undelivered").int_at("notices.size") == 0
+  })
+}
+
 test "a mail that the relay took without answering isn't sent again" {
   with_server(() => {
     script = cataloguer()
