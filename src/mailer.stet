@@ -128,6 +128,13 @@ fn mark_as_going(edit state: State, key: NoticeKey) -> Bool {
       and state.notices.row(key)?.delivery == :unconfirmed
   }
 
+  // Nobody is told of a volume while there's a whole or held one that they should read first.
+  claim if result and state.follows.row((key.1, key.0)) is some(follow) {
+    every skipped in follow.last_read + 1..key.2 {
+      skipped % 2 == 1 and state.shelves.row(key.1)?.volumes.has(skipped) != true
+    }
+  }
+
   if state.notices.get(key)?.delivery != :queued or not is_still_wanted(state, key) { return false }
   set_delivery(edit state, key, :unconfirmed)
   true

@@ -125,11 +125,12 @@ test "a mail that the relay took without answering isn't sent again" {
   })
 }
 
-type ChangeOfMind = reads | drops | leaves
+type ChangeOfMind = reads | goes_back | drops | leaves
 
 fn change_mind(patron: TestClient, change: ChangeOfMind) -> Reply {
   match change {
     :reads => follow(patron, "Saga", "4")
+    :goes_back => follow(patron, "Saga", "2")
     :drops => patron.delete("/follows?series=Saga")
     :leaves => patron.delete("/me")
   }
