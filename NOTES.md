@@ -41,8 +41,9 @@
   gets 409, unless the record is flagged. Then it replaces that record, and counts as new.
 - A patron is waiting if their next unread volume isn't held. The sheet spells each series as one of
   its waiting patrons did.
-- A queued mail is canceled if, at its turn or while it's going to the relay, its patron has read
-  the volume, dropped the series or left. One that the relay refuses, or that can't be sent for
+- A queued mail is canceled if, at its turn or while it's going to the relay, its volume is no
+  longer its patron's next. They may have moved their mark either way, dropped the series or left,
+  or a half-volume may have come before it. One that the relay refuses, or that can't be sent for
   three days, is listed as failed. Neither is ever queued again.
 - Restoring a backup forgets what was sent since, so mail that was queued then can go again.
 - The script's keys belong to the library, and work until the admin revokes them.

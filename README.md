@@ -84,9 +84,9 @@ These are proved:
   that covers the volume, and the script's route adds a mail job for it in the same change. That the
   job names the right notice, and then runs, is only tested.
 - **Never twice.** A try at a mail lets the relay have its last line only after changing the notice
-  from queued to unconfirmed, which it does just if the patron still follows the series and hasn't
-  read the volume. The notice goes back in the queue only if the mail library then tells that try
-  that the relay didn't take it. One that's sent, failed or canceled stays so.
+  from queued to unconfirmed, which it does just if the patron still follows the series and has
+  that volume to read next. The notice goes back in the queue only if the mail library then tells
+  that try that the relay didn't take it. One that's sent, failed or canceled stays so.
 - **Follows.** Only a patron can change their own follows, and their list has no one else's. The
   waiting sheet and the list of undelivered mail are for staff only. That a token is the caller's,
   and that staff means librarians and the admin, is only tested.
@@ -96,7 +96,7 @@ These are only tested:
 - That each notice becomes one mail, with the right address and words, or else is canceled or listed
   as undelivered. This is tested for several patrons and simultaneous records, through simulated
   crashes, power cuts, full disks, outages and lost replies. It's also tested with a patron who
-  reads the volume, drops the series or leaves at each step of their mail.
+  moves their mark, drops the series or leaves at each step of their mail.
 - What's in the sheet, and that a patron's list is complete. Both are compared with a plain model,
   as is the mail. The lists of flagged records and undelivered mail are read to their last page.
 - Who may call the other routes, and that no reply tells another patron or the script what someone

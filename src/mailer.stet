@@ -101,10 +101,11 @@ fn queued_notice(state: State, key: NoticeKey) -> (Record, Bool)? {
   (state.record_for(notice), is_still_wanted(state, key))
 }
 
-// A mail may wait for days, in which the patron can read the volume or drop the series.
+// A mail may wait for days, and its volume may not be the patron's next one by then.
 fn is_still_wanted(state: State, key: NoticeKey) -> Bool {
   (patron, series, volume) = key
-  state.follows.get((series, patron)) is some(follow) and follow.last_read < volume
+  follow = state.follows.get((series, patron)) else return false
+  state.shelf(series).next_unread(follow.last_read) == volume
 }
 
 // Returns whether the mail may be completed.
@@ -117,12 +118,12 @@ fn let_go(key: NoticeKey) -> Bool {
 }
 
 fn mark_as_going(edit state: State, key: NoticeKey) -> Bool {
-  // A mail is completed just if it's queued, and its patron still follows the series and hasn't
-  // read the volume.
+  // A mail is completed just if it's queued, and its patron still follows the series and has the
+  // volume to read next.
   claim result
     == ((old state).notices.row(key)?.delivery == :queued
       and state.follows.row((key.1, key.0)) is some(follow)
-      and follow.last_read < key.2)
+      and state.shelf(key.1).next_unread(follow.last_read) == key.2)
   claim if result {
     (old state).notices.row(key)?.delivery == :queued
       and state.notices.row(key)?.delivery == :unconfirmed

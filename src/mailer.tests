@@ -109,6 +109,21 @@ test "a queued mail isn't sent once the patron needs an earlier volume first" {
   })
 }
 
+test "a half-volume that arrives while the next whole one's mail waits is told of instead" {
+  with_server(() => {
+    script = cataloguer()
+    _ = follow(sign_up("ann"), "Saga", "3")
+    set_peer("smtp", :down)
+    since = checkpoint()
+    _ = send_record(script, "b1", "Saga", "4")
+    _ = send_record(script, "b2", "Saga", "3.5")
+
+    set_peer("smtp", :ok)
+    wait(1h)
+    expect subjects(since, "ann") == ["Now at the library: Saga, volume 3.5"]
+  })
+}
+
 test "a mail that the relay took without answering isn't sent again" {
   with_server(() => {
     script = cataloguer()
