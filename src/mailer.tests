@@ -58,6 +58,22 @@ test "following again, or joining again, doesn't bring a second mail" {
   })
 }
 
+test "a patron is told, once, however the catalogue's name for the series was typed" {
+  with_server(() => {
+    (ann, script) = (sign_up("ann"), cataloguer())
+    _ = follow(ann, "Man'yoshu", "3")
+
+    // Catalogues romanize Japanese with the first, and a pasted title often has the second's mark.
+    name = each("Man\u{2bc}yoshu", "Man'yoshu\u{200e}")
+    since = checkpoint()
+    _ = send_record(script, "b1", name, "4")
+    expect becomes_true(5s, () => subjects(since, "ann").size == 1)
+    _ = send_record(script, "b2", "Man'yoshu", "4")
+    wait(5s)
+    expect subjects(since, "ann").size == 1
+  })
+}
+
 test "a flagged record mails nobody until it's corrected" {
   with_server(() => {
     script = cataloguer()
