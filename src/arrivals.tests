@@ -4,7 +4,7 @@ import ./volumes { Span, volume_text }
 
 // Catalogues the labels in order, and returns the volumes that a patron at `last_read` is told of.
 fn told(last_read: Str, labels: [Str]) -> List<Text> {
-  var state = State {}, volumes = List<Text>()
+  var state = State(), volumes = List<Text>()
   mark = read_label(last_read) else panic("the test's label is unreadable")
   state.follows.put(("saga", "ann"), Follow { series: "Saga", last_read: mark.last })
   state.follows.put(("saga 2", "ann"), Follow { series: "Saga 2", last_read: mark.last })
@@ -50,7 +50,7 @@ fn is_in(books: [(Int, Int)], volume: Int) -> Bool {
 }
 
 test "notices match a plain model, and none is repeated" (steps: List<Step>) {
-  var state = State {}, books = List<(Int, Int)>(), marks = Map<Text, Int>()
+  var state = State(), books = List<(Int, Int)>(), marks = Map<Text, Int>()
   var all_told = Set<NoticeKey>()
   for at, step in steps {
     match step {

@@ -16,6 +16,7 @@ import ./catalog
 import ./follows
 import ./mailer
 import ./postbox { Postbox, postbox_from_settings, relay_from_settings }
+import ./refiling
 import ./reports
 import ./staff
 import ./state { database }
@@ -28,8 +29,12 @@ claim never uses catalog.accept except [catalog.post_record]
 claim never uses state.Notice.put_back except [mailer.requeue]
 claim never uses mailer.requeue except [mailer.deliver]
 
+// The rules on stored data cover every change but this one, which no route or job can make.
+claim never uses state.State.excuse_from_rules except [refiling.refile_series]
+
 fn add_routes(edit router: http.Router<Text>, postbox: Postbox) {
   from postbox
+  claim never uses refiling.refile_series
 
   accounts.add_routes(edit router, postbox)
   catalog.add_routes(edit router)
@@ -56,6 +61,7 @@ fn main() {
   http_config.validate(host)
   _ = postbox_from_settings()
   with saved_state.Store = database.open(store_options) {
+    refiling.refile_series()
     members.add_admin_from_env("ADMIN_EMAIL", "ADMIN_PASSWORD", database, role: staff.admin_role)
     cores.each(config.core_count(port), _ => {
       postbox = postbox_from_settings()

@@ -84,9 +84,14 @@ pub type State {
   pub follows: store.Table<(Text, Text), Follow, store.InMemory, FollowIndexes> = store.Table(),
 
   pub notices: store.Table<NoticeKey, Notice, store.InMemory, NoticeIndexes> = store.Table(),
+
+  // How many changes have been excused from the rules.
+  repairs: Int = 0,
 }
 
 pub State is store.Tables
+
+pub fn State.new() -> State { State {} }
 
 pub const database = saved_state.Database<State>.new()
 
@@ -96,10 +101,13 @@ pub fn State.record_for(self, notice: Notice) -> Record {
   @records.get(notice.record_id) else panic("a record is never removed")
 }
 
+// Lets this change break the rules. main.stet says who may call it.
+pub fn State.excuse_from_rules(edit self) { @repairs += 1 }
+
 // Deletes a removed member's rows. The library calls it as that member.
 pub fn State.remove_member(edit self, edit tx: Tx, _member_id: Str) {
   // A new table won't compile until it's listed here.
-  State { records: _, shelves: _, follows: _, notices: _ } = self
+  State { records: _, shelves: _, follows: _, notices: _, repairs: _ } = self
   for key in @follows.all_with_key(it => it.patron, tx.user_id).keys() { @follows.remove(key) }
   _ = @notices.remove_range(:under(tx.user_id))
 }
@@ -112,7 +120,8 @@ pub State is saved_state.Stored {
   // saved. A rule with a `proved require` is also proved of every change.
   fn rules(before: State, after: State, edit tx: Tx) {
     // A new table won't compile until it's listed here.
-    State { records, shelves, follows, notices } = after
+    State { records, shelves, follows, notices, repairs } = after
+    if repairs != before.repairs { return }
 
     records_stay = records.all_changes(before.records, (_, was, now) => {
       now is not none and (was?.span is none or was == now)
@@ -229,7 +238,7 @@ pub spec fn shelves_only_records(before: State, after: State) -> Bool {
   }
 }
 
-fn is_shelved(state: State, record: Record) -> Bool {
+pub fn is_shelved(state: State, record: Record) -> Bool {
   span = record.span else return true
   shelf = state.shelf(series_key(record.series))
   every volume in span.first..span.last + 1 { not span.covers(volume) or shelf.holds(volume) }

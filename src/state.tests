@@ -193,6 +193,17 @@ test "a patron follows at most 1,000 series" {
   }
 }
 
+test "a change that's excused from the rules doesn't excuse the next one" {
+  expect is_allowed(library(), "", state => {
+    state.follows.remove(("saga", "ann"))
+    state.excuse_from_rules()
+  })
+
+  var repaired = library()
+  repaired.excuse_from_rules()
+  expect not is_allowed(repaired, "", state => state.follows.remove(("saga", "ann")))
+}
+
 test "a removed patron's rows are deleted, and nobody else's are" {
   var state = library(), tx = saved_state.fake_tx("ann", Moment.epoch())
   add_follow(edit state, "bo", "saga")

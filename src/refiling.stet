@@ -1,0 +1,74 @@
+// Rows are kept under their `series_key`, and a release may make more names match. Its start then
+// moves the rows that are under an old key. Otherwise their patrons would never be told, and a
+// reprint would count as new.
+import server/rules
+import ./mailer { queue_mail }
+import ./series { series_key }
+import ./state { NoticeKey, State, database, is_shelved }
+
+// Call this before serving. It saves nothing unless a row has to move.
+pub fn refile_series() {
+  if misfiled(database.state()) == Misfiled {} { return }
+  database.change(rules.no_caller(), (state, tx) => {
+    found = misfiled(state)
+    for key in refile(edit state, found) { queue_mail(edit tx, key) }
+    state.excuse_from_rules()
+  })
+}
+
+// The keys of the rows whose series now has another key.
+data Misfiled {
+  records: List<Text> = [],
+  follows: List<(Text, Text)> = [],
+  notices: List<NoticeKey> = [],
+}
+
+fn misfiled(state: State) -> Misfiled {
+  var found = Misfiled {}
+  for row in state.records.all() {
+    if not is_shelved(state, row.value()) { found.records.push(row.key()) }
+  }
+
+  for row in state.follows.all() {
+    if series_key(row.value().series) != row.key().0 { found.follows.push(row.key()) }
+  }
+
+  for row in state.notices.all() {
+    series = series_key(state.record_for(row.value()).series)
+    if series != row.key().1 { found.notices.push(row.key()) }
+  }
+
+  found
+}
+
+// Returns the new keys of the queued notices that moved, since their jobs have the old ones.
+fn refile(edit state: State, found: Misfiled) -> List<NoticeKey> {
+  // The old shelf stays, though no name leads to it.
+  for (_, record) in state.records.get_all(found.records) {
+    series = series_key(record.series)
+    var shelf = state.shelf(series)
+    shelf.add(record.span else panic("a flagged record counts as shelved"))
+    state.shelves.put(series, shelf)
+  }
+
+  // A patron who followed two spellings keeps the further mark.
+  for (old_key, follow) in state.follows.get_all(found.follows) {
+    state.follows.remove(old_key)
+    key = (series_key(follow.series), old_key.1)
+    if state.follows.get(key) is some(other) and other.last_read >= follow.last_read { continue }
+    state.follows.put(key, follow)
+  }
+
+  // Of two notices about one volume, one that has left the queue is kept, so that no second mail
+  // goes.
+  var queued = List<NoticeKey>()
+  for (old_key, notice) in state.notices.get_all(found.notices) {
+    state.notices.remove(old_key)
+    key = (old_key.0, series_key(state.record_for(notice).series), old_key.2)
+    if state.notices.has(key) and notice.delivery is :queued { continue }
+    if notice.delivery is :queued { queued.push(key) }
+    state.notices.put(key, notice)
+  }
+
+  queued
+}

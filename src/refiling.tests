@@ -1,0 +1,83 @@
+import ./arrivals { add_record }
+import ./labels { Label, read_label }
+import ./series { SeriesName }
+import ./shelf { Shelf }
+import ./state { Delivery, Follow, Notice, Record }
+import ./volumes { Volume }
+
+// These save rows as a release would that took each spelling for a series of its own.
+fn old_record(edit state: State, id: Str, series: SeriesName, label: Label) {
+  span = read_label(label)
+  state.records.put(id, Record { series, label, span })
+  var shelf = state.shelf(series)
+  shelf.add(span else return)
+  state.shelves.put(series, shelf)
+}
+
+fn old_follow(edit state: State, patron: Str, series: SeriesName, last_read: Volume) {
+  state.follows.put((series, patron), Follow { series, last_read })
+}
+
+fn old_notice(edit state: State, series: SeriesName, delivery: Delivery) {
+  old_record(edit state, series, series, "4")
+  var notice = Notice(series)
+  notice.delivery = delivery
+  state.notices.put(("ann", series, 8), notice)
+}
+
+fn refile_all(edit state: State) -> List<NoticeKey> {
+  found = misfiled(state)
+  queued = refile(edit state, found)
+  expect misfiled(state) == Misfiled {}
+  queued
+}
+
+fn catalog(edit state: State, label: Label) -> List<NoticeKey> {
+  add_record(edit state, "new {label}", Record { series: "Saga", label, span: read_label(label) })
+}
+
+test "a refiled series has the volumes and the followers of all of its spellings" {
+  var state = State()
+  old_record(edit state, "b1", "SAGA", "1-2")
+  old_record(edit state, "b2", "saga", "3")
+  old_record(edit state, "b3", "Saga", "4?")
+  old_follow(edit state, "ann", "Saga", 6)
+  old_follow(edit state, "bo", "saga", 2)
+  old_follow(edit state, "bo", "dune", 2)
+  expect refile_all(edit state) == []
+
+  expect state.shelf("saga") == Shelf { volumes: Set.of([2, 4, 6]) }
+  expect state.follows.all().keys() == [("dune", "bo"), ("saga", "ann"), ("saga", "bo")]
+  expect catalog(edit state, "2") == []
+  expect catalog(edit state, "4") == [("ann", "saga", 8)]
+}
+
+test "a patron who followed several spellings keeps the furthest mark" {
+  var state = State()
+  furthest = each("SAGA", "Saga", "saga")
+  for name in ["SAGA", "Saga", "saga"] {
+    old_follow(edit state, "ann", name, if name == furthest { 6 } else { 2 })
+  }
+
+  _ = refile_all(edit state)
+  expect state.follows.all().to_list()
+    == [(("saga", "ann"), Follow { series: furthest, last_read: 6 })]
+}
+
+test "a volume's notices become one, which is mailed only if they were all still queued" {
+  var state = State()
+  (first, second, name) = (each(Delivery.all), each(Delivery.all), each("Saga", "saga"))
+  old_notice(edit state, "SAGA", first)
+  old_notice(edit state, name, second)
+  queued = refile_all(edit state)
+
+  key: NoticeKey = ("ann", "saga", 8)
+  is_due = first is :queued and second is :queued
+  expect state.notices.all().keys() == [key]
+  expect is_due == (state.notices.get(key)?.delivery == :queued)
+
+  // A notice that hasn't moved has its job already.
+  if is_due {
+    expect queued == List.filled(if name == "saga" { 0 } else { 1 }, key)
+  }
+}
