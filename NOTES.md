@@ -33,8 +33,11 @@
 - A Roman numeral needs its standard spelling, and one with L, C, D or M needs a word before it.
   "Vol. C" and "Vol. D" are flagged, as is a range with one Roman end and one Arabic.
 - Volume 0 can be catalogued, but is nobody's next volume.
-- Names of series match whatever their case, spacing or style of apostrophe. A patron may follow one
-  that the library doesn't hold. A name or a label has at most 200 characters, and an id 200 bytes.
+- Names of series match whatever their case, spacing, style of apostrophe or invisible characters.
+  A patron may follow one that the library doesn't hold. A name or a label has at most 200
+  characters, and an id 200 bytes.
+- If a release makes more names match, their series are joined when it starts, which sends no new
+  mail. A patron who followed several of them keeps the furthest mark.
 - A patron's mark is read as a label is, and a range marks its last volume. It may move back.
 - Moving a mark sends no mail, even if the next volume is already held. The reply says that it is.
 - A record that's sent again gets 200 and does nothing. Another series or label under the same id

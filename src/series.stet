@@ -9,10 +9,18 @@ fn is_name(text: Str) -> Bool {
 }
 
 // Two names are the same series if they differ only in case, in spacing, in the style of an
-// apostrophe, or in how an accent was typed.
+// apostrophe, in invisible characters, or in how an accent was typed. Stored rows are kept under
+// this key, and refiling.stet moves them if it changes.
 pub fn series_key(name: Str) -> Text {
-  words = unicode.split_where(name, c => c.is_space()).filter(word => not word.is_empty())
-  unicode.name_key(words.join(" ").replace("’", "'"))
+  visible = unicode.split_where(name, c => unicode.is_default_ignorable(c)).join("")
+  words = unicode.split_where(visible, c => c.is_space()).filter(word => not word.is_empty())
+
+  // Apostrophes come last, since folding the case or the accents can make one.
+  unicode.split_where(unicode.name_key(words.join(" ")), is_apostrophe).join("'")
+}
+
+fn is_apostrophe(c: Char) -> Bool {
+  c is '`' | '´' | 'ʹ' | 'ʻ' | 'ʼ' | '‘' | '’' | '‛' | '′' | '＇'
 }
 
 expect series_key("  ONE\u{a0} Piece ") == series_key("One Piece")
