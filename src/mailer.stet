@@ -56,6 +56,7 @@ fn deliver(postbox: Postbox, job: jobs.Job<Mailing>) -> Outcome? {
 
   // A try makes one mail, and it's sent just if the relay says that it took that.
   claim mail.try_send_smtp_if.calls.size <= 1
+  claim never uses network except [mail.try_send_smtp_if]
   claim if succeeds {
     (result == :sent) == any mail.try_send_smtp_if returned verdict { verdict is :done(_) }
   }
@@ -143,6 +144,8 @@ fn mark_as_going(edit state: State, key: NoticeKey) -> Bool {
 
 fn requeue(key: NoticeKey) {
   database.change(rules.no_caller(), (state, _) => {
+    claim state.notices.differs_only_at((old state).notices, key)
+
     _ = state.notices.update(key, notice => notice.put_back())
   })
 }
