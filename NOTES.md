@@ -11,6 +11,23 @@
   listed for librarians as unconfirmed.
 - **Can a record be withdrawn?** The spec has no way, so a volume that's held stays held. If a typo
   makes volume 3 into 13, the real 13 will count as a reprint.
+- **Should mail wait after a backup is restored?** A restore forgets what was sent since, so mail
+  that was queued then goes again, as does mail for records that the script sends again. That breaks
+  "never twice". The server could hold its mail after a restore until the admin lets it go.
+- **How do the books that the library already has get in?** A volume is held only once the script
+  has sent it, and sending it mails whoever waits for it. So send them all before patrons join, or
+  a reprint will count as new. A record could instead say that it's old stock.
+- **Who may join, and who removes a patron?** Anyone with an address can join, and only they can
+  leave. So someone with 150 addresses can follow enough long names that the whole sheet gets 507,
+  though one series' sheet still works. The admin could remove patrons, or joining could need a
+  library card.
+- **May the last admin leave?** They can, and the script's keys then go on working. A restart with
+  the same `ADMIN_EMAIL` doesn't bring them back, but one with another address makes a new admin.
+- **How loosely should names of series match?** Accents, other punctuation and a leading "The" all
+  count, so a patron who follows "Pokemon" isn't told about "Pokémon". Looser matching could join
+  two different series, and then one's volumes would count as the other's reprints.
+- **Should "Book CD" be flagged?** It's read as volume 400. Large Roman numerals could be flagged
+  instead. And a label of over 200 characters is refused, where it could be cut and flagged.
 
 ## Rules that always hold
 1. My library's labels become an exact range of half-volumes. One that can't be read is kept and
@@ -41,12 +58,12 @@
 - A patron's mark is read as a label is, and a range marks its last volume. It may move back.
 - Moving a mark sends no mail, even if the next volume is already held. The reply says that it is.
 - A record that's sent again gets 200 and does nothing. Another series or label under the same id
-  gets 409, unless the record is flagged. Then it replaces that record, and counts as new.
+  gets 409, even if just its spelling differs. But if the record is flagged, it's replaced, and
+  counts as new.
 - A patron is waiting if their next unread volume isn't held. The sheet spells each series as one of
   its waiting patrons did.
 - A queued mail is canceled if, at its turn or while it's going to the relay, its volume is no
   longer its patron's next. They may have moved their mark either way, dropped the series or left,
   or a half-volume may have come before it. One that the relay refuses, or that can't be sent for
   three days, is listed as failed. Neither is ever queued again.
-- Restoring a backup forgets what was sent since, so mail that was queued then can go again.
 - The script's keys belong to the library, and work until the admin revokes them.

@@ -65,8 +65,9 @@ up to 200 as `limit`.
 ## What's proved and what's tested
 
 A *notice* is the saved decision to mail one patron about one volume. The proofs take the store,
-job and mail libraries on trust. Those about stored rows cover every route and job, but not rows
-that were saved before a rule was added.
+job and mail libraries on trust. Those about stored rows cover every route and job. They don't cover
+rows that were saved before a rule was added, or the change at startup that joins series whose names
+have come to match.
 
 These are proved:
 - **Labels.** A label is read just if it has one of the forms in NOTES.md, and then as the volumes
@@ -92,7 +93,8 @@ These are proved:
   and that staff means librarians and the admin, is only tested.
 
 These are only tested:
-- Matching the names of series, which the proofs about a series' shelf and followers rely on.
+- Matching the names of series, which the proofs about a series' shelf and followers rely on. It's
+  tried on every character. Joining series at startup is tested on the tables, without a server.
 - That each notice becomes one mail, with the right address and words, or else is canceled or listed
   as undelivered. This is tested for several patrons and simultaneous records, through simulated
   crashes, power cuts, full disks, outages and lost replies. It's also tested with a patron who
@@ -105,6 +107,7 @@ These are only tested:
 These are checked on every change, and not proved: that only the script's key saves a record, and
 the limit of 1,000 follows.
 
-A record's notices are all saved in one change, which the store allows about a second. With 20,000
-patrons waiting for the same volume, that took a third of a second, and a sheet of 80,000 rows took
-a tenth.
+A record's notices are all saved in one change, which the store allows about a second. With 50,000
+patrons waiting for the same volume, that took 0.5 to 0.7 s, as it did with 20,000 and the longest
+name. At about 100,000, the record is refused with 422, and nobody is told. The sheet is made in
+memory: a million ordinary rows took under two seconds, but 150,000 of the longest got 507.
