@@ -3,7 +3,7 @@
 An HTTP service that mails library patrons when the next volume of a series they follow is
 catalogued. It reads labels such as "Vol. 3", "Book III", "7.5" and "Omnibus 4–6", and stays quiet
 about reprints and volumes that arrive out of order. Librarians can download who is waiting for
-what. NOTES.md has the open questions and the finer rules.
+what. NOTES.md has the finer rules.
 
 ## Running it
 
@@ -39,6 +39,13 @@ The sheet shows that she's waiting for volume 4, and this record has her mailed 
     curl 127.0.0.1:8080/waiting.csv -H 'Authorization: Bearer ADMIN_TOKEN'
     curl 127.0.0.1:8080/records -H 'Authorization: Bearer SCRIPT_KEY' \
       --json '{"id": "b1001", "series": "Saga", "label": "Omnibus 4–6"}'
+
+Send the records of the books that the library already has before patrons join. Otherwise that old
+stock, or a reprint of it, counts as new and is mailed about.
+
+If the last admin has left, start the server with a new `ADMIN_EMAIL` and `ADMIN_PASSWORD`. The
+address can't be a member's, or one that `ADMIN_EMAIL` has had before. The script's keys go on
+working meanwhile.
 
 ## Routes
 

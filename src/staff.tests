@@ -1,5 +1,5 @@
-import server/scenarios
-import ./scenes { appoint, log_in, new_key, sign_up, with_server }
+import server/scenarios { start }
+import ./scenes { appoint, cataloguer, log_in, new_key, send_record, sign_up, with_server }
 
 with scenarios
 
@@ -29,5 +29,16 @@ test "only the admin makes, lists and revokes keys" {
     expect lee.delete("/keys/{created.text_at("id")}").status() == 403
     expect admin.delete("/keys/{created.text_at("id")}").status() == 204
     expect admin.get("/keys").int_at("keys.size") == 0
+  })
+}
+
+test "once the last admin has left, a start with a new address makes another" {
+  with_server(() => {
+    script = cataloguer()
+    expect log_in("admin").delete("/me").status() == 204
+    expect send_record(script, "b1", "Saga", "1").status() == 201
+
+    start(["ADMIN_EMAIL=max@example.com", "ADMIN_PASSWORD=max password"])
+    expect log_in("max").get("/keys").int_at("keys.size") == 1
   })
 }
