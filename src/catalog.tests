@@ -31,6 +31,20 @@ test "an unreadable label is kept and flagged until it's corrected" {
   })
 }
 
+test "a Roman numeral above XCIX is flagged, and an Arabic number isn't" {
+  with_server(() => {
+    (script, admin) = (cataloguer(), log_in("admin"))
+    for label in ["Book CD", "Vol. CI", "Vols. XCIX-CI"] {
+      reply = send_record(script, label, "Saga", label)
+      expect reply.status() == 201 and reply.json_at("is_flagged") == "true"
+    }
+
+    expect send_record(script, "b1", "Saga", "Vol. XCIX").text_at("volumes") == "99"
+    expect send_record(script, "b2", "Saga", "Vol. 400").text_at("volumes") == "400"
+    expect admin.get("/records/flagged").int_at("records.size") == 3
+  })
+}
+
 test "a record can be sent again, but not changed once it has been read" {
   with_server(() => {
     script = cataloguer()

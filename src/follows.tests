@@ -19,7 +19,7 @@ test "an omnibus marks its last volume, and an unreadable mark changes nothing" 
   with_server(() => {
     ann = sign_up("ann")
     expect follow(ann, "Saga", "Omnibus 4–6").text_at("last_read") == "6"
-    expect follow(ann, "Saga", "the blue one").status() == 400
+    expect follow(ann, "Saga", each("the blue one", "Book CD")).status() == 400
     expect ann.get("/follows").text_at("follows.0.last_read") == "6"
   })
 }
