@@ -92,9 +92,9 @@ fn spelled(number: Int) -> Text {
     + ["", "I", "II", "III", "IV", "V", "VI", "VII", "VIII", "IX"][number % 10]
 }
 
-test "every Roman numeral is read, apart from the letters C and D" {
+test "every Roman numeral up to XCIX is read, and no larger one" {
   for number in 1..1_000 {
-    expected = if number is 100 | 500 { "unreadable" } else { "{number}" }
+    expected = if number > 99 { "unreadable" } else { "{number}" }
     expect reads_as("Book {spelled(number)}") == expected
   }
 }
@@ -115,7 +115,7 @@ const abbreviations: List<Text> = ["vol", "vols", "v", "bk", "bks", "no"]
 const whole_words: List<Text> = ["volume", "volumes", "book", "books", "tome", "#"]
 
 const plain_numerals: Map<Text, Int> =
-  Map.of_pairs(List.filled_by(999, i => (spelled(i + 1).lower_ascii(), 2 * (i + 1))))
+  Map.of_pairs(List.filled_by(99, i => (spelled(i + 1).lower_ascii(), 2 * (i + 1))))
 
 fn plain_text(label: Str) -> Text {
   var text = ""
@@ -142,7 +142,6 @@ fn plain_arabic(text: Str) -> Int? {
 }
 
 fn plain_roman(text: Str, follows_word: Bool) -> Int? {
-  if text is "c" | "d" { return none }
   if not follows_word and not text.bytes.all(b => b is 'i' | 'v' | 'x') { return none }
   try plain_numerals.get(text)
 }

@@ -38,17 +38,16 @@ fn roman_text(number: Int) -> Text {
   text
 }
 
-// The table has the standard spelling of each number from 1 to 999 but 100 and 500, and no other.
+// The table has the standard spelling of each number from 1 to 99, and no other.
 pub proof fn table_is_standard() { claim is_table_standard }
 
 // The build works this out, since a proof can't run the loops that make the table.
-const is_table_standard: Bool = roman_numerals.size == 997 and every number in 1..1_000 {
-  number is 100 | 500 or roman_numerals.get(spelled(number)) == number
+const is_table_standard: Bool = roman_numerals.size == 99 and every number in 1..100 {
+  roman_numerals.get(spelled(number)) == number
 }
 
 // This spells a numeral a decimal place at a time, which isn't how the table is made.
 fn spelled(number: Int) -> Text {
-  ["", "c", "cc", "ccc", "cd", "d", "dc", "dcc", "dccc", "cm"][number / 100]
-    + ["", "x", "xx", "xxx", "xl", "l", "lx", "lxx", "lxxx", "xc"][number / 10 % 10]
+  ["", "x", "xx", "xxx", "xl", "l", "lx", "lxx", "lxxx", "xc"][number / 10]
     + ["", "i", "ii", "iii", "iv", "v", "vi", "vii", "viii", "ix"][number % 10]
 }
