@@ -21,8 +21,9 @@ None.
 - "Vol.5" is 5, but "#.5" and "Book.5" are flagged, since that stop may be a decimal point.
 - "Omnibus" needs a range. "Omnibus 2" is flagged, since it doesn't say which volumes it has.
 - Volumes go from 0 to 999.5. A larger number, such as a year, is flagged.
-- A Roman numeral needs its standard spelling, and one with L, C, D or M needs a word before it.
-  "Vol. C" and "Vol. D" are flagged, as is a range with one Roman end and one Arabic.
+- Roman numerals go up to XCIX (99), so "Book CD" is flagged. One needs its standard spelling, and a
+  word before it if it has L or C. A range with one Roman end and one Arabic is flagged.
+- A record keeps the reading that it was saved with, even if its label would now be flagged.
 - Volume 0 can be catalogued, but is nobody's next volume.
 - After 7 comes 8, unless the library holds a 7.5 or the new record is one. So a patron at 7 who has
   7.5 still to read isn't mailed about 8. Their list shows that 8 is held once they mark 7.5.

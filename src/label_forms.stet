@@ -13,9 +13,9 @@ pub spec fn is_label_for(text: [u8], span: Span) -> Bool {
   }
 }
 
-// A label is numbers after an optional word, which a Roman numeral with L, C, D or M needs.
+// A label is numbers after an optional word, which a Roman numeral with L or C needs.
 pub spec fn names_volumes(text: [u8], span: Span) -> Bool {
-  (names_numbers(text, span) and every b in text { b is not 'l' | 'c' | 'd' | 'm' })
+  (names_numbers(text, span) and every b in text { b is not 'l' | 'c' })
     or (after_word(text) is some(numbers) and names_numbers(numbers, span))
 }
 

@@ -51,8 +51,8 @@ fn read_volumes(text: Str) -> Span? {
   }
 
   // Numbers alone are tried first, so that "VI" is 6 and not "v. I". Without a word before them,
-  // "CD", "DC" and "XL" needn't be numbers at all.
-  if not text.bytes.any(b => b is 'l' | 'c' | 'd' | 'm') and read_span(text) is some(span) {
+  // "XL" and "XC" needn't be numbers at all.
+  if not text.bytes.any(b => b is 'l' | 'c') and read_span(text) is some(span) {
     proof word_is_no_number(text, span)
     return span
   }

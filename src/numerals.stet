@@ -1,14 +1,12 @@
 // The Roman numerals that a label may use, in lower case.
-import ./volumes { max_number }
+
+// A larger numeral is likelier to be letters, as in "Book CD".
+const max_numeral = 99
 
 pub type Numeral = Text where it.size > 0 and it.bytes.all(b => b.is_letter())
-pub type Number = Int where 1 <= it <= max_number
+pub type Number = Int where 1 <= it <= max_numeral
 
 const roman_digits: List<(Text, Int)> = [
-  ("cm", 900),
-  ("d", 500),
-  ("cd", 400),
-  ("c", 100),
   ("xc", 90),
   ("l", 50),
   ("xl", 40),
@@ -19,12 +17,9 @@ const roman_digits: List<(Text, Int)> = [
   ("i", 1),
 ]
 
-// Only the standard spellings are numerals, so "IIII" and "IIX" aren't. Nor are "C" and "D" alone,
-// which are likelier to follow volumes A and B.
-pub const roman_numerals: Map<Numeral, Number> = Map.of_pairs(
-  List.filled_by<(Numeral, Number)>(max_number, i => (roman_text(i + 1), i + 1))
-    .filter(((text, _)) => text != "c" and text != "d")
-)
+// Only the standard spellings are numerals, so "IIII" and "IIX" aren't.
+pub const roman_numerals: Map<Numeral, Number> =
+  Map.of_pairs(List.filled_by<(Numeral, Number)>(max_numeral, i => (roman_text(i + 1), i + 1)))
 
 fn roman_text(number: Int) -> Text {
   var text = "", left = number
@@ -42,9 +37,8 @@ fn roman_text(number: Int) -> Text {
 pub proof fn table_is_standard() { claim is_table_standard }
 
 // The build works this out, since a proof can't run the loops that make the table.
-const is_table_standard: Bool = roman_numerals.size == 99 and every number in 1..100 {
-  roman_numerals.get(spelled(number)) == number
-}
+const is_table_standard: Bool = roman_numerals.size == 99
+  and every number in 1..100 { roman_numerals.get(spelled(number)) == number }
 
 // This spells a numeral a decimal place at a time, which isn't how the table is made.
 fn spelled(number: Int) -> Text {
