@@ -101,7 +101,8 @@ These are proved:
 
 These are only tested:
 - Matching the names of series, which the proofs about a series' shelf and followers rely on. It's
-  tried on every character. Joining series at startup is tested on the tables, without a server.
+  tried on every character. Joining series at startup is tested on the tables, and by starting the
+  server on an earlier release's rows.
 - That each notice becomes one mail, with the right address and words, or else is canceled or listed
   as undelivered. This is tested for several patrons and simultaneous records, through simulated
   crashes, power cuts, full disks, outages and lost replies. It's also tested with a patron who

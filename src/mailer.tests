@@ -1,18 +1,14 @@
 import json { Json }
 import server/scenarios {
-  Checkpoint, PeerResponse, Reply, TestClient, anonymous, set_disk_fault, becomes_true, checkpoint,
-  day, kill, last_as_reply, power_loss, set_peer, start, wait,
+  PeerResponse, Reply, TestClient, anonymous, set_disk_fault, becomes_true, checkpoint, day, kill,
+  last_as_reply, power_loss, set_peer, start, wait,
 }
 import ./scenes {
-  cataloguer, follow, log_in, send_record, sign_up, over_slow_link, with_server_and_slow_link,
-  with_server,
+  cataloguer, follow, log_in, send_record, sign_up, subjects, over_slow_link,
+  with_server_and_slow_link, with_server,
 }
 
 with scenarios
-
-fn subjects(since: Checkpoint, name: Str) -> List<Text> {
-  since.outgoing_calls("MAIL {name}@example.com").map(call => call.header("subject"))
-}
 
 const volume_4 = "Now at the library: Saga, volume 4"
 

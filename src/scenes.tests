@@ -4,7 +4,7 @@ import json
 import net
 import tasks
 import server/scenarios {
-  Reply, TestClient, anonymous, as_user, becomes_true, checkpoint, last_as_reply,
+  Checkpoint, Reply, TestClient, anonymous, as_user, becomes_true, checkpoint, last_as_reply,
   mail_relay_address, peer_port,
 }
 import ./main
@@ -41,6 +41,10 @@ fn pass_on(from: net.Conn, to: net.Conn, delay: Duration) {
     _ = tasks.sleep(delay)
     to.add(bytes) catch _ { return }
   }
+}
+
+pub fn subjects(since: Checkpoint, name: Str) -> List<Text> {
+  since.outgoing_calls("MAIL {name}@example.com").map(call => call.header("subject"))
 }
 
 // Asks for a code at `path`, and returns the one that's mailed.
