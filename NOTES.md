@@ -13,6 +13,7 @@ None.
 5. When the volume that I'm waiting for arrives, I'm told.
 6. Only I can change what I follow, and only librarians and I can see it.
 7. Only the cataloguing script's key can add a record.
+8. No change loses a record or a held volume, not even the one at startup.
 
 ## Other rules
 - A label is a number or a rising range, after an optional word: Vol., Volume, v., Book, Bk., Tome,

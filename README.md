@@ -73,8 +73,8 @@ up to 200 as `limit`.
 
 A *notice* is the saved decision to mail one patron about one volume. The proofs take the store,
 job and mail libraries on trust. Those about stored rows cover every route and job. They don't cover
-rows that were saved before a rule was added, or the change at startup that joins series whose names
-have come to match.
+rows that were saved before a rule was added. Of the change at startup that joins series whose names
+have come to match, it's proved that it changes no record and takes no volume off a shelf.
 
 These are proved:
 - **Labels.** A label is read just if it has one of the forms in NOTES.md, and then as the volumes
@@ -113,7 +113,8 @@ These are only tested:
   follows.
 
 These are checked on every change, and not proved: that only the script's key saves a record, and
-the limit of 1,000 follows.
+the limit of 1,000 follows. The join at startup is checked to shelve only what records cover, to do
+no more than move follows and notices, and to queue no mail that has left the queue.
 
 A record's notices are all saved in one change, which the store allows about a second. With 50,000
 patrons waiting for the same volume, that took 0.5 to 0.7 s, as it did with 20,000 and the longest

@@ -29,8 +29,8 @@ claim never uses catalog.accept except [catalog.post_record]
 claim never uses state.Notice.put_back except [mailer.requeue]
 claim never uses mailer.requeue except [mailer.deliver]
 
-// The rules on stored data cover every change but this one, which no route or job can make.
-claim never uses state.State.excuse_from_rules except [refiling.refile_series]
+// Only the change at startup may move rows between series, and no route or job can make it.
+claim never uses state.State.mark_as_join except [refiling.refile_series]
 
 fn add_routes(edit router: http.Router<Text>, postbox: Postbox) {
   from postbox

@@ -12,7 +12,7 @@ pub fn refile_series() {
   database.change(rules.no_caller(), (state, tx) => {
     found = misfiled(state)
     for key in refile(edit state, found) { queue_mail(edit tx, key) }
-    state.excuse_from_rules()
+    state.mark_as_join()
   })
 }
 

@@ -1,3 +1,4 @@
+import server/saved_state
 import ./arrivals { add_record }
 import ./labels { Label, read_label }
 import ./series { SeriesName }
@@ -25,10 +26,16 @@ fn old_notice(edit state: State, series: SeriesName, delivery: Delivery) {
   state.notices.put(("ann", series, 8), notice)
 }
 
+// A join that broke a rule would keep the server from starting.
 fn refile_all(edit state: State) -> List<NoticeKey> {
-  found = misfiled(state)
-  queued = refile(edit state, found)
+  before = copy state
+  queued = refile(edit state, misfiled(before))
+  state.mark_as_join()
   expect misfiled(state) == Misfiled {}
+
+  var tx = saved_state.fake_tx("", Moment.epoch())
+  saved_state.run_rules(before, state, edit tx)
+  expect tx.broken_rule is none
   queued
 }
 
@@ -80,4 +87,25 @@ test "a volume's notices become one, which is mailed only if they were all still
   if is_due {
     expect queued == List.filled(if name == "saga" { 0 } else { 1 }, key)
   }
+}
+
+const spellings: List<SeriesName> = ["saga", "Saga", "SAGA", "dune", "Dune"]
+
+type Spelling = Int where 0 <= it < 5
+type Mark = Int where 0 <= it <= 3
+type OldRow = record(Spelling, Mark) | follow(Spelling, Bool, Mark) | notice(Spelling, Delivery)
+
+test "the rules allow the join of any old rows" (rows: List<OldRow>) {
+  var state = State()
+  for at, row in rows {
+    match row {
+      :record(name, last) => old_record(edit state, "b{at}", spellings[name], "1-{last}")
+      :follow(name, is_ann, mark) => {
+        old_follow(edit state, if is_ann { "ann" } else { "bo" }, spellings[name], mark)
+      }
+      :notice(name, delivery) => old_notice(edit state, spellings[name], delivery)
+    }
+  }
+
+  _ = refile_all(edit state)
 }

@@ -2,6 +2,7 @@
 import json { Json }
 import server/saved_state { Tx }
 import server/store
+import ./join_rules { guard_join }
 import ./labels { Label, read_label }
 import ./series { SeriesName, series_key }
 import ./shelf { Shelf }
@@ -85,7 +86,7 @@ pub type State {
 
   pub notices: store.Table<NoticeKey, Notice, store.InMemory, NoticeIndexes> = store.Table(),
 
-  // How many changes have been excused from the rules.
+  // How many changes have joined series.
   repairs: Int = 0,
 }
 
@@ -101,8 +102,8 @@ pub fn State.record_for(self, notice: Notice) -> Record {
   @records.get(notice.record_id) else panic("a record is never removed")
 }
 
-// Lets this change break the rules. main.stet says who may call it.
-pub fn State.excuse_from_rules(edit self) { @repairs += 1 }
+// Tells the rules that this change joins series. main.stet says who may call it.
+pub fn State.mark_as_join(edit self) { @repairs += 1 }
 
 // Deletes a removed member's rows. The library calls it as that member.
 pub fn State.remove_member(edit self, edit tx: Tx, _member_id: Str) {
@@ -121,7 +122,6 @@ pub State is saved_state.Stored {
   fn rules(before: State, after: State, edit tx: Tx) {
     // A new table won't compile until it's listed here.
     State { records, shelves, follows, notices, repairs } = after
-    if repairs != before.repairs { return }
 
     records_stay = records.all_changes(before.records, (_, was, now) => {
       now is not none and (was?.span is none or was == now)
@@ -143,13 +143,30 @@ pub State is saved_state.Stored {
     kept_labels_are_read = tx.keeps_rule("a record's range is its label's", labels_are_read)
     proved require kept_labels_are_read
 
-    // With the next rule, this makes each shelf just what its series' records cover.
+    // With `only_recorded`, this makes each shelf just what its series' records cover.
     records_are_shelved = records.all_changes(before.records, (_, _, now) => {
       now is not some(record) or is_shelved(after, record)
     })
 
     kept_records_are_shelved = tx.keeps_rule("a record's volumes are held", records_are_shelved)
     proved require kept_records_are_shelved
+
+    // A volume that left the shelf could arrive again, and its reprint would count as new.
+    volumes_stay = shelves.all_changes(before.shelves, (series, _, _) => {
+      after.shelf(series).volumes.has_all(before.shelf(series).volumes)
+    })
+
+    kept_volumes_stay = tx.keeps_rule("a volume that's held stays held", volumes_stay)
+    proved require kept_volumes_stay
+
+    // A join moves other people's rows, and shelves volumes whose records came earlier. So it has
+    // rules of its own in place of the rest.
+    if repairs != before.repairs {
+      records_are_untouched = records.all_changes(before.records, (_, _, _) => false)
+      kept_records_are_untouched = tx.keeps_rule("a join changes no record", records_are_untouched)
+      proved require kept_records_are_untouched
+      return guard_join(before, after, edit tx)
+    }
 
     only_recorded = shelves.all_changes(before.shelves, (series, _, _) => {
       earlier = before.shelf(series)
@@ -163,14 +180,6 @@ pub State is saved_state.Stored {
     if not tx.skips_proof {
       proved require shelves_only_records(before, after)
     }
-
-    // A volume that left the shelf could arrive again, and its reprint would count as new.
-    volumes_stay = shelves.all_changes(before.shelves, (series, _, _) => {
-      after.shelf(series).volumes.has_all(before.shelf(series).volumes)
-    })
-
-    kept_volumes_stay = tx.keeps_rule("a volume that's held stays held", volumes_stay)
-    proved require kept_volumes_stay
 
     only_arrivals = notices.all_changes(before.notices, (key, was, _) => {
       was is not none or is_arrival(before, after, key)

@@ -1,0 +1,56 @@
+// What the change in refiling.stet has to keep to, in place of the rules that joining series can't
+// follow. These can afford to read every row, since that change is rare.
+import server/saved_state { Tx }
+import ./series { series_key }
+import ./shelf { Shelf }
+import ./state { NoticeKey, State }
+
+pub fn guard_join(before: State, after: State, edit tx: Tx) {
+  tx.guard_rule("a join shelves only what records cover", shelves_only_recorded(before, after))
+  tx.guard_rule("a join only moves follows, and keeps the furthest", follows_move(before, after))
+  tx.guard_rule("a join only moves notices, and queues none again", notices_move(before, after))
+}
+
+fn shelves_only_recorded(before: State, after: State) -> Bool {
+  var recorded = Map<Text, Shelf>()
+  for row in after.records.all() {
+    record = row.value()
+    recorded.get_or_insert(series_key(record.series), Shelf {}).add(record.span else continue)
+  }
+
+  after.shelves.all_changes(before.shelves, (series, _, _) => {
+    earlier = before.shelf(series)
+    after.shelf(series).volumes.all(volume => {
+      earlier.holds(volume) or recorded.get(series)?.holds(volume) == true
+    })
+  })
+}
+
+// Of the follows that now share a key, one with the furthest mark is under it. There are no others.
+fn follows_move(before: State, after: State) -> Bool {
+  var accounted_for = Set<(Text, Text)>()
+  for row in before.follows.all() {
+    follow = row.value()
+    key = (series_key(follow.series), row.key().1)
+    kept = after.follows.get(key) else return false
+    if kept.last_read < follow.last_read { return false }
+    if kept == follow { accounted_for.add(key) }
+  }
+
+  accounted_for.size == after.follows.size()
+}
+
+// Of the notices that now share a key, one is under it, which is queued only if they all were.
+// There are no others.
+fn notices_move(before: State, after: State) -> Bool {
+  var accounted_for = Set<NoticeKey>()
+  for row in before.notices.all() {
+    ((patron, _, volume), notice) = (row.key(), row.value())
+    key = (patron, series_key(before.record_for(notice).series), volume)
+    kept = after.notices.get(key) else return false
+    if kept.delivery is :queued and notice.delivery is not :queued { return false }
+    if kept == notice { accounted_for.add(key) }
+  }
+
+  accounted_for.size == after.notices.size()
+}
