@@ -11,7 +11,8 @@ None.
 3. A reprint of a volume that the library already holds sends me nothing.
 4. I'm never mailed twice about the same volume of the same series.
 5. When the volume that I'm waiting for arrives, I'm told.
-6. Only I can change what I follow, and only librarians and I can see it.
+6. Only I can change what I follow, unless the admin removes my account. Only librarians and I can
+   see it.
 7. Only the cataloguing script's key can add a record.
 8. No change loses a record or a held volume, not even the one at startup.
 
@@ -51,6 +52,7 @@ None.
   three days, is listed as failed. Neither is ever queued again.
 - A lost mail is better than a second copy. If the server or the connection dies just as the relay
   takes a mail, that mail isn't sent again, and is listed for librarians as unconfirmed.
-- Anyone with an address may join.
+- Anyone with an address may join, even one whom the admin has removed. The admin can remove a
+  librarian as well as a patron.
 - The last admin may leave. README.md says how to get a new one.
 - The script's keys belong to the library, and work until the admin revokes them.

@@ -64,6 +64,7 @@ working meanwhile.
 | | `GET /records/flagged` | Lists the records whose labels couldn't be read |
 | | `GET /undelivered` | Lists the mail that's queued, failed or unconfirmed |
 | Admin | `PUT /librarians` {email, is_librarian} | Appoints or dismisses someone who has joined |
+| | `DELETE /patrons?email=` | Deletes an account and its rows, unless it's an admin's. Write a + as %2B |
 | | `POST /keys` {label, password}, `GET /keys`, `DELETE /keys/:id` | Manages the script's keys |
 
 The lists of follows, flagged records and mail come in pages. Pass a page's `next` as `?from=`, and
@@ -106,7 +107,7 @@ These are only tested:
 - That each notice becomes one mail, with the right address and words, or else is canceled or listed
   as undelivered. This is tested for several patrons and simultaneous records, through simulated
   crashes, power cuts, full disks, outages and lost replies. It's also tested with a patron who
-  moves their mark, drops the series or leaves at each step of their mail.
+  moves their mark, drops the series, leaves or is removed at each step of their mail.
 - What's in the sheet, and that a patron's list is complete. Both are compared with a plain model,
   as is the mail. The lists of flagged records and undelivered mail are read to their last page.
 - Who may call the other routes, and that no reply tells another patron or the script what someone

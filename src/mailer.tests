@@ -4,7 +4,7 @@ import server/scenarios {
   last_as_reply, power_loss, set_peer, start, wait,
 }
 import ./scenes {
-  cataloguer, follow, log_in, send_record, sign_up, subjects, over_slow_link,
+  cataloguer, follow, log_in, expel, send_record, sign_up, subjects, over_slow_link,
   with_server_and_slow_link, with_server,
 }
 
@@ -152,7 +152,7 @@ test "a mail that the relay took without answering isn't sent again" {
   })
 }
 
-type ChangeOfMind = reads | goes_back | drops | leaves
+type ChangeOfMind = reads | goes_back | drops | leaves | is_removed
 
 fn change_mind(patron: TestClient, change: ChangeOfMind) -> Reply {
   match change {
@@ -160,6 +160,7 @@ fn change_mind(patron: TestClient, change: ChangeOfMind) -> Reply {
     :goes_back => follow(patron, "Saga", "2")
     :drops => patron.delete("/follows?series=Saga")
     :leaves => patron.delete("/me")
+    :is_removed => expel(log_in("admin"), "ann")
   }
 }
 
@@ -199,7 +200,7 @@ test "a mail that the relay has all of goes once, whatever its patron does meanw
 
     change = each(ChangeOfMind.all)
     expect change_mind(ann, change).status() is 200 | 204
-    if change is not :leaves { expect follow(ann, "Saga", "3").status() == 200 }
+    if change is not :leaves | :is_removed { expect follow(ann, "Saga", "3").status() == 200 }
     wait(1h)
     expect subjects(since, "ann") == [volume_4]
     expect admin.get("/undelivered").int_at("notices.size") == 0

@@ -19,7 +19,9 @@ fn set_up_patron(name: Str) -> Customer {
   Customer {
     people: [patron],
     staff: [admin, script],
-    staff_only: ["/librarians", "/keys/*", "/records/*", "/undelivered", "/waiting.csv"],
+    staff_only: [
+      "/librarians", "/patrons", "/keys/*", "/records/*", "/undelivered", "/waiting.csv",
+    ],
     leavers: [(spare, spare.new_request("POST", "/logout", ""))],
   }
 }

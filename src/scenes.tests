@@ -81,6 +81,10 @@ pub fn appoint(by: TestClient, name: Str, is_librarian: Bool) -> Reply {
   by.put("/librarians", body.finish())
 }
 
+pub fn expel(by: TestClient, name: Str) -> Reply {
+  by.delete("/patrons?email={name.percent_encode()}@example.com")
+}
+
 pub fn new_key(admin: TestClient) -> Reply {
   admin.post("/keys", `{"label":"script","password":"admin password"}`)
 }

@@ -1,4 +1,4 @@
-// The admin's routes: who the librarians are, and which keys the cataloguing script may use.
+// The admin's routes: who the librarians and patrons are, and which keys the script may use.
 import error
 import json { Json }
 import server/account
@@ -19,6 +19,7 @@ const cataloguers = "cataloguers"
 
 pub fn add_routes(edit router: http.Router<Text>) {
   router.write("PUT /librarians", set_librarian)
+  router.write("DELETE /patrons", remove_patron)
   router.read("GET /keys", list_keys)
   router.write("DELETE /keys/:id", revoke_key)
   router.with(members.slow, group => group.write("POST /keys", create_key))
@@ -32,6 +33,20 @@ fn set_librarian(caller: Staff<Text>, request: Request, wanted: Appointment) -> 
     member = error.found(tx.members.by_name(wanted.email))
     role = if wanted.is_librarian { librarian_role } else { patron_role }
     members.set_role(edit tx, member.id, role, members.as_staff(caller), database)
+    http.empty(204)
+  })
+}
+
+data OnePatron is http.Query { email: Text }
+
+// Their rows go a moment later, by `State.remove_member`, as when they leave by themselves.
+fn remove_patron(caller: Staff<Text>, request: Request, wanted: OnePatron) -> Response {
+  if caller.role < admin_role { fail error.forbidden() }
+  database.write(request, caller, (_, tx) => {
+    member = error.found(tx.members.by_name(wanted.email))
+
+    // This permission covers only lower roles, so an admin's address gets 403.
+    members.remove_account(edit tx, member.id, members.as_staff(caller), database)
     http.empty(204)
   })
 }

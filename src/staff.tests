@@ -1,5 +1,7 @@
-import server/scenarios { start }
-import ./scenes { appoint, cataloguer, log_in, new_key, send_record, sign_up, with_server }
+import server/scenarios { anonymous, checkpoint, start, stored_rows, wait }
+import ./scenes {
+  appoint, cataloguer, follow, log_in, new_key, expel, send_record, sign_up, with_server,
+}
 
 with scenarios
 
@@ -40,5 +42,40 @@ test "once the last admin has left, a start with a new address makes another" {
 
     start(["ADMIN_EMAIL=max@example.com", "ADMIN_PASSWORD=max password"])
     expect log_in("max").get("/keys").int_at("keys.size") == 1
+  })
+}
+
+test "only the admin removes a patron, who is then signed out, off the sheet and not mailed" {
+  with_server(() => {
+    (admin, script, lee, ann) = (log_in("admin"), cataloguer(), sign_up("lee"), sign_up("ann"))
+    _ = appoint(admin, "lee", true)
+    _ = follow(ann, "Saga", "3")
+    for stranger in [anonymous(), script] { expect expel(stranger, "ann").status() == 401 }
+    for member in [lee, ann] {
+      for name in ["ann", "nobody"] { expect expel(member, name).status() == 403 }
+    }
+
+    expect admin.get("/waiting.csv").contains("ann@example.com")
+    expect expel(admin, "ann").status() == 204
+    expect ann.get("/follows").status() == 401
+    expect not admin.get("/waiting.csv").contains("ann@example.com")
+
+    since = checkpoint()
+    expect send_record(script, "b1", "Saga", "4").status() == 201
+    wait(1m)
+    expect since.outgoing_calls("MAIL").is_empty()
+    expect stored_rows("follows").is_empty() and stored_rows("notices").is_empty()
+    expect expel(admin, "ann").status() == 404
+  })
+}
+
+test "the admin can remove a librarian, but no admin" {
+  with_server(() => {
+    start(["ADMIN_EMAIL=max@example.com", "ADMIN_PASSWORD=max password"])
+    (admin, lee) = (log_in("admin"), sign_up("lee+books"))
+    _ = appoint(admin, "lee+books", true)
+    for name in ["admin", "max"] { expect expel(admin, name).status() == 403 }
+    expect expel(admin, "LEE+books").status() == 204
+    expect lee.get("/waiting.csv").status() == 401
   })
 }
