@@ -20,9 +20,13 @@ fn usual_settings() -> List<Text> {
 
 pub fn with_server(scene: fn()) { scenarios.run(main.main, settings: usual_settings(), scene) }
 
+pub fn with_server_beside(service: concurrent fn(), scene: fn()) {
+  scenarios.run(main.main, settings: usual_settings(), beside: service, scene)
+}
+
 // After `start([over_slow_link])`, everything that the server sends to the relay takes `delay`.
 pub fn with_server_and_slow_link(delay: Duration, scene: fn()) {
-  scenarios.run(main.main, settings: usual_settings(), beside: () => serve_slow_link(delay), scene)
+  with_server_beside(() => serve_slow_link(delay), scene)
 }
 
 pub const over_slow_link = "SMTP=127.0.0.1:2525"
