@@ -1,6 +1,6 @@
 import net
 import streams
-import server/scenarios { checkpoint, start, wait }
+import server/scenarios { anonymous, checkpoint, start, wait }
 import ./scenes { cataloguer, follow, log_in, send_record, sign_up, with_server_beside }
 
 with scenarios
@@ -59,4 +59,58 @@ test "a refused mail is listed as failed, and the log has the relay's reason but
       expect not since.was_logged("Saga") and not since.was_logged("saga")
     },
   )
+}
+
+test "the relay's reason is logged at whichever step it refuses or puts off a notice or a code" {
+  (command, code) = (each("EHLO", "MAIL", "RCPT", "DATA", "."), each(421, 451, 550, 552, 554))
+  with_refusing_relay(
+    command,
+    _ => "{code}-over quota,\r\n{code} see the postmaster",
+    () => {
+      since = checkpoint()
+      if each(false, true) {
+        _ = mail_ann("Saga")
+      } else {
+        start([to_refusing_relay])
+        _ = anonymous().post("/join/code", `{"email":"bo@example.com"}`)
+        wait(10s)
+      }
+
+      expect since.was_logged("over quota") and since.was_logged("see the postmaster")
+    },
+  )
+}
+
+// A reply that quotes the mail, from its subject on.
+fn quote_mail(heard: [Text]) -> Text {
+  subject = heard.find_where(line => line.starts_with("Subject:")) else panic("there's no subject")
+  heard[subject..].map(line => "554-{line}\r\n").join("") + "554 looks like spam"
+}
+
+test "a relay that quotes a notice doesn't get its series or its volume into the log" {
+  (series, telltales) = each(
+    ("Saga", ["Saga", "saga"]),
+    ("Fate/Zero", ["Fate", "Zero"]),
+    ("Yu-Gi-Oh!", ["Yu-", "-Gi", "-Oh"]),
+    ("Pokémon", ["Pok", "mon,", "=C3", "utf-8?"]),
+    ("ワンピース", ["ワン", "=E3", "utf-8?"]),
+  )
+
+  with_refusing_relay(".", quote_mail, () => {
+    since = checkpoint()
+    _ = mail_ann(series)
+    expect since.was_logged("looks like spam")
+    for text in telltales { expect not since.was_logged(text) }
+    expect not since.was_logged("volume 4") and not since.was_logged("IV")
+  })
+}
+
+test "a relay that quotes a code for joining doesn't get it into the log" {
+  with_refusing_relay(".", quote_mail, () => {
+    start([to_refusing_relay])
+    since = checkpoint()
+    _ = anonymous().post("/join/code", `{"email":"bo@example.com"}`)
+    wait(10s)
+    expect since.was_logged("use this code: …")
+  })
 }
