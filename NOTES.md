@@ -50,6 +50,9 @@ None.
   longer its patron's next. They may have moved their mark either way, dropped the series or left,
   or a half-volume may have come before it. One that the relay refuses, or that can't be sent for
   three days, is listed as failed. Neither is ever queued again.
+- Each time the relay refuses or puts off a notice or a code for joining, its reason is logged. A
+  word that may be from the series' name, the label, the volume or the code is logged as "…". For a
+  password's code, the mail library logs just the relay's status.
 - A lost mail is better than a second copy. If the server or the connection dies just as the relay
   takes a mail, that mail isn't sent again, and is listed for librarians as unconfirmed.
 - Anyone with an address may join, even one whom the admin has removed. The admin can remove a

@@ -108,6 +108,8 @@ These are only tested:
   as undelivered. This is tested for several patrons and simultaneous records, through simulated
   crashes, power cuts, full disks, outages and lost replies. It's also tested with a patron who
   moves their mark, drops the series, leaves or is removed at each step of their mail.
+- That the log has the relay's reason for refusing a mail, and not the series, even if the relay
+  quotes the mail.
 - What's in the sheet, and that a patron's list is complete. Both are compared with a plain model,
   as is the mail. The lists of flagged records and undelivered mail are read to their last page.
 - Who may call the other routes, and that no reply tells another patron or the script what someone

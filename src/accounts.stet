@@ -7,7 +7,6 @@ import server/account
 import server/email_codes
 import server/http { Anyone, NoLimit, Request, Response, SignedIn }
 import server/jobs
-import server/mail
 import server/members
 import server/password_reset
 import server/saved_state
@@ -54,7 +53,7 @@ fn request_join_code(_: Anyone<NoLimit>, request: Request, wanted: CodeRequest) 
 
 fn mail_join_code(postbox: Postbox, address: smtp.Address, code: Str) {
   letter = postbox.letter(address, "Confirm your address", "To join, use this code: {code}")
-  jobs.require_sent(mail.try_send_smtp(postbox.relay, "", letter))
+  jobs.require_sent(postbox.try_send(letter, secret: code))
 }
 
 data Joining is Json { email: Text, password: account.Password, code: Text }

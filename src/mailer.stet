@@ -50,15 +50,15 @@ fn deliver(postbox: Postbox, job: jobs.Job<Mailing>) -> Outcome? {
   // A mail goes back in the queue only if the relay is known not to have taken it.
   claim before requeue(requeued) {
     requeued == job.value.key()
-      and (any mail.try_send_smtp_if returned verdict { verdict is :retry(_) | :busy(_) })
+      and (any Postbox.try_send_if returned verdict { verdict is :retry(_) | :busy(_) })
       and any let_go(marked) returned true { marked == requeued }
   }
 
   // A try makes one mail, and it's sent just if the relay says that it took that.
-  claim mail.try_send_smtp_if.calls.size <= 1
-  claim never uses network except [mail.try_send_smtp_if]
+  claim Postbox.try_send_if.calls.size <= 1
+  claim never uses network except [Postbox.try_send_if]
   claim if succeeds {
-    (result == :sent) == any mail.try_send_smtp_if returned verdict { verdict is :done(_) }
+    (result == :sent) == any Postbox.try_send_if returned verdict { verdict is :done(_) }
   }
 
   key = job.value.key()
@@ -68,10 +68,10 @@ fn deliver(postbox: Postbox, job: jobs.Job<Mailing>) -> Outcome? {
   address = smtp.Address.parse_international(patron.name) else return :failed
 
   var is_marked = false
-  verdict = mail.try_send_smtp_if(
-    postbox.relay,
+  verdict = postbox.try_send_if(
     job.idempotency_key,
     letter(postbox, address, record, job.value.volume),
+    secret: "{record.series} {record.label} {volume_text(job.value.volume)}",
     confirm: () => {
       // The relay gets the last line only once this notice is saved as unconfirmed.
       claim if succeeds and result {

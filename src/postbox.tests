@@ -1,7 +1,9 @@
 import net
 import streams
 import server/scenarios { anonymous, checkpoint, start, wait }
-import ./scenes { cataloguer, follow, log_in, send_record, sign_up, with_server_beside }
+import ./scenes {
+  cataloguer, follow, log_in, send_record, sign_up, with_server, with_server_beside,
+}
 
 with scenarios
 
@@ -112,5 +114,18 @@ test "a relay that quotes a code for joining doesn't get it into the log" {
     _ = anonymous().post("/join/code", `{"email":"bo@example.com"}`)
     wait(10s)
     expect since.was_logged("use this code: …")
+  })
+}
+
+test "SMTP=log prints a notice" {
+  with_server(() => {
+    script = cataloguer()
+    _ = follow(sign_up("ann"), "Saga", "3")
+    start(["SMTP=log"])
+    since = checkpoint()
+    _ = send_record(script, "b1", "Saga", "4")
+    wait(1m)
+    expect since.log_lines().count(line => line.contains("catalogued: Saga, volume 4")) == 1
+    expect log_in("admin").get("/undelivered").int_at("notices.size") == 0
   })
 }

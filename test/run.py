@@ -20,10 +20,12 @@ PASSWORD = "a long password"
 
 
 class Relay(socketserver.BaseRequestHandler):
-    """An SMTP relay with STARTTLS, which answers 451 to the first copy of each mail in `put_off`."""
+    """An SMTP relay with STARTTLS, which answers 451 to the first copy of each mail in `put_off`,
+    and 550 to each address in `unknown`."""
 
     accepted = {}  # The mails that it took, by recipient.
     put_off = set()
+    unknown = set()
 
     def say(self, line):
         self.request.sendall(line.encode() + b"\r\n")
@@ -41,6 +43,8 @@ class Relay(socketserver.BaseRequestHandler):
             elif line.startswith("AUTH"):
                 is_right = base64.b64decode(line.split()[2]) == b"\0library\0secret"
                 self.say("235 welcome" if is_right else "535 no")
+            elif line.startswith("RCPT") and re.search("<(.*)>", line)[1] in self.unknown:
+                self.say("550 mailbox unavailable")
             elif line == "DATA":
                 self.receive_mail()
             elif line == "QUIT":
@@ -90,7 +94,10 @@ def start_server(relay):
         "ADMIN_PASSWORD": PASSWORD,
     }
     server = subprocess.Popen(
-        [os.environ["PROGRAM"]], env=os.environ | settings, stdout=subprocess.PIPE
+        [os.environ["PROGRAM"]],
+        env=os.environ | settings,
+        stdout=subprocess.PIPE,
+        stderr=open("log", "a"),
     )
     assert server.stdout.readline(), "the server didn't start"
     return server
@@ -117,10 +124,11 @@ def wait_until(condition):
     return found
 
 
-def join(address):
+def join(address, mailbox=None):
+    mailbox = mailbox or address
     call("POST", "/join/code", {"email": address}, status=202)
-    wait_until(lambda: Relay.accepted.get(address))
-    code = re.search(r"code: (\S+)", Relay.accepted.pop(address)[0].get_content())[1]
+    wait_until(lambda: Relay.accepted.get(mailbox))
+    code = re.search(r"code: (\S+)", Relay.accepted.pop(mailbox)[0].get_content())[1]
     joining = {"email": address, "password": PASSWORD, "code": code}
     return call("POST", "/join", joining, status=201)["token"]
 
@@ -153,6 +161,7 @@ def main():
         call("POST", "/records", record, key, 201)
         mail = wait_until(lambda: Relay.accepted.get("ann@example.com"))[0]
         assert mail["subject"] == f"Now at the library: {names[0]}, volume 999"
+        assert mail.get_content().startswith("Your next unread volume has just been catalogued")
         assert len(waiting(admin)) == 999
 
         # The relay didn't take this one, so it goes back in the queue.
@@ -163,10 +172,23 @@ def main():
         wait_until(lambda: [notice["delivery"] for notice in undelivered()] == ["queued"])
         assert len(Relay.accepted["ann@example.com"]) == 1
 
+        # An international domain is sent in ASCII, since this relay doesn't offer SMTPUTF8.
+        bo = join("bo@bücher.example", mailbox="bo@xn--bcher-kva.example")
+        cy = join("cy@example.com")
+        for patron in bo, cy:
+            call("PUT", "/follows", {"series": "Saga", "last_read": "3"}, patron)
+        Relay.unknown.add("cy@example.com")
+        call("POST", "/records", {"id": "3", "series": "Saga", "label": "4"}, key, 201)
+        wait_until(lambda: Relay.accepted.get("bo@xn--bcher-kva.example"))
+        wait_until(lambda: "failed" in [notice["delivery"] for notice in undelivered()])
+        wait_until(lambda: "mailbox unavailable" in open("log").read())
+        assert "saga" not in open("log").read().lower()
+
         server.terminate()
         assert server.wait(30) == 0, "the server didn't stop cleanly"
     finally:
         server.kill()
+        print(*open("log").readlines()[-20:], sep="")
 
 
 if __name__ == "__main__":
