@@ -52,7 +52,7 @@ fn mail_ann(series: Str) -> Text {
 
 test "a refused mail is listed as failed, and the log has the relay's reason but not the series" {
   with_refusing_relay(
-    "RCPT",
+    each("RCPT", "."),
     _ => "550 mailbox unavailable",
     () => {
       since = checkpoint()
@@ -61,6 +61,11 @@ test "a refused mail is listed as failed, and the log has the relay's reason but
       expect not since.was_logged("Saga") and not since.was_logged("saga")
     },
   )
+}
+
+test "a refusal that may be a sending limit leaves the mail in the queue" {
+  (command, reply) = each((".", "550 5.4.5 over quota"), (".", "554 slow down"), ("MAIL", "550 no"))
+  with_refusing_relay(command, _ => reply, () => { expect mail_ann("Saga") == "queued" })
 }
 
 test "the relay's reason is logged at whichever step it refuses or puts off a notice or a code" {
