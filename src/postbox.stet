@@ -96,7 +96,17 @@ pub fn Postbox.try_send_if(
 
   session.close()
   log_refusal(sent, secret)
+  if is_mailbox_refused(sent) { return :give_up(error.other("the mail was refused"), none) }
   mail.verdict(sent)
+}
+
+// A plain 550, with no status such as "5.4.5" to say more, means that the mailbox is unavailable.
+// `mail.verdict` takes it so only in reply to the address, but some relays wait for the whole mail.
+fn is_mailbox_refused(sent: mail.SendResult) -> Bool {
+  sent is :rejected(receipt)
+    and receipt.stage is :end_of_data
+    and receipt.code == 550
+    and not receipt.message.starts_with("5.")
 }
 
 // A claim can name this function's calls, but not a closure's.
