@@ -5,7 +5,7 @@ import net
 import tasks
 import server/scenarios {
   Checkpoint, Reply, TestClient, anonymous, as_user, becomes_true, checkpoint, last_as_reply,
-  mail_relay_address, peer_port,
+  kill, mail_relay_address, main_host, peer_port, remove_file, write_file,
 }
 import ./main
 
@@ -45,6 +45,27 @@ fn pass_on(from: net.Conn, to: net.Conn, delay: Duration) {
     _ = tasks.sleep(delay)
     to.add(bytes) catch _ { return }
   }
+}
+
+// These are for `start`, which keeps a setting until it's changed. An empty one counts as unset.
+pub const catch_up_on = "CATCH_UP=yes"
+pub const catch_up_off = "CATCH_UP="
+
+// The paths and contents of the data folder's files.
+pub type Backup = List<(Text, List<u8>)>
+
+pub fn copy_data() -> Backup {
+  main_host().edit_disk(disk => {
+    disk.files.filter_map((path, bytes) => if path.starts_with("data/") { (copy path, copy bytes) } else { none })
+  })
+}
+
+// Leaves the server stopped.
+pub fn put_back(backup: Backup) {
+  expect not backup.is_empty()
+  kill()
+  for (path, _) in copy_data() { remove_file(path) }
+  for (path, bytes) in backup { write_file(path, bytes) }
 }
 
 pub fn subjects(since: Checkpoint, name: Str) -> List<Text> {

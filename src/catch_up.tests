@@ -1,0 +1,87 @@
+import server/scenarios {
+  TestClient, checkpoint, day, send_sigterm, set_peer, start, start_command, wait,
+}
+import ./scenes {
+  cataloguer, catch_up_off, catch_up_on, choose_password, copy_data, follow, log_in, put_back,
+  send_record, sign_up, subjects, with_server,
+}
+
+with scenarios
+
+fn undelivered(admin: TestClient) -> Text { admin.get("/undelivered").json_at("notices") }
+
+const anns_kept_back =
+  `[{"patron":"ann@example.com","series":"Saga","volume":"4","delivery":"unconfirmed"}]`
+
+test "a record that's sent again after a restore mails nobody, and the next one does" {
+  with_server(() => {
+    (ann, script, admin) = (sign_up("ann"), cataloguer(), log_in("admin"))
+    _ = follow(ann, "Saga", "3")
+    backup = copy_data()
+    since = checkpoint()
+    _ = send_record(script, "b1", "Saga", "Vol. 4")
+    wait(5s)
+    expect subjects(since, "ann").size == 1
+
+    put_back(backup)
+    start([catch_up_on])
+    expect send_record(script, "b1", "Saga", "Vol. 4").status() == 201
+    wait(1m)
+    expect subjects(since, "ann").size == 1
+    expect ann.get("/follows").json_at("follows.0")
+      == `{"series":"Saga","last_read":"3","next_unread":"4","is_held":true}`
+    expect undelivered(admin) == anns_kept_back
+
+    start([catch_up_off])
+    wait(1h)
+    _ = follow(ann, "Saga", "4")
+    _ = send_record(script, "b2", "Saga", "Vol. 5")
+    wait(1m)
+    expect subjects(since, "ann")
+      == ["Now at the library: Saga, volume 4", "Now at the library: Saga, volume 5"]
+    expect undelivered(admin) == anns_kept_back
+  })
+}
+
+test "a mail that's queued when catching up starts is never sent, but codes still go" {
+  with_server(() => {
+    (bo, script, admin) = (sign_up("bo"), cataloguer(), log_in("admin"))
+    _ = follow(bo, "Dune", "1")
+    set_peer("smtp", :down)
+    since = checkpoint()
+    _ = send_record(script, "b1", "Dune", "Book II")
+    wait(1m)
+    send_sigterm()
+
+    set_peer("smtp", :ok)
+    start([catch_up_on])
+    _ = sign_up("cy")
+    expect choose_password("cy", "a new one!").status() == 204
+    listed = `[{"patron":"bo@example.com","series":"Dune","volume":"2","delivery":"unconfirmed"}]`
+    expect undelivered(admin) == listed
+    wait(1h)
+    start([catch_up_off])
+    wait(day * 4)
+    expect subjects(since, "bo") == []
+    expect undelivered(admin) == listed
+  })
+}
+
+test "only a run that's catching up says so in its log" {
+  with_server(() => {
+    for setting in [catch_up_on, catch_up_on, catch_up_off, catch_up_off] {
+      since = checkpoint()
+      start([setting])
+      expect since.was_logged("CATCH_UP=yes") == (setting == catch_up_on)
+    }
+  })
+}
+
+test "any other value of CATCH_UP stops the start" {
+  with_server(() => {
+    send_sigterm()
+    run = start_command("CATCH_UP={each("maybe", "no", "YES", "true", "1", "'yes '")}")
+    expect run.wait_for_exit(5s) == 2
+    expect run.stderr().contains("CATCH_UP")
+  })
+}
