@@ -1,9 +1,9 @@
 import server/scenarios {
-  TestClient, checkpoint, day, send_sigterm, set_peer, start, start_command, wait,
+  TestClient, checkpoint, current_failure, day, send_sigterm, set_peer, start, start_command, wait,
 }
 import ./scenes {
   cataloguer, catch_up_off, catch_up_on, choose_password, copy_data, follow, log_in, put_back,
-  send_record, sign_up, subjects, with_server,
+  send_record, sign_up, over_slow_link, with_server_and_slow_link, subjects, with_server,
 }
 
 with scenarios
@@ -83,5 +83,56 @@ test "any other value of CATCH_UP stops the start" {
     run = start_command("CATCH_UP={each("maybe", "no", "YES", "true", "1", "'yes '")}")
     expect run.wait_for_exit(5s) == 2
     expect run.stderr().contains("CATCH_UP")
+  })
+}
+
+test "a patron gets one mail, whichever step of it the backup was taken at" {
+  set_time_limit(2m)
+  with_server_and_slow_link(1s, () => {
+    (ann, script) = (sign_up("ann"), cataloguer())
+    _ = follow(ann, "Saga", "3")
+    start([over_slow_link])
+    since = checkpoint()
+    _ = send_record(script, "b1", "Saga", "4")
+    wait(1s * each(0..=8) + 500ms)
+    backup = copy_data()
+    wait(1m)
+
+    put_back(backup)
+    start([catch_up_on])
+    expect send_record(script, "b1", "Saga", "4").status() == 200
+    start([catch_up_off])
+    wait(1h, jumps: 10)
+    expect subjects(since, "ann").size == 1
+  })
+}
+
+test "once the log says that it's catching up, no failure lets a kept-back mail go" {
+  set_time_limit(5m)
+  with_server(() => {
+    (ann, script, admin) = (sign_up("ann"), cataloguer(), log_in("admin"))
+    for series in ["Dune", "Saga"] { _ = follow(ann, series, "3") }
+    set_peer("smtp", :down)
+    _ = send_record(script, "b1", "Dune", "4")
+    send_sigterm()
+    set_peer("smtp", :ok)
+
+    // Unlike `start`, this doesn't keep the setting for the start that follows a crash.
+    since = checkpoint()
+    simulate(() => {
+      run = start_command(catch_up_on)
+      wait(1s)
+      _ = send_record(script, "b2", "Saga", "4")
+      run.signal(:kill)
+    })
+
+    start([])
+    wait(1h, jumps: 10)
+    if current_failure() is none or since.was_logged(catch_up_on) {
+      expect subjects(since, "ann") == []
+      listed = admin.get("/undelivered")
+      held = ann.get("/follows").body.count(`"is_held":true`)
+      expect listed.int_at("notices.size") == held and listed.body.count("unconfirmed") == held
+    }
   })
 }

@@ -3,7 +3,10 @@
 import csv
 import json { Json }
 import server/scenarios { Checkpoint, TestClient, checkpoint, kill, start, wait }
-import ./scenes { cataloguer, follow, log_in, send_record, sign_up, with_server }
+import ./scenes {
+  Backup, cataloguer, catch_up_off, catch_up_on, copy_data, follow, log_in, put_back, send_record,
+  sign_up, with_server,
+}
 
 with scenarios
 
@@ -25,11 +28,17 @@ type Action =
   | catalog_range(Series, Half, Half)
   | leave_and_join(Patron)
   | crash
+  | back_up
+  | restore
+
+data Undelivered is Json { patron: Text, series: Text, volume: Text, delivery: Text }
 
 data Model {
   books: List<(Series, Int, Int)> = [],
   marks: Map<(Patron, Series), Int> = Map(),
   mails: List<(Patron, Text)> = [],
+  is_catching_up: Bool = false,
+  kept_back: List<Undelivered> = [],
 }
 
 fn written(half: Int) -> Text {
@@ -53,7 +62,15 @@ fn Model.catalog(edit self, series: Series, first: Int, last: Int) {
   @books.push((series, first, last))
   for patron in Patron.all {
     next = @next(series, @marks.get((patron, series)) else continue)
-    if @holds(series, next) and not earlier.holds(series, next) {
+    if not @holds(series, next) or earlier.holds(series, next) { continue }
+    if @is_catching_up {
+      @kept_back.push(Undelivered {
+        patron: "{patron.name}@example.com",
+        series: series.title,
+        volume: written(next),
+        delivery: "unconfirmed",
+      })
+    } else {
       @mails.push((patron, "Now at the library: {series.title}, volume {written(next)}"))
     }
   }
@@ -101,15 +118,15 @@ data Library {
   admin: TestClient,
   since: Checkpoint,
   model: Model = Model {},
+
+  // The data, and the model and the patrons' tokens as they were then.
+  backup: (Backup, Model, List<TestClient>),
 }
 
 fn Library.new() -> Library {
-  Library {
-    patrons: Patron.all.map(patron => sign_up(patron.name)),
-    script: cataloguer(),
-    admin: log_in("admin"),
-    since: checkpoint(),
-  }
+  patrons = Patron.all.map(patron => sign_up(patron.name))
+  (script, admin) = (cataloguer(), log_in("admin"))
+  Library { patrons, script, admin, since: checkpoint(), backup: (copy_data(), Model {}, patrons) }
 }
 
 fn Library.catalog(edit self, series: Series, first: Int, last: Int) {
@@ -117,6 +134,20 @@ fn Library.catalog(edit self, series: Series, first: Int, last: Int) {
   expect send_record(@script, "b{@model.books.size}", series.title, label).status() == 201
   @model.catalog(series, first, last)
   wait(1s)  // The mail goes in this time.
+}
+
+// Takes the steps in README.md. The mail that has gone can't be taken back.
+fn Library.restore(edit self) {
+  (files, earlier, patrons) = copy @backup
+  books_since = copy @model.books[earlier.books.size..]
+  put_back(files)
+  start([catch_up_on])
+  @patrons = patrons
+  @model = Model { ..earlier, mails: @model.mails, is_catching_up: true }
+  for (series, first, last) in books_since { @catalog(series, first, last) }
+  start([catch_up_off])
+  @model.is_catching_up = false
+  wait(1s)
 }
 
 fn Library.act(edit self, action: Action) {
@@ -136,6 +167,7 @@ fn Library.act(edit self, action: Action) {
       password = json.object().put("password", "{patron.name} password").finish()
       expect @patrons[Int(patron)].call("DELETE", "/me", password).status() == 204
       @model.marks.retain((key, _) => key.0 != patron)
+      @model.kept_back.retain(notice => notice.patron != "{patron.name}@example.com")
       wait(12m, jumps: 2)  // An address is mailed at most five codes an hour.
       @patrons[Int(patron)] = sign_up(patron.name)
     }
@@ -143,6 +175,8 @@ fn Library.act(edit self, action: Action) {
       kill()
       start([])
     }
+    :back_up => @backup = (copy_data(), @model, @patrons)
+    :restore => @restore()
   }
 }
 
@@ -155,6 +189,10 @@ fn Library.expect_agreement(self) {
   for series in Series.all {
     expect @sheet("?series={series.title.percent_encode()}") == @model.waiting(series)
   }
+
+  undelivered = json.decode<List<Undelivered>>(@admin.get("/undelivered").json_at("notices"))
+  expect undelivered.size == @model.kept_back.size
+  expect undelivered.all(notice => @model.kept_back.has(notice))
 
   for patron in Patron.all {
     listed = json.decode<List<Followed>>(@patrons[Int(patron)].get("/follows").json_at("follows"))
@@ -181,18 +219,20 @@ test "the sheet, the lists of follows and the mail agree with the model" (
       library.act(:mark(Patron.all[at / 2], Series.all[at % 2], half))
     }
 
-    for action in actions {
+    library.act(:back_up)
+    for action in actions + [:restore] {
       library.act(action)
       library.expect_agreement()
     }
   })
 }
 
-test "they agree for every mark, on every shelf of volumes 1, 1.5, 2 and 2.5" {
+test "they agree for every mark, on every shelf of volumes 1, 1.5, 2 and 2.5, and after a restore" {
   set_time_limit(2m)
   with_server(() => {
     var library = Library()
     for patron in Patron.all { library.act(:mark(patron, :saga, Int(patron) + 1)) }
+    library.act(:back_up)
     for half in 2..=5 {
       if each(false, true) { library.act(:catalog(:saga, half)) }
     }
@@ -201,5 +241,8 @@ test "they agree for every mark, on every shelf of volumes 1, 1.5, 2 and 2.5" {
       library.act(:mark(:bo, :saga, half))
       library.expect_agreement()
     }
+
+    library.act(:restore)
+    library.expect_agreement()
   })
 }
