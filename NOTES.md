@@ -9,12 +9,14 @@ None.
 2. I'm mailed only when a new record covers the volume just after the last one I read. A later
    volume that arrives first sends me nothing.
 3. A reprint of a volume that the library already holds sends me nothing.
-4. I'm never mailed twice about the same volume of the same series.
-5. When the volume that I'm waiting for arrives, I'm told.
+4. I'm never mailed twice about the same volume of the same series, even across a restore that's
+   done as README.md says.
+5. When the volume that I'm waiting for arrives, I'm told, unless the server is catching up.
 6. Only I can change what I follow, unless the admin removes my account. Only librarians and I can
    see it.
 7. Only the cataloguing script's key can add a record.
 8. No change loses a record or a held volume, not even the one at startup.
+9. A mail that's kept back while the server catches up is never sent, and librarians can see it.
 
 ## Other rules
 - A label is a number or a rising range, after an optional word: Vol., Volume, v., Book, Bk., Tome,
@@ -57,6 +59,9 @@ None.
   password's code, the mail library logs just the relay's status.
 - A lost mail is better than a second copy. If the server or the connection dies just as the relay
   takes a mail, that mail isn't sent again, and is listed for librarians as unconfirmed.
+- `CATCH_UP` has to be exactly `yes`, or else unset. As with every setting, an empty one is unset.
+- Catching up begins when the log says so. It keeps back the mail of every record in that run, even
+  one that's being sent for the first time.
 - Anyone with an address may join, even one whom the admin has removed. The admin can remove a
   librarian as well as a patron.
 - The last admin may leave. README.md says how to get a new one.

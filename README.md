@@ -17,6 +17,7 @@ what. NOTES.md has the finer rules.
 | `SMTP_LOGIN` | user:password@HOST, if the relay needs a login |
 | `MAIL_FROM` | The address that mail comes from |
 | `ADMIN_EMAIL`, `ADMIN_PASSWORD` | The admin's account, which is made on the first start |
+| `CATCH_UP` | `yes` for the first run after a restore, as below. Otherwise leave it unset |
 | `HOST`, `PORT`, `DATA` | Where it listens and keeps its data: 127.0.0.1, 8080 and data/ unless set |
 
 The admin logs in, and makes a key for the cataloguing script. Capitals stand for what an earlier
@@ -46,6 +47,22 @@ stock, or a reprint of it, counts as new and is mailed about.
 If the last admin has left, start the server with a new `ADMIN_EMAIL` and `ADMIN_PASSWORD`. The
 address can't be a member's, or one that `ADMIN_EMAIL` has had before. The script's keys go on
 working meanwhile.
+
+## Restoring a backup
+
+A backup is a copy of the data folder. It doesn't know what has been mailed since, so take all of
+these steps. **Skipping one can repeat a mail.**
+
+1. Stop the server, and put the copy in place of the data folder.
+2. Start it with `CATCH_UP=yes`. Its log says that this run mails nobody about a volume.
+3. Have the script send again every record since the backup, including any corrected ones. If the
+   server stops before that's done, start it with the setting again.
+4. Start it without the setting.
+
+Each notice that was queued at step 2, or that a record adds before step 4, is never sent.
+`GET /undelivered` lists it as unconfirmed, since its patron may or may not have had the mail. Codes
+for joining and for passwords go as usual. Accounts, marks and keys are back as they were at the
+backup, so remove or revoke again any that you had since.
 
 ## Routes
 

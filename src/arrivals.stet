@@ -2,7 +2,10 @@
 // for one of them gets a notice.
 import ./series { series_key }
 import ./shelf { Shelf }
-import ./state { Notice, NoticeKey, Record, State, shelves_only_records, tells_all_who_waited }
+import ./state {
+  Delivery, Notice, NoticeKey, Record, State, first_delivery, shelves_only_records,
+  tells_all_who_waited,
+}
 import ./volumes { Volume }
 
 // Returns the notices that it added.
@@ -33,13 +36,13 @@ pub fn add_record(edit state: State, id: Str, record: Record) -> List<NoticeKey>
   // Nobody who was waiting for one of its volumes is left without a notice.
   claim tells_all_who_waited(old state, state)
 
-  // It saves a new, queued notice under each key that it returns, and leaves the others alone.
+  // It saves a new notice under each key that it returns, and leaves the others alone.
   claim every key: NoticeKey {
     if result.has(key) {
       (old state).notices.row(key) is none
         and state.notices.row(key) is some(notice)
         and notice.record_id == id
-        and notice.delivery is :queued
+        and notice.delivery == first_delivery(old state)
     } else {
       state.notices.row(key) == (old state).notices.row(key)
     }
@@ -54,7 +57,8 @@ pub fn add_record(edit state: State, id: Str, record: Record) -> List<NoticeKey>
   state.shelves.put(series, after)
 
   due = notices_due(state, series, before, after)
-  for key in due { state.notices.insert(key, Notice(id)) }
+  delivery: Delivery = if state.is_catching_up { :unconfirmed } else { :queued }
+  for key in due { state.notices.insert(key, Notice(id, delivery)) }
 
   due
 }

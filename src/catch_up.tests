@@ -1,5 +1,5 @@
 import server/scenarios {
-  TestClient, checkpoint, current_failure, day, send_sigterm, set_peer, start, start_command, wait,
+  TestClient, checkpoint, day, send_sigterm, set_peer, start, start_command, wait,
 }
 import ./scenes {
   cataloguer, catch_up_off, catch_up_on, choose_password, copy_data, follow, log_in, put_back,
@@ -128,7 +128,9 @@ test "once the log says that it's catching up, no failure lets a kept-back mail 
 
     start([])
     wait(1h, jumps: 10)
-    if current_failure() is none or since.was_logged(catch_up_on) {
+
+    // A start that couldn't open or save its data has begun nothing, and doesn't say that it has.
+    if since.was_logged(catch_up_on) {
       expect subjects(since, "ann") == []
       listed = admin.get("/undelivered")
       held = ann.get("/follows").body.count(`"is_held":true`)

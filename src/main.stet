@@ -13,6 +13,7 @@ import server/saved_state
 import ./accounts
 import ./arrivals
 import ./catalog
+import ./catch_up
 import ./follows
 import ./mailer
 import ./postbox { Postbox, postbox_from_settings, relay_from_settings }
@@ -32,9 +33,13 @@ claim never uses mailer.requeue except [mailer.deliver]
 // Only the change at startup may move rows between series, and no route or job can make it.
 claim never uses state.State.mark_as_join except [refiling.refile_series]
 
+// Only a start can begin or end catching up.
+claim never uses state.State.set_catching_up except [catch_up.begin_or_end]
+
 fn add_routes(edit router: http.Router<Text>, postbox: Postbox) {
   from postbox
   claim never uses refiling.refile_series
+  claim never uses catch_up.begin_or_end
 
   accounts.add_routes(edit router, postbox)
   catalog.add_routes(edit router)
@@ -60,7 +65,9 @@ fn main() {
   // Check the settings first, since opening the data may upgrade it, and that can't be undone.
   http_config.validate(host)
   _ = postbox_from_settings()
+  is_catching_up = catch_up.is_wanted()
   with saved_state.Store = database.open(store_options) {
+    catch_up.begin_or_end(is_catching_up)
     refiling.refile_series()
     members.add_admin_from_env("ADMIN_EMAIL", "ADMIN_PASSWORD", database, role: staff.admin_role)
     cores.each(config.core_count(port), _ => {

@@ -4,8 +4,8 @@ import json
 import net
 import tasks
 import server/scenarios {
-  Checkpoint, Reply, TestClient, anonymous, as_user, becomes_true, checkpoint, last_as_reply,
-  kill, mail_relay_address, main_host, peer_port, remove_file, write_file,
+  Checkpoint, Reply, TestClient, anonymous, as_user, becomes_true, checkpoint, last_as_reply, kill,
+  mail_relay_address, main_host, peer_port, remove_file, write_file,
 }
 import ./main
 
@@ -56,7 +56,11 @@ pub type Backup = List<(Text, List<u8>)>
 
 pub fn copy_data() -> Backup {
   main_host().edit_disk(disk => {
-    disk.files.filter_map((path, bytes) => if path.starts_with("data/") { (copy path, copy bytes) } else { none })
+    disk.files.filter_map((path, bytes) => if path.starts_with("data/") {
+      (copy path, copy bytes)
+    } else {
+      none
+    })
   })
 }
 

@@ -37,8 +37,8 @@ pub FollowIndexes is store.Indexes<(Text, Text), Follow> {
 // A patron, a series and a volume. There's at most one notice for each.
 pub type NoticeKey = (Text, Text, Int)
 
-// `unconfirmed` means that the relay may have the mail, and `canceled` that the patron no longer
-// wanted it when its turn came.
+// `unconfirmed` means that the relay may have the mail, or may have had it before a restore.
+// `canceled` means that the patron no longer wanted it when its turn came.
 pub type Delivery = queued | unconfirmed | sent | failed | canceled
 pub Delivery is Json
 
@@ -56,7 +56,9 @@ pub type Notice {
 pub Notice is store.Row
 pub Notice is Equal
 
-pub fn Notice.new(record_id: Str) -> Notice { Notice { record_id } }
+pub fn Notice.new(record_id: Str, delivery: Delivery = :queued) -> Notice {
+  Notice { record_id, delivery }
+}
 
 // The rules allow no other way back into the queue, and main.stet says who may call this.
 pub fn Notice.put_back(edit self) {
@@ -88,6 +90,9 @@ pub type State {
 
   // How many changes have joined series.
   repairs: Int = 0,
+
+  // Whether mail is being kept back after a restore (catch_up.stet).
+  pub readonly is_catching_up: Bool = false,
 }
 
 pub State is store.Tables
@@ -102,13 +107,21 @@ pub fn State.record_for(self, notice: Notice) -> Record {
   @records.get(notice.record_id) else panic("a record is never removed")
 }
 
+pub fn State.queued_notices(self) -> List<NoticeKey> {
+  rows = @notices.all_by(it => it.undelivered).to_list()
+  rows.filter_map(((key, notice)) => if notice.delivery is :queued { copy key } else { none })
+}
+
+// main.stet says who may call this.
+pub fn State.set_catching_up(edit self, is_on: Bool) { @is_catching_up = is_on }
+
 // Tells the rules that this change joins series. main.stet says who may call it.
 pub fn State.mark_as_join(edit self) { @repairs += 1 }
 
 // Deletes a removed member's rows. The library calls it as that member.
 pub fn State.remove_member(edit self, edit tx: Tx, _member_id: Str) {
   // A new table won't compile until it's listed here.
-  State { records: _, shelves: _, follows: _, notices: _, repairs: _ } = self
+  State { records: _, shelves: _, follows: _, notices: _, repairs: _, is_catching_up: _ } = self
   for key in @follows.all_with_key(it => it.patron, tx.user_id).keys() { @follows.remove(key) }
   _ = @notices.remove_range(:under(tx.user_id))
 }
@@ -121,7 +134,7 @@ pub State is saved_state.Stored {
   // saved. A rule with a `proved require` is also proved of every change.
   fn rules(before: State, after: State, edit tx: Tx) {
     // A new table won't compile until it's listed here.
-    State { records, shelves, follows, notices, repairs } = after
+    State { records, shelves, follows, notices, repairs, is_catching_up } = after
 
     records_stay = records.all_changes(before.records, (_, was, now) => {
       now is not none and (was?.span is none or was == now)
@@ -158,6 +171,11 @@ pub State is saved_state.Stored {
 
     kept_volumes_stay = tx.keeps_rule("a volume that's held stays held", volumes_stay)
     proved require kept_volumes_stay
+
+    tx.guard_rule(
+      "catching up ends only once the queue is empty",
+      is_catching_up or not before.is_catching_up or after.queued_notices().is_empty(),
+    )
 
     // A join moves other people's rows, and shelves volumes whose records came earlier. So it has
     // rules of its own in place of the rest.
@@ -206,7 +224,7 @@ pub State is saved_state.Stored {
     never_reopened = notices.all_changes(before.notices, ((patron, _, _), was, now) => {
       match (was, now) {
         (_, none) => patron == tx.user_id
-        (none, some(added)) => added.delivery is :queued
+        (none, some(added)) => added.delivery == first_delivery(before)
         (some(earlier), some(later)) => may_become(earlier, later)
       }
     })
@@ -260,11 +278,16 @@ fn is_brought(before: State, after: State, series: Str, volume: Int) -> Bool {
   })
 }
 
-// Each patron whose next volume has just arrived has a notice of it in the queue.
+// Each patron whose next volume has just arrived has a new notice of it.
 pub spec fn tells_all_who_waited(before: State, after: State) -> Bool {
   every key: NoticeKey {
-    if is_arrival(before, after, key) { after.notices.row(key)?.delivery == :queued }
+    if is_arrival(before, after, key) { after.notices.row(key)?.delivery == first_delivery(before) }
   }
+}
+
+// A notice starts in the queue, unless the server is catching up.
+pub fn first_delivery(state: State) -> Delivery {
+  if state.is_catching_up { :unconfirmed } else { :queued }
 }
 
 // Returns whether a change brought the library the volume just after the last that a patron read.

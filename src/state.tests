@@ -179,6 +179,23 @@ test "a notice starts in the queue, keeps its record, and is removed only by its
   expect is_allowed(before, "ann", state => state.notices.remove(anns_notice))
 }
 
+test "while the server catches up, a notice starts as unconfirmed" {
+  var before = library()
+  before.set_catching_up(true)
+  delivery = each(Delivery.all)
+  expect (delivery is :unconfirmed) == is_allowed(before, script, state => {
+    shelve_and_tell(edit state, 8, "ann", 8)
+    edit_notice(edit state, notice => notice.delivery = delivery)
+  })
+}
+
+test "catching up ends only once the queue is empty" {
+  delivery = each(Delivery.all)
+  var before = library_with_notice(delivery)
+  before.set_catching_up(true)
+  expect (delivery is not :queued) == is_allowed(before, "", state => state.set_catching_up(false))
+}
+
 test "a patron can change only their own follows" {
   expect is_allowed(library(), "ann", state => state.follows.remove(("saga", "ann")))
   expect not is_allowed(library(), "bo", state => state.follows.remove(("saga", "ann")))
