@@ -89,6 +89,17 @@ test "a volume's notices become one, which is mailed only if they were all still
   }
 }
 
+test "a mail that was kept back is still listed after a join, unless another copy was sent" {
+  var state = State()
+  other = each(Delivery.all)
+  (kept_back, second) = each(("SAGA", "Saga"), ("Saga", "SAGA"), ("SAGA", "saga"), ("saga", "SAGA"))
+  old_notice(edit state, kept_back, :unconfirmed)
+  old_notice(edit state, second, other)
+  _ = refile_all(edit state)
+  expect state.notices.get(("ann", "saga", 8))?.delivery
+    == if other is :sent { :sent } else { :unconfirmed }
+}
+
 const spellings: List<SeriesName> = ["saga", "Saga", "SAGA", "dune", "Dune"]
 
 type Spelling = Int where 0 <= it < 5

@@ -6,7 +6,9 @@ import server/scenarios { checkpoint, kill, main_host, start, wait }
 import server/store
 import ./labels { Label }
 import ./mailer { queue_mail }
-import ./scenes { cataloguer, follow, log_in, send_record, subjects, with_server }
+import ./scenes {
+  cataloguer, catch_up_off, catch_up_on, follow, log_in, send_record, subjects, with_server,
+}
 import ./series { SeriesName }
 import ./shelf { Shelf }
 import ./state { Follow, FollowIndexes, Notice, NoticeIndexes, NoticeKey, Record, RecordIndexes }
@@ -34,12 +36,12 @@ OldState is saved_state.Stored {
 const old_database = saved_state.Database<OldState>.new()
 
 // Starts the server on new data, where Ann and Bo have joined and `add_rows` has run.
-fn start_on_old_data(add_rows: saved_state.Edit<OldState>) {
+fn start_on_old_data(settings: [Text] = [], add_rows: saved_state.Edit<OldState>) {
   main_host().run_function(() => {
     save_old_data(add_rows) catch e { panic("the old data wasn't saved: {e}") }
   })
 
-  start(["DATA=old"])
+  start(settings + ["DATA=old"])
 }
 
 fn save_old_data(add_rows: saved_state.Edit<OldState>) {
@@ -125,6 +127,22 @@ test "a mail that was queued under an old spelling goes, once" {
     start([])
     wait(1m)
     expect since.outgoing_calls("MAIL").size == 1
+  })
+}
+
+test "a mail that was queued under an old spelling is kept back by a start that's catching up" {
+  with_server(() => {
+    since = checkpoint()
+    start_on_old_data(settings: [catch_up_on], (state, tx) => {
+      keep_apart(edit state, tx)
+      queue_for_bo(edit state, edit tx)
+    })
+
+    wait(1m)
+    start([catch_up_off])
+    wait(1m)
+    expect subjects(since, "bo") == []
+    expect log_in("admin").get("/undelivered").text_at("notices.0.delivery") == "unconfirmed"
   })
 }
 
