@@ -41,7 +41,7 @@ fn follows_move(before: State, after: State) -> Bool {
 }
 
 // Of the notices that now share a key, one is under it, which is queued only if they all were.
-// There are no others.
+// An unconfirmed one gives way only to one that was sent. There are no others.
 fn notices_move(before: State, after: State) -> Bool {
   var accounted_for = Set<NoticeKey>()
   for row in before.notices.all() {
@@ -49,6 +49,7 @@ fn notices_move(before: State, after: State) -> Bool {
     key = (patron, series_key(before.record_for(notice).series), volume)
     kept = after.notices.get(key) else return false
     if kept.delivery is :queued and notice.delivery is not :queued { return false }
+    if notice.delivery is :unconfirmed and kept.delivery is :failed | :canceled { return false }
     if kept == notice { accounted_for.add(key) }
   }
 

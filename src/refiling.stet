@@ -4,7 +4,7 @@
 import server/rules
 import ./mailer { queue_mail }
 import ./series { series_key }
-import ./state { NoticeKey, State, database, is_shelved }
+import ./state { Delivery, NoticeKey, State, database, is_shelved }
 
 // Call this before serving. It saves nothing unless a row has to move.
 pub fn refile_series() {
@@ -59,16 +59,25 @@ fn refile(edit state: State, found: Misfiled) -> List<NoticeKey> {
     state.follows.put(key, follow)
   }
 
-  // Of two notices about one volume, one that has left the queue is kept, so that no second mail
-  // goes.
+  // Of two notices about one volume, the one that got further is kept, so that no second mail goes
+  // and none that's in doubt is hidden.
   var queued = List<NoticeKey>()
   for (old_key, notice) in state.notices.get_all(found.notices) {
     state.notices.remove(old_key)
     key = (old_key.0, series_key(state.record_for(notice).series), old_key.2)
-    if state.notices.has(key) and notice.delivery is :queued { continue }
+    other = state.notices.get(key)?.delivery
+    if other is some(delivery) and progress(delivery) >= progress(notice.delivery) { continue }
     if notice.delivery is :queued { queued.push(key) }
     state.notices.put(key, notice)
   }
 
   queued
+}
+
+table progress(delivery: Delivery) -> Int {
+  :queued      => 0
+  :canceled    => 1
+  :failed      => 2
+  :unconfirmed => 3
+  :sent        => 4
 }

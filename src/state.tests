@@ -298,6 +298,13 @@ test "a join can't replace a notice that has left the queue with one that hasn't
     == if delivery is :queued { none } else { some(notices_only_move) }
 }
 
+test "a join can replace an unconfirmed notice only with one that was sent" {
+  delivery = each(Delivery.all)
+  var before = misfiled_library(delivery)
+  before.notices.put(anns_notice, Notice { record_id: "b1", delivery: :unconfirmed })
+  expect (delivery is :unconfirmed | :sent) == (broken_by_join(before, _ => {}) is none)
+}
+
 test "the change after a join has the usual rules" {
   var joined = library()
   joined.mark_as_join()
