@@ -10,6 +10,7 @@ import io
 import json
 import os
 import re
+import shutil
 import socketserver
 import ssl
 import subprocess
@@ -84,18 +85,19 @@ def start_relay():
     return relay
 
 
-def start_server(relay):
+def start_server(relay, **more_settings):
     settings = {
         "SMTP": f"127.0.0.1:{relay.server_address[1]}",
         "SMTP_LOGIN": "library:secret@127.0.0.1",
         "SSL_CERT_FILE": os.path.abspath("cert.pem"),
+        "DATA": "data",
         "MAIL_FROM": "library@example.org",
         "ADMIN_EMAIL": "admin@example.org",
         "ADMIN_PASSWORD": PASSWORD,
     }
     server = subprocess.Popen(
         [os.environ["PROGRAM"]],
-        env=os.environ | settings,
+        env=os.environ | settings | more_settings,
         stdout=subprocess.PIPE,
         stderr=open("log", "a"),
     )
@@ -153,6 +155,7 @@ def main():
 
         server.kill()
         server.wait()
+        shutil.copytree("data", "backup")
         server = start_server(relay)
         assert [row["series"] for row in waiting(admin)] == names
 
@@ -183,6 +186,26 @@ def main():
         wait_until(lambda: "failed" in [notice["delivery"] for notice in undelivered()])
         wait_until(lambda: "mailbox unavailable" in open("log").read())
         assert "saga" not in open("log").read().lower()
+
+        # The backup is from before Ann's mail about the first record.
+        server.kill()
+        server.wait()
+        shutil.rmtree("data")
+        shutil.copytree("backup", "data")
+        server = start_server(relay, CATCH_UP="yes")
+        call("POST", "/records", record, key, 201)
+        server.kill()
+        server.wait()
+        server = start_server(relay)
+        assert [notice["delivery"] for notice in undelivered()] == ["unconfirmed"]
+        call("POST", "/records", {"id": "4", "series": names[2], "label": "999"}, key, 201)
+        wait_until(lambda: len(Relay.accepted["ann@example.com"]) > 1)
+        assert [mail["subject"] for mail in Relay.accepted["ann@example.com"]] == [
+            f"Now at the library: {name}, volume 999" for name in (names[0], names[2])
+        ]
+
+        call("DELETE", "/patrons?email=ann@example.com", token=admin, status=204)
+        assert waiting(admin) == [] and undelivered() == []
 
         server.terminate()
         assert server.wait(30) == 0, "the server didn't stop cleanly"
