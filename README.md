@@ -108,11 +108,13 @@ These are proved:
   and only for a follower whose next unread volume that is. So a reprint or a later volume adds no
   notice, and no patron has two for one volume. Every such follower gets one, it names a record
   that covers the volume, and the script's route adds a mail job for it in the same change. That the
-  job names the right notice, and then runs, is only tested.
+  job names the right notice, and then runs, is only tested. While the server catches up, the notice
+  is saved as unconfirmed instead, and gets no job.
 - **Never twice.** A try at a mail lets the relay have its last line only after changing the notice
   from queued to unconfirmed, which it does just if the patron still follows the series and has
   that volume to read next. The notice goes back in the queue only if the mail library then tells
-  that try that the relay didn't take it. One that's sent, failed or canceled stays so.
+  that try that the relay didn't take it. So one that was kept back is never sent. One that's sent,
+  failed or canceled stays so.
 - **Follows.** Only a patron can change their own follows, and their list has no one else's. The
   waiting sheet and the list of undelivered mail are for staff only. That a token is the caller's,
   and that staff means librarians and the admin, is only tested.
@@ -125,18 +127,23 @@ These are only tested:
   as undelivered. This is tested for several patrons and simultaneous records, through simulated
   crashes, power cuts, full disks, outages and lost replies. It's also tested with a patron who
   moves their mark, drops the series, leaves or is removed at each step of their mail.
+- That `CATCH_UP=yes` starts catching up and keeps back what's queued, and that a restore then
+  repeats no mail. This is tested after drawn histories, with a backup from each step of a mail, and
+  through simulated crashes.
 - That the log has the relay's reason for refusing a mail, and not the series, even if the relay
   quotes the mail.
 - What's in the sheet, and that a patron's list is complete. Both are compared with a plain model,
   as is the mail. The lists of flagged records and undelivered mail are read to their last page.
-- Who may call the other routes, and that no reply tells another patron or the script what someone
-  follows.
+- Removing a patron, who may call the other routes, and that no reply tells another patron or the
+  script what someone follows.
 
-These are checked on every change, and not proved: that only the script's key saves a record, and
-the limit of 1,000 follows. The join at startup is checked to shelve only what records cover, to do
-no more than move follows and notices, and to queue no mail that has left the queue.
+These are checked on every change, and not proved: that only the script's key saves a record, that
+catching up ends only once the queue is empty, and the limit of 1,000 follows. The join at startup
+is checked to shelve only what records cover, to do no more than move follows and notices, and to
+queue no mail that has left the queue.
 
 A record's notices are all saved in one change, which the store allows about a second. With 50,000
 patrons waiting for the same volume, that took 0.5 to 0.7 s, as it did with 20,000 and the longest
 name. At about 100,000, the record is refused with 422, and nobody is told. The sheet is made in
 memory: a million ordinary rows took under two seconds, but 150,000 of the longest got 507.
+A start that kept back 500,000 queued notices took about 4 s longer than usual.

@@ -70,11 +70,11 @@ fn accept(edit state: State, edit tx: Tx, new: NewRecord) -> (Record, Bool) {
       and result.0.label == new.label
   }
 
-  // A mail is queued for each notice that it adds, and for no other.
+  // A mail is queued for each notice that it adds to the queue, and for no other.
   claim if succeeds {
     every key: NoticeKey {
       (any queue_mail(_, queued) returned _ { queued == key })
-        == (state.notices.row(key) is not none and (old state).notices.row(key) is none)
+        == (state.notices.row(key)?.delivery == :queued and (old state).notices.row(key) is none)
     }
   }
 
@@ -87,6 +87,7 @@ fn accept(edit state: State, edit tx: Tx, new: NewRecord) -> (Record, Bool) {
 
   record = Record { series: new.series, label: new.label, span: read_label(new.label) }
   due = add_record(edit state, new.id, record)
+  if state.is_catching_up { return (record, true) }
   for at, key in due {
     invariant every other: NoticeKey {
       (any queue_mail(_, queued) returned _ { queued == other }) == due[..at].has(other)

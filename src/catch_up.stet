@@ -1,6 +1,6 @@
 // A restored backup has forgotten the mail that was sent since it was taken. So a run with
 // CATCH_UP=yes mails nobody about a volume, and saves its notices as unconfirmed, which nothing
-// sends. Their jobs still run, and find nothing to do.
+// sends. A job that was already queued still runs, and finds nothing to do.
 import logging
 import settings
 import server/rules
