@@ -51,8 +51,8 @@ None.
   its waiting patrons did.
 - A queued mail is canceled if, at its turn or while it's going to the relay, its volume is no
   longer its patron's next. They may have moved their mark either way, dropped the series or left,
-  or a half-volume may have come before it. One that the relay refuses, or that can't be sent for
-  three days, is listed as failed. Neither is ever queued again.
+  or a half-volume may have come before it. One that the relay refuses for good, or that can't be
+  sent for three days, is listed as failed. Neither is ever queued again.
 - A refusal is final if it's about the address or the mail, as a plain 550 in reply to either is.
   One that may be a sending limit or a setting, such as "550 5.4.5", is tried for the three days.
 - Each time the relay refuses or puts off a notice or a code for joining, its reason is logged. A

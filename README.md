@@ -92,7 +92,7 @@ up to 200 as `limit`.
 A *notice* is the saved decision to mail one patron about one volume. The proofs take the store,
 job and mail libraries on trust. Those about stored rows cover every route and job. They don't cover
 rows that were saved before a rule was added. Of the change at startup that joins series whose names
-have come to match, it's proved that it changes no record and takes no volume off a shelf.
+have come to match, it's only proved that it changes no record and takes no volume off a shelf.
 
 These are proved:
 - **Labels.** A label is read just if it has one of the forms in NOTES.md, and then as the volumes

@@ -8,7 +8,7 @@ import server/jobs
 import server/mail
 import server/rules
 import server/saved_state { Tx }
-import ./postbox { Postbox }
+import ./postbox { Postbox, ask }
 import ./state { Delivery, NoticeKey, Record, State, database }
 import ./volumes { volume_text }
 
@@ -53,6 +53,9 @@ fn deliver(postbox: Postbox, job: jobs.Job<Mailing>) -> Outcome? {
       and (any Postbox.try_send_if returned verdict { verdict is :retry(_) | :busy(_) })
       and any let_go(marked) returned true { marked == requeued }
   }
+
+  // The postbox takes nothing for a go-ahead but this notice's being saved as unconfirmed.
+  claim not (ask returned true) or any let_go(marked) returned true { marked == job.value.key() }
 
   // A try makes one mail, and it's sent just if the relay says that it took that.
   claim Postbox.try_send_if.calls.size <= 1

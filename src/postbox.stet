@@ -110,7 +110,7 @@ fn is_mailbox_refused(sent: mail.SendResult) -> Bool {
 }
 
 // A claim can name this function's calls, but not a closure's.
-fn ask(confirm: fn() -> Bool fails error.Error) -> Bool { confirm() }
+pub fn ask(confirm: fn() -> Bool fails error.Error) -> Bool { confirm() }
 
 fn log_refusal(sent: mail.SendResult, secret: Str) {
   :rejected(receipt) | :retry(receipt) = sent else return
