@@ -207,6 +207,21 @@ test "a mail that the relay has all of goes once, whatever its patron does meanw
   })
 }
 
+test "a shutdown waits for the relay to confirm a mail that it has all of" {
+  with_server(() => {
+    (script, admin) = (cataloguer(), log_in("admin"))
+    _ = follow(sign_up("ann"), "Saga", "3")
+    set_peer("smtp", :slow(10s))
+    since = checkpoint()
+    _ = send_record(script, "b1", "Saga", "4")
+    wait(2s)
+    start([])
+    wait(1m)
+    expect subjects(since, "ann") == [volume_4]
+    expect admin.get("/undelivered").int_at("notices.size") == 0
+  })
+}
+
 test "a mail that's put off while the disk is slow still goes, once" {
   with_server(() => {
     (script, admin) = (cataloguer(), log_in("admin"))
