@@ -1,7 +1,9 @@
 # Notes
 
 ## Open questions
-None.
+- Should linked names count once toward a patron's 1,000 follows? For now each name that they've
+  marked counts, so that undoing a link can't put anyone over the limit. At the limit, marking one
+  more name of a series that they follow gets 409.
 
 ## Rules that always hold
 1. My library's labels become an exact range of half-volumes. One that can't be read is kept and
@@ -9,14 +11,17 @@ None.
 2. I'm mailed only when a new record covers the volume just after the last one I read. A later
    volume that arrives first sends me nothing.
 3. A reprint of a volume that the library already holds sends me nothing.
-4. I'm never mailed twice about the same volume of the same series, even across a restore that's
-   done as README.md says.
+4. I'm never mailed twice about the same volume of the same series, or under names that are linked.
+   That holds even if the link is made while a mail is going, and across a restore that's done as
+   README.md says.
 5. When the volume that I'm waiting for arrives, I'm told, unless the server is catching up.
 6. Only I can change what I follow, unless the admin removes my account. Only librarians and I can
-   see it.
+   see it, and `GET /series` tells nobody.
 7. Only the cataloguing script's key can add a record.
 8. No change loses a record or a held volume, not even the one at startup.
 9. A mail that's kept back while the server catches up is never sent, and librarians can see it.
+10. A link loses nothing. Once it's undone, every record and follow is under the name it was given,
+    and only its patron has moved a mark.
 
 ## Other rules
 - A label is a number or a rising range, after an optional word: Vol., Volume, v., Book, Bk., Tome,
@@ -47,12 +52,14 @@ None.
   counts as new.
 - A readable record can't be withdrawn. If a typo makes volume 3 into 13, the real 13 is a reprint.
 - A volume is held only once the script has sent it, so old stock is sent before patrons join.
-- A patron is waiting if their next unread volume isn't held. The sheet spells each series as one of
-  its waiting patrons did.
+- A patron is waiting if their next unread volume isn't held. Unless a series has links, the sheet
+  spells it as one of its waiting patrons did, and the lists of series as a record or else a
+  follower did.
 - A queued mail is canceled if, at its turn or while it's going to the relay, its volume is no
   longer its patron's next. They may have moved their mark either way, dropped the series or left,
-  or a half-volume may have come before it. One that the relay refuses for good, or that can't be
-  sent for three days, is listed as failed. Neither is ever queued again.
+  a half-volume may have come before it, or a link may have been made or undone. One that the relay
+  refuses for good, or that can't be sent for three days, is listed as failed. Neither is ever
+  queued again.
 - A refusal is final if it's about the address or the mail, as a plain 550 in reply to either is.
   One that may be a sending limit or a setting, such as "550 5.4.5", is tried for the three days.
 - Each time the relay refuses or puts off a notice or a code for joining, its reason is logged. A
@@ -67,3 +74,19 @@ None.
   librarian as well as a patron.
 - The last admin may leave. README.md says how to get a new one.
 - The script's keys belong to the library, and work until the admin revokes them.
+- A search matches any part of any of a series' names, compared as names are but without accents.
+  One that leaves nothing to look for, such as an invisible character, is blank.
+- Lists are in order of name as names are compared, and then by character code, so "É" is after "Z".
+- Linked names are one series for next volumes, half-volumes, reprints, mail and the sheet. The sheet
+  and the lists of series show the main name as a link spells it. Records, and the mail about them,
+  keep their own names.
+- A main name has at most 20 other names, and there are no chains. A repeated link keeps its first
+  spelling.
+- A patron who follows several linked names follows the series once, at their furthest mark, and
+  their list shows a name with that mark. Marking one name lowers their further marks under the
+  others to match. Dropping any of the series' names drops them all.
+- Making or undoing a link adds no mail. Once it's undone, each name holds just what its own records
+  cover, and a mail counts only for its record's series.
+- A queued mail is also canceled if its patron's mail about that volume under a linked name was sent
+  or is unconfirmed. Of several that are queued, one goes. A link can't stop a mail that's already
+  unconfirmed, since the relay may have it.
