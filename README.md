@@ -73,6 +73,7 @@ backup, so remove or revoke again any that you had since.
 | | `POST /password/code` {email}, `POST /password` {code, password} | Resets a password |
 | | `GET /healthz` | Says that the server is up |
 | Patron | `PUT /follows` {series, last_read} | Follows a series, or moves the mark. "0" is not started |
+| | `GET /series`, `GET /series?q=` | Lists the series that have records, and the volumes that are held |
 | | `GET /follows` | Lists each series, its next unread volume and whether that's held |
 | | `DELETE /follows?series=` | Stops following |
 | | `POST /logout`, `DELETE /me` {password} | Logs out, or deletes the account and its rows |

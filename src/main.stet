@@ -14,6 +14,7 @@ import ./accounts
 import ./arrivals
 import ./catalog
 import ./catch_up
+import ./directory
 import ./follows
 import ./mailer
 import ./postbox { Postbox, postbox_from_settings, relay_from_settings }
@@ -43,6 +44,7 @@ fn add_routes(edit router: http.Router<Text>, postbox: Postbox) {
 
   accounts.add_routes(edit router, postbox)
   catalog.add_routes(edit router)
+  directory.add_routes(edit router)
   follows.add_routes(edit router)
   mailer.add_routes(edit router, postbox)
   reports.add_routes(edit router)

@@ -28,7 +28,9 @@ fn set_up_patron(name: Str) -> Customer {
 
 test "each route keeps patrons apart" with scenarios {
   set_time_limit(5m)
-  access_test.run(with_server, set_up_patron)
+
+  // Every member sees the same catalogue.
+  access_test.run(with_server, set_up_patron, [:shared_reply("GET /series")])
 }
 
 test "no sequence of requests breaks a rule" (seed: request_search.Seed) with scenarios {

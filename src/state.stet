@@ -16,11 +16,12 @@ pub fn Record.brings(self, series: Str, volume: Int) -> Bool {
   @span is some(span) and span.covers(volume) and series_key(@series) == series
 }
 
-pub data RecordIndexes { flagged: store.Index<Text> }
+pub data RecordIndexes { flagged: store.Index<Text>, series: store.Index<Text> }
 
 pub RecordIndexes is store.Indexes<Text, Record> {
   fn add_keys(edit self, id: Text, record: Record) {
     if record.span is none { @flagged.add(id) }
+    @series.add(series_key(record.series))
   }
 }
 
