@@ -74,11 +74,12 @@ backup, so remove or revoke again any that you had since.
 | | `GET /healthz` | Says that the server is up |
 | Patron | `PUT /follows` {series, last_read} | Follows a series, or moves the mark. "0" is not started |
 | | `GET /series`, `GET /series?q=` | Lists the series that have records, and the volumes that are held |
-| | `GET /follows` | Lists each series, its next unread volume and whether that's held |
+| | `GET /follows` | Lists each series, its next unread volume, and `is_held` and `is_catalogued` |
 | | `DELETE /follows?series=` | Stops following |
 | | `POST /logout`, `DELETE /me` {password} | Logs out, or deletes the account and its rows |
 | Script | `POST /records` {id, series, label} | Adds a record, and returns its range or its flag |
 | Librarian | `GET /waiting.csv`, `GET /waiting.csv?series=` | Downloads the waiting patrons |
+| | `GET /series/unmatched` | Lists the followed series that have no record, and counts their followers |
 | | `GET /records/flagged` | Lists the records whose labels couldn't be read |
 | | `GET /undelivered` | Lists the mail that's queued, failed or unconfirmed |
 | Admin | `PUT /librarians` {email, is_librarian} | Appoints or dismisses someone who has joined |

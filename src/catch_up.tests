@@ -29,7 +29,7 @@ test "a record that's sent again after a restore mails nobody, and the next one 
     wait(1m)
     expect subjects(since, "ann").size == 1
     expect ann.get("/follows").json_at("follows.0")
-      == `{"series":"Saga","last_read":"3","next_unread":"4","is_held":true}`
+      == `{"series":"Saga","last_read":"3","next_unread":"4","is_held":true,"is_catalogued":true}`
     expect undelivered(admin) == anns_kept_back
 
     start([catch_up_off])

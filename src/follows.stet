@@ -6,7 +6,6 @@ import server/verbs { Verbs }
 import ./labels { Label, read_label }
 import ./paging { Paging }
 import ./series { SeriesName, series_key }
-import ./shelf { Shelf }
 import ./state { Follow, State, database }
 import ./volumes { volume_text }
 
@@ -16,15 +15,23 @@ pub fn add_routes(edit router: http.Router<Text>) {
   router.write("DELETE /follows", unfollow)
 }
 
-data FollowView is Json { series: Text, last_read: Text, next_unread: Text, is_held: Bool }
+data FollowView is Json {
+  series: Text,
+  last_read: Text,
+  next_unread: Text,
+  is_held: Bool,
+  is_catalogued: Bool,
+}
 
-fn view(follow: Follow, shelf: Shelf) -> FollowView {
+fn view(state: State, series: Str, follow: Follow) -> FollowView {
+  shelf = state.shelf(series)
   next = shelf.next_unread(follow.last_read)
   FollowView {
     series: follow.series,
     last_read: volume_text(follow.last_read),
     next_unread: volume_text(next),
     is_held: shelf.holds(next),
+    is_catalogued: state.is_catalogued(series),
   }
 }
 
@@ -44,14 +51,12 @@ fn page_of_follows(state: State, patron: Text, paging: Paging) -> FollowPage {
   // It shows nothing but this patron's own follows, and the shelves of those series.
   claim every shown in result.follows {
     any series: Text {
-      state.follows.row((series, patron)) is some(follow)
-        and shown == view(follow, state.shelf(series))
+      state.follows.row((series, patron)) is some(follow) and shown == view(state, series, follow)
     }
   }
 
   rows = state.follows.all_with_key(it => it.patron, patron)
-  page =
-    rows.page(paging.from, paging.limit, ((series, _), follow) => view(follow, state.shelf(series)))
+  page = rows.page(paging.from, paging.limit, ((series, _), follow) => view(state, series, follow))
   FollowPage { follows: page.items, next: page.next }
 }
 
@@ -63,7 +68,7 @@ fn mark_read(caller: SignedIn<Text>, request: Request, bookmark: Bookmark) -> Re
   database.write(request, caller, (state, tx) => {
     series = series_key(follow.series)
     state.follows.put((series, tx.user_id), follow)
-    http.json_of(200, view(follow, state.shelf(series)))
+    http.json_of(200, view(state, series, follow))
   })
 }
 

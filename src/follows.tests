@@ -43,12 +43,25 @@ test "a patron sees their next volume, and whether the library holds it" {
     (ann, script) = (sign_up("ann"), cataloguer())
     _ = send_record(script, "b1", "SAGA", "Omnibus 1-3")
     expect follow(ann, "Saga", "2").body
-      == `{"series":"Saga","last_read":"2","next_unread":"3","is_held":true}`
+      == `{"series":"Saga","last_read":"2","next_unread":"3","is_held":true,"is_catalogued":true}`
     expect follow(ann, "Saga", "3").body
-      == `{"series":"Saga","last_read":"3","next_unread":"4","is_held":false}`
+      == `{"series":"Saga","last_read":"3","next_unread":"4","is_held":false,"is_catalogued":true}`
 
     _ = send_record(script, "b2", "Saga", "3.5")
     expect ann.get("/follows").json_at("follows.0")
-      == `{"series":"Saga","last_read":"3","next_unread":"3.5","is_held":true}`
+      == `{"series":"Saga","last_read":"3","next_unread":"3.5","is_held":true,"is_catalogued":true}`
+  })
+}
+
+test "a follow says whether its series has a record, flagged or not" {
+  with_server(() => {
+    (ann, script) = (sign_up("ann"), cataloguer())
+    _ = send_record(script, "b1", "The Wheel of Time", "1-3")
+    expect follow(ann, "Wheel of Time", "3").json_at("is_catalogued") == "false"
+    expect ann.get("/follows").json_at("follows.0.is_catalogued") == "false"
+
+    _ = send_record(script, "b2", "WHEEL OF TIME", each("1", "Special"))
+    expect ann.get("/follows").json_at("follows.0.is_catalogued") == "true"
+    expect follow(ann, "Wheel of Time", "3").json_at("is_catalogued") == "true"
   })
 }

@@ -12,6 +12,7 @@ fn set_up_patron(name: Str) -> Customer {
   _ = choose_password(name, "{name} password")
   (patron, spare) = (log_in(name), log_in(name))
   _ = follow(patron, "Saga of {name}", "3")
+  _ = follow(patron, "Wish of {name}", "0")
   (admin, script) = (log_in("admin"), cataloguer())
   _ = send_record(script, "{name}-4", "Saga of {name}", "Vol. 4")
   _ = send_record(script, "{name}-x", "Saga of {name}", "Special")
@@ -20,7 +21,8 @@ fn set_up_patron(name: Str) -> Customer {
     people: [patron],
     staff: [admin, script],
     staff_only: [
-      "/librarians", "/patrons", "/keys/*", "/records/*", "/undelivered", "/waiting.csv",
+      "/librarians", "/patrons", "/keys/*", "/records/*", "/series/unmatched", "/undelivered",
+      "/waiting.csv",
     ],
     leavers: [(spare, spare.new_request("POST", "/logout", ""))],
   }

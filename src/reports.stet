@@ -6,7 +6,7 @@ import server/http { Request, Response, Staff }
 import server/members { Members }
 import server/sheets
 import server/verbs { Verbs }
-import ./paging { Paging }
+import ./paging { Paging, page_by_key }
 import ./series { SeriesName, series_key }
 import ./state { Delivery, State, database }
 import ./volumes { volume_text }
@@ -15,6 +15,7 @@ pub fn add_routes(edit router: http.Router<Text>) {
   claim before http.Router.adds(_, route, _) { route.entry is :staff }
 
   router.read("GET /waiting.csv", download_waiting)
+  router.read("GET /series/unmatched", list_unmatched)
   router.read("GET /undelivered", list_undelivered)
 }
 
@@ -64,6 +65,35 @@ fn write_waiting(edit sheet: csv.Writer, state: State, patrons: Members, series:
   for (next, email, last_read) in waiting.sorted() {
     sheet.write_row([name, volume_text(next), email, volume_text(last_read)])
   }
+}
+
+data UnmatchedView is Json { series: Text, followers: Int }
+
+data UnmatchedPage { series: List<UnmatchedView>, next: Text? }
+UnmatchedPage is Json { writes_null = true }
+
+// A series that's followed and has no record may be one that the catalogue spells differently.
+fn list_unmatched(_: Staff<Text>, request: Request, paging: Paging) -> UnmatchedPage {
+  patrons = database.members()
+  database.read(request, state => {
+    page = page_by_key(
+      paging,
+      from => state.follows.all().from(from).first()?.key().0,
+      series => unmatched_view(state, patrons, series),
+    )
+
+    UnmatchedPage { series: page.items, next: page.next }
+  })
+}
+
+fn unmatched_view(state: State, patrons: Members, series: Str) -> UnmatchedView? {
+  if state.is_catalogued(series) { return none }
+  followers = state.follows.all()
+    .under(series)
+    .to_list()
+    .filter((((_, patron), _)) => patrons.get(patron) is not none)
+  (_, first) = try followers.first()
+  UnmatchedView { series: first.series, followers: followers.size }
 }
 
 data NoticeView is Json { patron: Text, series: Text, volume: Text, delivery: Delivery }

@@ -39,10 +39,31 @@ test "a series' name can't run as a formula" {
   })
 }
 
+test "the unmatched list has each followed series with no record, and counts its patrons" {
+  with_server(() => {
+    (admin, script) = (log_in("admin"), cataloguer())
+    (ann, bo, cy) = (sign_up("ann"), sign_up("bo"), sign_up("cy"))
+    _ = send_record(script, "b1", "The Wheel of Time", "1-3")
+    _ = send_record(script, "b2", "Pokémon Adventures", "Special")
+    for series in ["Wheel of Time", "the wheel of time", "Pokémon Adventures", "Dune"] {
+      _ = follow(ann, series, "3")
+    }
+
+    for patron in [bo, cy] { _ = follow(patron, "Dune", "1") }
+    _ = follow(cy, "Emma", "1")
+    expect pages(admin, "/series/unmatched?limit=2", "series", "series")
+      == [["Dune", "Emma"], ["Wheel of Time"]]
+
+    _ = cy.delete("/me")
+    expect admin.get("/series/unmatched").json_at("series")
+      == `[{"series":"Dune","followers":2},{"series":"Wheel of Time","followers":1}]`
+  })
+}
+
 test "only librarians get the reports" {
   with_server(() => {
     lee = sign_up("lee")
-    path = each("/waiting.csv", "/undelivered")
+    path = each("/waiting.csv", "/series/unmatched", "/undelivered")
     expect anonymous().get(path).status() == 401
     expect cataloguer().get(path).status() == 401
     expect lee.get(path).status() == 403

@@ -104,6 +104,10 @@ pub const database = saved_state.Database<State>.new()
 
 pub fn State.shelf(self, series: Str) -> Shelf { @shelves.get(series) else Shelf {} }
 
+pub fn State.is_catalogued(self, series: Str) -> Bool {
+  @records.count_by(it => it.series, series) > 0
+}
+
 pub fn State.record_for(self, notice: Notice) -> Record {
   @records.get(notice.record_id) else panic("a record is never removed")
 }
