@@ -80,14 +80,16 @@ backup, so remove or revoke again any that you had since.
 | Script | `POST /records` {id, series, label} | Adds a record, and returns its range or its flag |
 | Librarian | `GET /waiting.csv`, `GET /waiting.csv?series=` | Downloads the waiting patrons |
 | | `GET /series/unmatched` | Lists the followed series that have no record, and counts their followers |
+| | `PUT /links` {name, series} | Makes `name` another name of `series`, the main name |
+| | `DELETE /links?name=`, `GET /links` | Undoes a link, or lists the links |
 | | `GET /records/flagged` | Lists the records whose labels couldn't be read |
 | | `GET /undelivered` | Lists the mail that's queued, failed or unconfirmed |
 | Admin | `PUT /librarians` {email, is_librarian} | Appoints or dismisses someone who has joined |
 | | `DELETE /patrons?email=` | Deletes an account and its rows, unless it's an admin's. Write a + as %2B |
 | | `POST /keys` {label, password}, `GET /keys`, `DELETE /keys/:id` | Manages the script's keys |
 
-The lists of follows, flagged records and mail come in pages. Pass a page's `next` as `?from=`, and
-up to 200 as `limit`.
+The lists of series, links, follows, flagged records and mail come in pages. Pass a page's `next` as
+`?from=`, and up to 200 as `limit`.
 
 ## What's proved and what's tested
 

@@ -16,6 +16,7 @@ import ./catalog
 import ./catch_up
 import ./directory
 import ./follows
+import ./links
 import ./mailer
 import ./postbox { Postbox, postbox_from_settings, relay_from_settings }
 import ./refiling
@@ -46,6 +47,7 @@ fn add_routes(edit router: http.Router<Text>, postbox: Postbox) {
   catalog.add_routes(edit router)
   directory.add_routes(edit router)
   follows.add_routes(edit router)
+  links.add_routes(edit router)
   mailer.add_routes(edit router, postbox)
   reports.add_routes(edit router)
   staff.add_routes(edit router)

@@ -4,7 +4,8 @@ import server/request_search
 import server/scenarios { anonymous }
 import server/two_worlds
 import ./scenes {
-  appoint, cataloguer, choose_password, follow, log_in, send_record, sign_up, with_server,
+  appoint, cataloguer, choose_password, follow, link_names, log_in, send_record, sign_up,
+  with_server,
 }
 
 fn set_up_patron(name: Str) -> Customer {
@@ -16,13 +17,14 @@ fn set_up_patron(name: Str) -> Customer {
   (admin, script) = (log_in("admin"), cataloguer())
   _ = send_record(script, "{name}-4", "Saga of {name}", "Vol. 4")
   _ = send_record(script, "{name}-x", "Saga of {name}", "Special")
+  _ = link_names(admin, "The Saga of {name}", "Saga of {name}")
   _ = appoint(admin, name, false)
   Customer {
     people: [patron],
     staff: [admin, script],
     staff_only: [
-      "/librarians", "/patrons", "/keys/*", "/records/*", "/series/unmatched", "/undelivered",
-      "/waiting.csv",
+      "/librarians", "/patrons", "/keys/*", "/links", "/records/*", "/series/unmatched",
+      "/undelivered", "/waiting.csv",
     ],
     leavers: [(spare, spare.new_request("POST", "/logout", ""))],
   }

@@ -110,6 +110,12 @@ pub fn appoint(by: TestClient, name: Str, is_librarian: Bool) -> Reply {
   by.put("/librarians", body.finish())
 }
 
+pub fn librarian() -> TestClient {
+  lee = sign_up("lee")
+  expect appoint(log_in("admin"), "lee", true).status() == 204
+  lee
+}
+
 pub fn expel(by: TestClient, name: Str) -> Reply {
   by.delete("/patrons?email={name.percent_encode()}@example.com")
 }
@@ -130,6 +136,14 @@ pub fn send_record(script: TestClient, id: Str, series: Str, label: Str) -> Repl
 
 pub fn follow(patron: TestClient, series: Str, last_read: Str) -> Reply {
   patron.put("/follows", json.object().put("series", series).put("last_read", last_read).finish())
+}
+
+pub fn link_names(by: TestClient, name: Str, series: Str) -> Reply {
+  by.put("/links", json.object().put("name", name).put("series", series).finish())
+}
+
+pub fn unlink_name(by: TestClient, name: Str) -> Reply {
+  by.delete("/links?name={name.percent_encode()}")
 }
 
 // Follows a list's `next` to its end, and returns the given field of each item, page by page.

@@ -6,6 +6,7 @@ import ./join_rules { guard_join }
 import ./labels { Label, read_label }
 import ./series { SeriesName, series_key }
 import ./shelf { Shelf }
+import ./staff { librarian_role }
 import ./volumes { Span, Volume }
 
 // A catalogue record, as the script sent it. One whose label couldn't be read has no `span`, and is
@@ -76,6 +77,18 @@ pub NoticeIndexes is store.Indexes<NoticeKey, Notice> {
   }
 }
 
+// Makes `name` another name of `series`. Both are as a librarian typed them, and `main` is the key
+// of `series`.
+pub data Link { name: SeriesName, series: SeriesName, main: Text }
+
+pub const max_other_names = 20
+
+pub data LinkIndexes { main: store.Index<Text> }
+
+pub LinkIndexes is store.Indexes<Text, Link> {
+  fn add_keys(edit self, _name: Text, link: Link) { @main.add(link.main) }
+}
+
 // In a key, a series is its `series_key`, and a patron is their member id.
 pub type State {
   // By the catalogue's own id.
@@ -88,6 +101,9 @@ pub type State {
   pub follows: store.Table<(Text, Text), Follow, store.InMemory, FollowIndexes> = store.Table(),
 
   pub notices: store.Table<NoticeKey, Notice, store.InMemory, NoticeIndexes> = store.Table(),
+
+  // By the other name.
+  pub links: store.Table<Text, Link, store.InMemory, LinkIndexes> = store.Table(),
 
   // How many changes have joined series.
   repairs: Int = 0,
@@ -108,6 +124,8 @@ pub fn State.is_catalogued(self, series: Str) -> Bool {
   @records.count_by(it => it.series, series) > 0
 }
 
+pub fn State.other_name_count(self, main: Str) -> Int { @links.count_by(it => it.main, main) }
+
 pub fn State.record_for(self, notice: Notice) -> Record {
   @records.get(notice.record_id) else panic("a record is never removed")
 }
@@ -126,7 +144,16 @@ pub fn State.mark_as_join(edit self) { @repairs += 1 }
 // Deletes a removed member's rows. The library calls it as that member.
 pub fn State.remove_member(edit self, edit tx: Tx, _member_id: Str) {
   // A new table won't compile until it's listed here.
-  State { records: _, shelves: _, follows: _, notices: _, repairs: _, is_catching_up: _ } = self
+  State {
+    records: _,
+    shelves: _,
+    follows: _,
+    notices: _,
+    links: _,
+    repairs: _,
+    is_catching_up: _,
+  } = self
+
   for key in @follows.all_with_key(it => it.patron, tx.user_id).keys() { @follows.remove(key) }
   _ = @notices.remove_range(:under(tx.user_id))
 }
@@ -139,7 +166,7 @@ pub State is saved_state.Stored {
   // saved. A rule with a `proved require` is also proved of every change.
   fn rules(before: State, after: State, edit tx: Tx) {
     // A new table won't compile until it's listed here.
-    State { records, shelves, follows, notices, repairs, is_catching_up } = after
+    State { records, shelves, follows, notices, links, repairs, is_catching_up } = after
 
     records_stay = records.all_changes(before.records, (_, was, now) => {
       now is not none and (was?.span is none or was == now)
@@ -182,6 +209,20 @@ pub State is saved_state.Stored {
       is_catching_up or not before.is_catching_up or after.queued_notices().is_empty(),
     )
 
+    no_chains = links.all_changes(before.links, (name, _, now) => {
+      now is not some(link) or (not links.has(link.main) and after.other_name_count(name) == 0)
+    })
+
+    tx.guard_rule("links make no chain", no_chains)
+    tx.guard_rule(
+      "a series has at most 20 other names",
+      links.all_new_values(
+        before.links,
+        link => link.main,
+        main => after.other_name_count(main) <= max_other_names,
+      ),
+    )
+
     // A join moves other people's rows, and shelves volumes whose records came earlier. So it has
     // rules of its own in place of the rest.
     if repairs != before.repairs {
@@ -190,6 +231,18 @@ pub State is saved_state.Stored {
       proved require kept_records_are_untouched
       return guard_join(before, after, edit tx)
     }
+
+    links_stay = links.all_changes(before.links, (_, _, _) => false)
+    tx.guard_rule("only a librarian can change a link", links_stay or tx.role >= librarian_role)
+
+    // So a link adds no mail, and there's nothing to put back when it's undone.
+    links_change_alone = links_stay
+      or (records.all_changes(before.records, (_, _, _) => false)
+        and shelves.all_changes(before.shelves, (_, _, _) => false)
+        and follows.all_changes(before.follows, (_, _, _) => false)
+        and notices.all_changes(before.notices, (_, _, _) => false))
+    kept_links_change_alone = tx.keeps_rule("a link changes no other row", links_change_alone)
+    proved require kept_links_change_alone
 
     only_recorded = shelves.all_changes(before.shelves, (series, _, _) => {
       earlier = before.shelf(series)

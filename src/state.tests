@@ -3,8 +3,8 @@
 import ./volumes { volume_text }
 
 // Returns the name of the first rule that this edit to `before` breaks, if `user_id` makes it.
-fn broken_rule(before: State, user_id: Str, make_edit: fn(edit State)) -> Text? {
-  var after = copy before, tx = saved_state.fake_tx(user_id, Moment.epoch())
+fn broken_rule(before: State, user_id: Str, make_edit: fn(edit State), role: Int = 0) -> Text? {
+  var after = copy before, tx = saved_state.fake_tx(user_id, Moment.epoch(), role: role)
   make_edit(edit after)
   saved_state.run_rules(before, after, edit tx)
   "{(try tx.broken_rule).text()}"
@@ -208,6 +208,54 @@ test "a patron follows at most 1,000 series" {
       for i in 0..more { add_follow(edit state, "ann", "{i}") }
     })
   }
+}
+
+fn put_link(edit state: State, name: Str, main: Str) {
+  state.links.put(name, Link { name, series: main, main })
+}
+
+// Returns the first rule that's broken if Ann, as a librarian, makes this edit.
+fn broken_by_librarian(before: State, make_edit: fn(edit State)) -> Text? {
+  broken_rule(before, "ann", make_edit, role: librarian_role)
+}
+
+test "only a librarian can change a link" {
+  rule = "only a librarian can change a link"
+  var before = State {}
+  put_link(edit before, "a", "b")
+  expect broken_by_librarian(before, state => put_link(edit state, "c", "b")) is none
+  expect broken_rule(before, "ann", state => put_link(edit state, "c", "b")) == rule
+  expect broken_rule(before, "ann", state => state.links.remove("a")) == rule
+}
+
+test "links make no chain" {
+  var before = State {}
+  put_link(edit before, "a", "b")
+  (name, main) = each(("b", "c"), ("c", "a"), ("b", "a"), ("c", "c"))
+  expect broken_by_librarian(before, state => put_link(edit state, name, main))
+    == "links make no chain"
+}
+
+test "a series has at most 20 other names" {
+  count = each(20, 21)
+  broken = broken_by_librarian(State {}, state => {
+    for i in 0..count { put_link(edit state, "{i}", "saga") }
+  })
+
+  expect broken == if count == 20 { none } else { some("a series has at most 20 other names") }
+}
+
+test "a link changes no other row" {
+  table_name = each("shelves", "follows", "notices")
+  expect "a link changes no other row"
+    == broken_by_librarian(library_with_notice(:queued), state => {
+      put_link(edit state, "saga", "the saga")
+      match table_name {
+        "shelves" => set_shelf(edit state, [])
+        "follows" => state.follows.remove(("saga", "ann"))
+        else => state.notices.remove(anns_notice)
+      }
+    })
 }
 
 // These rows are under a key that no name has any more. Ann's notice is of volume 4.

@@ -1,0 +1,68 @@
+import tasks
+import server/scenarios { anonymous, kill, start }
+import ./scenes { cataloguer, librarian, link_names, pages, sign_up, unlink_name, with_server }
+
+with scenarios
+
+test "only librarians make, undo and list links" {
+  with_server(() => {
+    lee = librarian()
+    expect link_names(lee, "A", "B").status() == 204
+    for (caller, status) in [(sign_up("ann"), 403), (cataloguer(), 401), (anonymous(), 401)] {
+      expect link_names(caller, "C", "B").status() == status
+      expect unlink_name(caller, "A").status() == status
+      expect caller.get("/links").status() == status
+    }
+  })
+}
+
+test "a link joins two different names, makes no chain, and outlasts a restart" {
+  with_server(() => {
+    lee = librarian()
+    for (name, series) in [("saga", "SAGA"), (" ", "Saga"), ("Saga", "")] {
+      expect link_names(lee, name, series).status() == 400
+    }
+
+    for (name, series) in [("A", "B"), ("A", "B"), ("a", "b")] {
+      expect link_names(lee, name, series).status() == 204
+    }
+
+    for (name, series) in [("A", "C"), ("B", "C"), ("C", "A"), ("B", "A")] {
+      expect link_names(lee, name, series).status() == 409
+    }
+
+    for name in ["B", "C"] { expect unlink_name(lee, name).status() == 404 }
+    kill()
+    start([])
+    expect lee.get("/links").json_at("links") == `[{"name":"A","series":"B"}]`
+
+    expect unlink_name(lee, "a").status() == 204
+    expect unlink_name(lee, "A").status() == 404
+    expect link_names(lee, "B", "A").status() == 204
+  })
+}
+
+test "a series has up to 20 other names, which are listed in order" {
+  with_server(() => {
+    lee = librarian()
+    names = List.filled_by(20, i => "{if i % 2 == 0 { "name" } else { "NAME" }} {10 + i}")
+    for name in names.reversed() { expect link_names(lee, name, "B").status() == 204 }
+    expect link_names(lee, "One more", "B").status() == 409
+    expect link_names(lee, names[0], "B").status() == 204
+    expect pages(lee, "/links?limit=7", "links", "name") == names.chunks(7).map(page => copy page)
+
+    _ = unlink_name(lee, names[0])
+    expect link_names(lee, "One more", "B").status() == 204
+  })
+}
+
+test "of links that are made together and would form a chain, one is made" {
+  with_server(() => {
+    lee = librarian()
+    names = ["A", "B", "C"]
+    simulate(only: [], () => {
+      replies = tasks.map_index(3, i => link_names(lee, names[i], names[(i + 1) % 3]))
+      expect replies.map(reply => reply.status()).sorted() == [204, 409, 409]
+    })
+  })
+}
