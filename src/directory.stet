@@ -1,13 +1,18 @@
 // The list of series that the library has records of.
 import json { Json }
+import text_search
 import server/http { Request, SignedIn }
 import server/verbs { Verbs }
+import ./linked { first_listed, joint_shelf, linked_keys, main_spelling }
 import ./paging { Paging, page_by_key }
-import ./series { search_key }
+import ./series { series_key }
 import ./state { State, database }
 import ./volumes { volume_text }
 
 pub fn add_routes(edit router: http.Router<Text>) { router.read("GET /series", list_catalogued) }
+
+// A search compares as names do, and ignores accents too.
+fn search_key(query: Str) -> Text { text_search.fold(series_key(query)) }
 
 type SearchText = Text where not search_key(it).is_empty(), "can't be blank"
 
@@ -30,7 +35,7 @@ fn list_catalogued(
   database.read(request, state => {
     page = page_by_key(
       paging,
-      from => first_recorded(state, from),
+      from => first_listed(state, from, first_recorded(state, from)),
       series => catalogued_view(state, series, wanted),
     )
 
@@ -43,8 +48,15 @@ fn first_recorded(state: State, from: Text) -> Text? {
 }
 
 fn catalogued_view(state: State, series: Text, wanted: Str) -> SeriesView? {
-  name = (try state.records.all_with_key(it => it.series, series).first()).value().series
-  if not search_key(name).contains(wanted) { return none }
-  held = state.shelf(series).volumes.keys().sorted().map(volume_text)
-  SeriesView { series: name, other_names: [], held }
+  if state.links.has(series) { return none }
+  names = linked_keys(state, series)
+  if not names.any(name => text_search.fold(name).contains(wanted)) { return none }
+  records =
+    names.filter_map(name => state.records.all_with_key(it => it.series, name).first()?.value())
+  record = try records.first()
+  SeriesView {
+    series: main_spelling(state, series) else record.series,
+    other_names: state.links.all_with_key(it => it.main, series).map(row => row.value().name),
+    held: joint_shelf(state, names).volumes.keys().sorted().map(volume_text),
+  }
 }

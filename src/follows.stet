@@ -4,6 +4,7 @@ import json { Json }
 import server/http { Request, Response, SignedIn }
 import server/verbs { Verbs }
 import ./labels { Label, read_label }
+import ./linked { furthest_follow, is_catalogued, joint_shelf, linked_keys }
 import ./paging { Paging }
 import ./series { SeriesName, series_key }
 import ./state { Follow, State, database }
@@ -24,14 +25,15 @@ data FollowView is Json {
 }
 
 fn view(state: State, series: Str, follow: Follow) -> FollowView {
-  shelf = state.shelf(series)
+  names = linked_keys(state, series)
+  shelf = joint_shelf(state, names)
   next = shelf.next_unread(follow.last_read)
   FollowView {
     series: follow.series,
     last_read: volume_text(follow.last_read),
     next_unread: volume_text(next),
     is_held: shelf.holds(next),
-    is_catalogued: state.is_catalogued(series),
+    is_catalogued: is_catalogued(state, names),
   }
 }
 
@@ -56,7 +58,11 @@ fn page_of_follows(state: State, patron: Text, paging: Paging) -> FollowPage {
   }
 
   rows = state.follows.all_with_key(it => it.patron, patron)
-  page = rows.page(paging.from, paging.limit, ((series, _), follow) => view(state, series, follow))
+  page = rows.page(paging.from, paging.limit, ((series, _), follow) => {
+    furthest = furthest_follow(state, linked_keys(state, series), patron)
+    if furthest?.0 == series { some(view(state, series, follow)) } else { none }
+  })
+
   FollowPage { follows: page.items, next: page.next }
 }
 
@@ -67,18 +73,29 @@ fn mark_read(caller: SignedIn<Text>, request: Request, bookmark: Bookmark) -> Re
   follow = Follow { series: bookmark.series, last_read: span.last }
   database.write(request, caller, (state, tx) => {
     series = series_key(follow.series)
-    state.follows.put((series, tx.user_id), follow)
+    set_mark(edit state, series, tx.user_id, follow)
     http.json_of(200, view(state, series, follow))
   })
+}
+
+// A patron is at their furthest mark, so a further one under a linked name has to come down too.
+fn set_mark(edit state: State, series: Str, patron: Str, follow: Follow) {
+  for name in linked_keys(state, series) {
+    other = state.follows.get((name, patron)) else continue
+    if other.last_read <= follow.last_read { continue }
+    state.follows.put((name, patron), Follow { ..other, last_read: follow.last_read })
+  }
+
+  state.follows.put((series, patron), follow)
 }
 
 data OneSeries is http.Query { series: SeriesName }
 
 fn unfollow(caller: SignedIn<Text>, request: Request, wanted: OneSeries) -> Response {
   database.write(request, caller, (state, tx) => {
-    key = (series_key(wanted.series), tx.user_id)
-    if not state.follows.has(key) { fail error.not_found() }
-    state.follows.remove(key)
+    names = linked_keys(state, series_key(wanted.series))
+    if furthest_follow(state, names, tx.user_id) is none { fail error.not_found() }
+    for name in names { state.follows.remove((name, tx.user_id)) }
     http.empty(204)
   })
 }

@@ -6,6 +6,9 @@ import server/http { Request, Response, Staff }
 import server/members { Members }
 import server/sheets
 import server/verbs { Verbs }
+import ./linked {
+  first_listed, followers, is_catalogued, joint_shelf, linked_keys, main_key, main_spelling,
+}
 import ./paging { Paging, page_by_key }
 import ./series { SeriesName, series_key }
 import ./state { Delivery, State, database }
@@ -29,7 +32,7 @@ fn download_waiting(_: Staff<Text>, request: Request, filter: WaitingFilter) -> 
     var sheet = csv.Writer.for_people(',', [:words, :general, :words, :general])
     sheet.write_row(["series", "waiting_for", "patron", "last_read"])
     if filter.series is some(name) {
-      write_waiting(edit sheet, state, patrons, series_key(name))
+      write_waiting(edit sheet, state, patrons, main_key(state, series_key(name)))
     } else {
       for series in followed_series(state) { write_waiting(edit sheet, state, patrons, series) }
     }
@@ -38,6 +41,7 @@ fn download_waiting(_: Staff<Text>, request: Request, filter: WaitingFilter) -> 
   })
 }
 
+// Returns the keys of their main names, in order.
 fn followed_series(state: State) -> List<Text> {
   var found = List<Text>()
   for row in state.follows.all() {
@@ -45,23 +49,28 @@ fn followed_series(state: State) -> List<Text> {
     if found.last() != series { found.push(series) }
   }
 
-  found
+  var mains = found.map(series => main_key(state, series))
+  mains.sort()
+  mains.dedup()
+  mains
 }
 
 // Adds a row for each follower whose next volume isn't held, in order of that volume.
 fn write_waiting(edit sheet: csv.Writer, state: State, patrons: Members, series: Str) {
-  shelf = state.shelf(series)
-  var names = List<Text>(), waiting = List<(Int, Text, Int)>()
-  for ((_, patron), follow) in state.follows.all().under(series).to_list() {
+  names = linked_keys(state, series)
+  shelf = joint_shelf(state, names)
+  var spellings = List<Text>(), waiting = List<(Int, Text, Int)>()
+  for patron, follow in followers(state, names) {
     member = patrons.get(patron) else continue
     next = shelf.next_unread(follow.last_read)
     if shelf.holds(next) { continue }
-    names.push(follow.series)
+    spellings.push(follow.series)
     waiting.push((next, member.name, follow.last_read))
   }
 
   // Every row has the same spelling, so that a spreadsheet can group them.
-  name = names.first() else return
+  spelling = spellings.first() else return
+  name = main_spelling(state, series) else spelling
   for (next, email, last_read) in waiting.sorted() {
     sheet.write_row([name, volume_text(next), email, volume_text(last_read)])
   }
@@ -78,7 +87,7 @@ fn list_unmatched(_: Staff<Text>, request: Request, paging: Paging) -> Unmatched
   database.read(request, state => {
     page = page_by_key(
       paging,
-      from => state.follows.all().from(from).first()?.key().0,
+      from => first_listed(state, from, state.follows.all().from(from).first()?.key().0),
       series => unmatched_view(state, patrons, series),
     )
 
@@ -87,13 +96,13 @@ fn list_unmatched(_: Staff<Text>, request: Request, paging: Paging) -> Unmatched
 }
 
 fn unmatched_view(state: State, patrons: Members, series: Str) -> UnmatchedView? {
-  if state.is_catalogued(series) { return none }
-  followers = state.follows.all()
-    .under(series)
-    .to_list()
-    .filter((((_, patron), _)) => patrons.get(patron) is not none)
-  (_, first) = try followers.first()
-  UnmatchedView { series: first.series, followers: followers.size }
+  names = linked_keys(state, series)
+  if state.links.has(series) or is_catalogued(state, names) { return none }
+  var follows = followers(state, names)
+  follows.retain((patron, _) => patrons.get(patron) is not none)
+  spellings = follows.map((_, follow) => copy follow.series)
+  spelling = try spellings.first()
+  UnmatchedView { series: main_spelling(state, series) else spelling, followers: follows.size }
 }
 
 data NoticeView is Json { patron: Text, series: Text, volume: Text, delivery: Delivery }

@@ -1,14 +1,9 @@
-import server/scenarios { PeerResponse, TestClient, anonymous, set_peer, wait }
-import ./scenes { appoint, cataloguer, follow, log_in, pages, send_record, sign_up, with_server }
+import server/scenarios { PeerResponse, anonymous, set_peer, wait }
+import ./scenes {
+  appoint, cataloguer, follow, log_in, pages, send_record, sign_up, waiting_rows, with_server,
+}
 
 with scenarios
-
-data Waiting is csv.Csv { series: Text, waiting_for: Text, patron: Text, last_read: Text }
-
-fn waiting_rows(librarian: TestClient, query: Str) -> List<Text> {
-  csv.decode<Waiting>(librarian.get("/waiting.csv{query}").body, ',')
-    .map(row => "{row.series}|{row.waiting_for}|{row.patron}|{row.last_read}")
-}
 
 test "the sheet has the patrons whose next volume isn't held, by series and volume" {
   with_server(() => {

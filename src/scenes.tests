@@ -1,5 +1,6 @@
 // Steps that the scenario tests share. They run the real server on a simulated network, disk and
 // clock.
+import csv
 import json
 import net
 import tasks
@@ -144,6 +145,13 @@ pub fn link_names(by: TestClient, name: Str, series: Str) -> Reply {
 
 pub fn unlink_name(by: TestClient, name: Str) -> Reply {
   by.delete("/links?name={name.percent_encode()}")
+}
+
+data Waiting is csv.Csv { series: Text, waiting_for: Text, patron: Text, last_read: Text }
+
+pub fn waiting_rows(reader: TestClient, query: Str) -> List<Text> {
+  csv.decode<Waiting>(reader.get("/waiting.csv{query}").body, ',')
+    .map(row => "{row.series}|{row.waiting_for}|{row.patron}|{row.last_read}")
 }
 
 // Follows a list's `next` to its end, and returns the given field of each item, page by page.

@@ -1,5 +1,4 @@
 // The names of series, which patrons and cataloguers type separately.
-import text_search
 import unicode
 
 pub type SeriesName = Text
@@ -19,9 +18,6 @@ pub fn series_key(name: Str) -> Text {
   // Apostrophes come last, since folding the case or the accents can make one.
   unicode.split_where(unicode.name_key(words.join(" ")), is_apostrophe).join("'")
 }
-
-// A search ignores accents too.
-pub fn search_key(name: Str) -> Text { text_search.fold(series_key(name)) }
 
 fn is_apostrophe(c: Char) -> Bool {
   c is '`' | '´' | 'ʹ' | 'ʻ' | 'ʼ' | '‘' | '’' | '‛' | '′' | '＇'

@@ -120,10 +120,6 @@ pub const database = saved_state.Database<State>.new()
 
 pub fn State.shelf(self, series: Str) -> Shelf { @shelves.get(series) else Shelf {} }
 
-pub fn State.is_catalogued(self, series: Str) -> Bool {
-  @records.count_by(it => it.series, series) > 0
-}
-
 pub fn State.other_name_count(self, main: Str) -> Int { @links.count_by(it => it.main, main) }
 
 pub fn State.record_for(self, notice: Notice) -> Record {
