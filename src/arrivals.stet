@@ -1,5 +1,6 @@
 // What a new record does: it's kept, its volumes go on the shelf, and each patron who was waiting
 // for one of them gets a notice.
+import ./linked { followers, joint_shelf, linked_keys }
 import ./series { series_key }
 import ./shelf { Shelf }
 import ./state {
@@ -51,20 +52,28 @@ pub fn add_record(edit state: State, id: Str, record: Record) -> List<NoticeKey>
   state.records.put(id, record)
   span = record.span else return []
   series = series_key(record.series)
-  before = state.shelf(series)
-  var after = copy before
-  after.add(span)
-  state.shelves.put(series, after)
+  names = linked_keys(state, series)
+  before = joint_shelf(state, names)
+  var own_shelf = state.shelf(series)
+  own_shelf.add(span)
+  state.shelves.put(series, own_shelf)
 
-  due = notices_due(state, series, before, after)
+  due = notices_due(state, series, names, before, joint_shelf(state, names))
   delivery: Delivery = if state.is_catching_up { :unconfirmed } else { :queued }
   for key in due { state.notices.insert(key, Notice(id, delivery)) }
 
   due
 }
 
-// Returns who is to be told of which volume, when a series' shelf goes from `before` to `after`.
-fn notices_due(state: State, series: Str, before: Shelf, after: Shelf) -> List<NoticeKey> {
+// Returns who is to be told of which volume, when a record of `series` takes the joint shelf of its
+// `names` from `before` to `after`.
+fn notices_due(
+  state: State,
+  series: Str,
+  names: [Text],
+  before: Shelf,
+  after: Shelf,
+) -> List<NoticeKey> {
   // No follower is left out.
   claim every patron: Text {
     if state.follows.row((series, patron)) is some(follow)
@@ -80,7 +89,7 @@ fn notices_due(state: State, series: Str, before: Shelf, after: Shelf) -> List<N
       and awaited_volume(before, after, follow.last_read) == key.2
   }
 
-  state.follows.all().under(series).to_list().filter_map((((_, patron), follow)) => {
+  followers(state, names).filter_map((patron, follow) => {
     (patron, series, try awaited_volume(before, after, follow.last_read))
   })
 }

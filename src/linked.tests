@@ -34,7 +34,12 @@ test "a link matches a patron's name for a series with the catalogue's" {
       expect waiting_rows(lee, query) == ["The Wheel of Time|4|ann@example.com|3"]
     }
 
-    expect send_record(script, "5", "Wheel of Time", "5").status() == 409
+    since = checkpoint()
+    _ = send_record(script, "b3", "The Wheel of Time", "Book IV")
+    expect send_record(script, "b4", "Wheel of Time", "4").status() == 201
+    expect send_record(script, "b3", "Wheel of Time", "Book IV").status() == 409
+    wait(1m)
+    expect subjects(since, "ann") == ["Now at the library: The Wheel of Time, volume 4"]
   })
 }
 
@@ -53,8 +58,34 @@ test "a half-volume under a linked name is next until the link is undone" {
     expect ann.get("/series?q=kyojin").json_at("series")
       == `[{"series":"Attack on Titan","other_names":["Shingeki no Kyojin"],`
         + `"held":["1","2","3","4","5","6","7","7.5"]}]`
+
+    _ = send_record(script, "b3", "Attack on Titan", "8")
+    _ = unlink_name(lee, "Shingeki no Kyojin")
+    expect entries(ann) == ["Attack on Titan at 7, next 8, held"]
     wait(1m)
     expect subjects(since, "ann") == []
+  })
+}
+
+test "a link that's made by mistake loses nothing" {
+  with_server(() => {
+    (ann, bo, lee, script) = (sign_up("ann"), sign_up("bo"), librarian(), cataloguer())
+    _ = follow(ann, "Dragon Ball", "9")
+    for patron in [ann, bo] { _ = follow(patron, "Dragon Ball Z", "3") }
+    since = checkpoint()
+    while_linked(lee, () => {
+      expect entries(ann) == ["Dragon Ball at 9, next 10"]
+      _ = send_record(script, "b1", "Dragon Ball", "4")
+      wait(1m)
+    })
+
+    expect entries(ann) == ["Dragon Ball at 9, next 10", "Dragon Ball Z at 3, next 4"]
+    expect entries(bo) == ["Dragon Ball Z at 3, next 4"]
+    _ = send_record(script, "b2", "Dragon Ball Z", "4")
+    wait(1m)
+    [plain, z] = ["", " Z"].map(end => "Now at the library: Dragon Ball{end}, volume 4")
+      else panic("there are two")
+    expect subjects(since, "ann") == [z] and subjects(since, "bo") == [plain, z]
   })
 }
 

@@ -8,6 +8,7 @@ import server/jobs
 import server/mail
 import server/rules
 import server/saved_state { Tx }
+import ./linked { furthest_follow, joint_shelf, linked_keys }
 import ./postbox { Postbox, ask }
 import ./state { Delivery, NoticeKey, Record, State, database }
 import ./volumes { volume_text }
@@ -91,6 +92,8 @@ fn deliver(postbox: Postbox, job: jobs.Job<Mailing>) -> Outcome? {
     :give_up(_, _) => :failed
     :outcome_unknown(_) => none
     :retry(problem) | :busy(problem) => {
+      // Of two mails that set out together, the one that was held back hasn't failed.
+      if not is_marked and is_repeat(database.state(), key) { return :canceled }
       if job.is_last_try { return :failed }
       if is_marked { tasks.uncanceled(5s, () => requeue(key)) }
       fail problem
@@ -108,8 +111,18 @@ fn queued_notice(state: State, key: NoticeKey) -> (Record, Bool)? {
 // A mail may wait for days, and its volume may not be the patron's next one by then.
 fn is_still_wanted(state: State, key: NoticeKey) -> Bool {
   (patron, series, volume) = key
-  follow = state.follows.get((series, patron)) else return false
-  state.shelf(series).next_unread(follow.last_read) == volume
+  names = linked_keys(state, series)
+  (_, follow) = furthest_follow(state, names, patron) else return false
+  joint_shelf(state, names).next_unread(follow.last_read) == volume and not is_repeat(state, key)
+}
+
+// Two names may each have queued a mail about a volume before they were linked.
+fn is_repeat(state: State, key: NoticeKey) -> Bool {
+  (patron, series, volume) = key
+  linked_keys(state, series).any(name => {
+    name != series
+      and state.notices.get((patron, name, volume))?.delivery is some(:sent | :unconfirmed)
+  })
 }
 
 // Returns whether the mail may be completed.

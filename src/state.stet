@@ -4,6 +4,7 @@ import server/saved_state { Tx }
 import server/store
 import ./join_rules { guard_join }
 import ./labels { Label, read_label }
+import ./linked { furthest_follow, joint_shelf, linked_keys }
 import ./series { SeriesName, series_key }
 import ./shelf { Shelf }
 import ./staff { librarian_role }
@@ -36,11 +37,12 @@ pub FollowIndexes is store.Indexes<(Text, Text), Follow> {
   fn add_keys(edit self, key: (Text, Text), _follow: Follow) { @patron.add(key.1) }
 }
 
-// A patron, a series and a volume. There's at most one notice for each.
+// A patron, the series as its record names it, and a volume. There's at most one notice for each.
 pub type NoticeKey = (Text, Text, Int)
 
 // `unconfirmed` means that the relay may have the mail, or may have had it before a restore.
-// `canceled` means that the patron no longer wanted it when its turn came.
+// `canceled` means that the patron no longer wanted it when its turn came, or had a mail about that
+// volume under a linked name.
 pub type Delivery = queued | unconfirmed | sent | failed | canceled
 pub Delivery is Json
 
@@ -253,13 +255,10 @@ pub State is saved_state.Stored {
       proved require shelves_only_records(before, after)
     }
 
-    only_arrivals = notices.all_changes(before.notices, (key, was, _) => {
-      was is not none or is_arrival(before, after, key)
-    })
-
-    kept_only_arrivals =
-      tx.keeps_rule("a notice is added only as its patron's next volume arrives", only_arrivals)
-    proved require kept_only_arrivals
+    tx.guard_rule(
+      "a notice is added only as its patron's next volume arrives",
+      adds_only_arrivals(before, after),
+    )
 
     // This is proved and never run, since it would have to look at all of a series' followers.
     if not tx.skips_proof {
@@ -342,6 +341,26 @@ pub spec fn tells_all_who_waited(before: State, after: State) -> Bool {
 // A notice starts in the queue, unless the server is catching up.
 pub fn first_delivery(state: State) -> Delivery {
   if state.is_catching_up { :unconfirmed } else { :queued }
+}
+
+// A series' names, and their joint shelf on either side of a change.
+data Shelving { names: List<Text>, before: Shelf, after: Shelf }
+
+fn adds_only_arrivals(before: State, after: State) -> Bool {
+  // One record can add 50,000 notices, so its series' shelves are read just once.
+  var seen = Map<Text, Shelving>()
+  after.notices.all_changes(before.notices, ((patron, series, volume), was, _) => {
+    if was is not none { return true }
+    shelving = seen.get_or_insert_by(series, () => {
+      names = linked_keys(before, series)
+      Shelving { before: joint_shelf(before, names), after: joint_shelf(after, names), names }
+    })
+
+    (_, follow) = furthest_follow(before, shelving.names, patron) else return false
+    volume == shelving.after.next_unread(follow.last_read)
+      and shelving.after.holds(volume)
+      and not shelving.before.holds(volume)
+  })
 }
 
 // Returns whether a change brought the library the volume just after the last that a patron read.

@@ -125,6 +125,24 @@ test "a notice is added only as its patron's next volume arrives" {
   expect broken_rule(before, script, state => shelve_and_tell(edit state, 8, "ann", 8)) == rule
 }
 
+test "under linked names, a notice goes by the furthest mark and by every name's shelf" {
+  rule = "a notice is added only as its patron's next volume arrives"
+  var before = State {}
+  add_follow(edit before, "ann", "a")
+  expect broken_rule(before, script, state => shelve_and_tell(edit state, 8, "ann", 8)) == rule
+  for name in ["a", "saga"] { put_link(edit before, name, "main") }
+  expect is_allowed(before, script, state => shelve_and_tell(edit state, 8, "ann", 8))
+
+  // Under the main name, she has read it, or it's a reprint, or 3.5 comes first.
+  if each(true, false) {
+    before.follows.put(("main", "ann"), Follow { series: "Main", last_read: 8 })
+  } else {
+    before.shelves.put("main", Shelf { volumes: Set.of([each(8, 7)]) })
+  }
+
+  expect broken_rule(before, script, state => shelve_and_tell(edit state, 8, "ann", 8)) == rule
+}
+
 test "a notice's record has its volume" {
   var before = library()
   put_record(edit before, "earlier", "Saga", "3")

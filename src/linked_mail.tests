@@ -1,0 +1,142 @@
+// Mail that's queued or going when a link is made or undone.
+import tasks
+import server/scenarios { Checkpoint, PeerResponse, TestClient, checkpoint, set_peer, start, wait }
+import ./scenes {
+  cataloguer, follow, librarian, link_names, over_slow_link, send_record, sign_up, subjects,
+  unlink_name, with_server, with_server_and_slow_link,
+}
+
+with scenarios
+
+const names: List<Text> = ["Pokemon", "Pokémon"]
+
+// Ann has read volume 1 under both names.
+data Twins { lee: TestClient, script: TestClient, since: Checkpoint }
+
+fn Twins.new() -> Twins {
+  ann = sign_up("ann")
+  for name in names { _ = follow(ann, name, "1") }
+  Twins { lee: librarian(), script: cataloguer(), since: checkpoint() }
+}
+
+fn Twins.catalog(self, name: Str) { expect send_record(@script, name, name, "2").status() == 201 }
+fn Twins.link(self) { expect link_names(@lee, names[0], names[1]).status() == 204 }
+fn Twins.mail_count(self) -> Int { subjects(@since, "ann").size }
+
+fn Twins.undelivered(self) -> List<Text> {
+  reply = @lee.get("/undelivered")
+  List.filled_by(reply.int_at("notices.size"), i => reply.text_at("notices.{i}.delivery"))
+}
+
+test "of the mails that two names queued before they were linked, one goes" {
+  with_server(() => {
+    twins = Twins()
+    set_peer("smtp", :down)
+    for name in names { twins.catalog(name) }
+    twins.link()
+    set_peer("smtp", :ok)
+    wait(1h)
+    expect twins.mail_count() == 1 and twins.undelivered() == []
+  })
+}
+
+test "a queued mail is canceled just if one under a linked name was sent or is unconfirmed" {
+  with_server(() => {
+    twins = Twins()
+    (first, second) = each((0, 1), (1, 0))
+    relay = each(PeerResponse.ok, :drop, :status(550))
+    set_peer("smtp", relay)
+    twins.catalog(names[first])
+    wait(1m)
+    set_peer("smtp", :down)
+    twins.catalog(names[second])
+    twins.link()
+
+    since = checkpoint()
+    set_peer("smtp", :ok)
+    wait(1h)
+    (mail_count, listed): (Int, List<Text>) = match relay {
+      :ok => (0, [])
+      :drop => (0, ["unconfirmed"])
+      else => (1, ["failed"])
+    }
+
+    expect subjects(since, "ann").size == mail_count and twins.undelivered() == listed
+  })
+}
+
+test "once a link is undone, a queued mail counts only for its record's series" {
+  with_server(() => {
+    (ann, bo, lee, script) = (sign_up("ann"), sign_up("bo"), librarian(), cataloguer())
+    _ = link_names(lee, "Pokemon", "Pokémon")
+    _ = follow(bo, "Pokemon", "1")
+    for name in names { _ = follow(ann, name, "1") }
+    since = checkpoint()
+    set_peer("smtp", :down)
+    _ = send_record(script, "b1", "Pokémon", "2")
+    expect lee.get("/undelivered").int_at("notices.size") == 2
+    _ = unlink_name(lee, "Pokemon")
+    set_peer("smtp", :ok)
+    wait(1h)
+    expect subjects(since, "ann").size == 1 and subjects(since, "bo") == []
+
+    _ = send_record(script, "b2", "Pokemon", "2")
+    wait(1m)
+    expect subjects(since, "bo") == ["Now at the library: Pokemon, volume 2"]
+  })
+}
+
+test "a link that's made at any step of a mail stops it from being the second" {
+  set_time_limit(2m)
+  with_server_and_slow_link(1s, () => {
+    twins = Twins()
+    twins.catalog(names[0])
+    wait(1m)
+    start([over_slow_link])
+    twins.catalog(names[1])
+
+    // The last line leaves after six steps.
+    wait(1s * each(0..6) + 500ms)
+    twins.link()
+    wait(10s)
+    expect twins.undelivered() == []
+    wait(1h)
+    expect twins.mail_count() == 1
+  })
+}
+
+test "if the relay puts off the mail that another gave way to, that one still goes" {
+  with_server(() => {
+    twins = Twins()
+    set_peer("smtp", :down)
+    for name in names { twins.catalog(name) }
+    twins.link()
+    set_peer("smtp", :status(451))
+    wait(10m)
+    since = checkpoint()
+    set_peer("smtp", :ok)
+    wait(1h)
+    expect subjects(since, "ann").size == 1 and twins.undelivered() == []
+  })
+}
+
+test "whatever fails, two mails under linked names become one, or one that's listed" {
+  set_time_limit(5m)
+  with_server(() => {
+    twins = Twins()
+    set_peer("smtp", :down)
+    _ = tasks.map(names, name => twins.catalog(name))
+    twins.link()
+    simulate(() => {
+      set_peer("smtp", :ok)
+      wait(3s)
+    })
+
+    wait(1h, jumps: 10)
+    if twins.undelivered().is_empty() {
+      expect twins.mail_count() == 1
+    } else {
+      expect twins.undelivered() == ["unconfirmed"] and twins.mail_count() <= 1
+    }
+  })
+}
