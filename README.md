@@ -55,9 +55,14 @@ these steps. **Skipping one can repeat a mail.**
 
 1. Stop the server, and put the copy in place of the data folder.
 2. Start it with `CATCH_UP=yes`. Its log says that this run mails nobody about a volume.
-3. Have the script send again every record since the backup, including any corrected ones. If the
-   server stops before that's done, start it with the setting again.
-4. Start it without the setting.
+3. Have the script send again every record since the backup, including any corrected ones. Have a
+   librarian make or undo again every link since then, with `PUT /links` and `DELETE /links`. Take
+   the records and the links in the order that they first came, so that each record meets the links
+   that it met before. If the server stops before that's done, start it with the setting again.
+4. Check that `GET /links` is as it was before the restore, and start the server without the setting.
+
+The server keeps no history of links. So for step 3, have librarians note each one that they make or
+undo, and when, somewhere outside the data folder.
 
 Each notice that was queued at step 2, or that a record adds before step 4, is never sent.
 `GET /undelivered` lists it as unconfirmed, since its patron may or may not have had the mail. Codes

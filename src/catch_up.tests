@@ -2,8 +2,8 @@ import server/scenarios {
   TestClient, checkpoint, day, send_sigterm, set_peer, start, start_command, wait,
 }
 import ./scenes {
-  cataloguer, catch_up_off, catch_up_on, choose_password, copy_data, follow, log_in, put_back,
-  send_record, sign_up, over_slow_link, with_server_and_slow_link, subjects, with_server,
+  cataloguer, catch_up_off, catch_up_on, choose_password, copy_data, follow, link_names, log_in,
+  put_back, send_record, sign_up, over_slow_link, with_server_and_slow_link, subjects, with_server,
 }
 
 with scenarios
@@ -41,6 +41,31 @@ test "a record that's sent again after a restore mails nobody, and the next one 
       == ["Now at the library: Saga, volume 4", "Now at the library: Saga, volume 5"]
     expect undelivered(admin) == anns_kept_back
   })
+}
+
+test "a link that's made again while catching up keeps a volume from being mailed twice" {
+  with_server(() => {
+    (ann, script, admin) = (sign_up("ann"), cataloguer(), log_in("admin"))
+    _ = follow(ann, "The Saga", "3")
+    backup = copy_data()
+    since = checkpoint()
+    link_and_catalog(admin, script)
+    wait(5s)
+
+    put_back(backup)
+    start([catch_up_on])
+    link_and_catalog(admin, script)
+    start([catch_up_off])
+    expect undelivered(admin) == anns_kept_back
+    _ = send_record(script, "b2", "The Saga", "4")
+    wait(1h)
+    expect subjects(since, "ann") == ["Now at the library: Saga, volume 4"]
+  })
+}
+
+fn link_and_catalog(admin: TestClient, script: TestClient) {
+  expect link_names(admin, "The Saga", "Saga").status() == 204
+  expect send_record(script, "b1", "Saga", "4").status() == 201
 }
 
 test "a mail that's queued when catching up starts is never sent, but codes still go" {

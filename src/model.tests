@@ -4,8 +4,8 @@ import csv
 import json { Json }
 import server/scenarios { Checkpoint, TestClient, checkpoint, kill, start, wait }
 import ./scenes {
-  Backup, cataloguer, catch_up_off, catch_up_on, copy_data, follow, log_in, put_back, send_record,
-  sign_up, with_server,
+  Backup, cataloguer, catch_up_off, catch_up_on, copy_data, follow, link_names, unlink_name, log_in,
+  put_back, send_record, sign_up, with_server,
 }
 
 with scenarios
@@ -16,6 +16,7 @@ type Patron = ann | bo | cy
 table Series | title: Str {
   saga       | "Saga"
   sequel     | "Saga 2"
+  the_saga   | "The Saga"
 }
 
 // From volume 0 to volume 3, in half-volumes.
@@ -26,6 +27,8 @@ type Action =
   | drop(Patron, Series)
   | catalog(Series, Half)
   | catalog_range(Series, Half, Half)
+  | link(Series, Series)
+  | unlink(Series)
   | leave_and_join(Patron)
   | crash
   | back_up
@@ -36,6 +39,7 @@ data Undelivered is Json { patron: Text, series: Text, volume: Text, delivery: T
 data Model {
   books: List<(Series, Int, Int)> = [],
   marks: Map<(Patron, Series), Int> = Map(),
+  main_names: Map<Series, Series> = Map(),
   mails: List<(Patron, Text)> = [],
   is_catching_up: Bool = false,
   kept_back: List<Undelivered> = [],
@@ -45,9 +49,33 @@ fn written(half: Int) -> Text {
   "{half / 2}" + if half % 2 == 1 { ".5" } else { "" }
 }
 
+fn Model.main(self, name: Series) -> Series { @main_names.get(name) else name }
+
+fn Model.names(self, series: Series) -> List<Series> {
+  Series.all.filter(name => @main(name) == @main(series))
+}
+
+fn Model.mark(self, patron: Patron, series: Series) -> Int? {
+  @names(series).filter_map(name => @marks.get((patron, name))).max()
+}
+
+fn Model.is_catalogued(self, series: Series) -> Bool {
+  @books.any(book => @names(series).has(book.0))
+}
+
+// Returns the status that it gets.
+fn Model.link(edit self, name: Series, series: Series) -> Int {
+  if name == series { return 400 }
+  if @main(name) == series { return 204 }
+  if @names(name).size > 1 or @main(series) != series { return 409 }
+  @main_names[name] = series
+  204
+}
+
 fn Model.holds(self, series: Series, half: Int) -> Bool {
   @books.any(((of, first, last)) => {
-    of == series and (half == first or half == last or (half % 2 == 0 and first < half < last))
+    @names(series).has(of)
+      and (half == first or half == last or (half % 2 == 0 and first < half < last))
   })
 }
 
@@ -61,7 +89,7 @@ fn Model.catalog(edit self, series: Series, first: Int, last: Int) {
   earlier = copy self
   @books.push((series, first, last))
   for patron in Patron.all {
-    next = @next(series, @marks.get((patron, series)) else continue)
+    next = @next(series, @mark(patron, series) else continue)
     if not @holds(series, next) or earlier.holds(series, next) { continue }
     if @is_catching_up {
       @kept_back.push(Undelivered {
@@ -82,10 +110,10 @@ fn Model.waiting(self, series: Series) -> List<Waiting> {
   var rows = List<Waiting>()
   for wanted in 0..=8 {
     for patron in Patron.all {
-      mark = @marks.get((patron, series)) else continue
+      mark = @mark(patron, series) else continue
       if @next(series, mark) != wanted or @holds(series, wanted) { continue }
       rows.push(Waiting {
-        series: series.title,
+        series: @main(series).title,
         waiting_for: written(wanted),
         patron: "{patron.name}@example.com",
         last_read: written(mark),
@@ -96,18 +124,49 @@ fn Model.waiting(self, series: Series) -> List<Waiting> {
   rows
 }
 
-data Followed is Json { series: Text, last_read: Text, next_unread: Text, is_held: Bool }
+data Followed is Json {
+  series: Text,
+  last_read: Text,
+  next_unread: Text,
+  is_held: Bool,
+  is_catalogued: Bool,
+}
 
+// Of names that tie for the furthest mark, this has them all.
 fn Model.follows(self, patron: Patron) -> List<Followed> {
   Series.all.filter_map(series => {
     mark = try @marks.get((patron, series))
+    if mark != @mark(patron, series) { return none }
     next = @next(series, mark)
     Followed {
       series: series.title,
       last_read: written(mark),
       next_unread: written(next),
       is_held: @holds(series, next),
+      is_catalogued: @is_catalogued(series),
     }
+  })
+}
+
+fn Model.mains(self) -> List<Series> { Series.all.filter(name => @main(name) == name) }
+
+data Catalogued is Json { series: Text, other_names: List<Text>, held: List<Text> }
+
+fn Model.catalogue(self) -> List<Catalogued> {
+  @mains().filter(main => @is_catalogued(main)).map(main => Catalogued {
+    series: main.title,
+    other_names: @names(main).filter(name => name != main).map(name => copy name.title),
+    held: List.filled_by(7, half => half).filter(half => @holds(main, half)).map(written),
+  })
+}
+
+data Unmatched is Json { series: Text, followers: Int }
+
+fn Model.unmatched(self) -> List<Unmatched> {
+  @mains().filter_map(main => {
+    followers = Patron.all.count(patron => @mark(patron, main) is not none)
+    if followers == 0 or @is_catalogued(main) { return none }
+    Unmatched { series: main.title, followers }
   })
 }
 
@@ -121,6 +180,9 @@ data Library {
 
   // The data, and the model and the patrons' tokens as they were then.
   backup: (Backup, Model, List<TestClient>),
+
+  // What the script and the librarians have done since then.
+  to_repeat: List<Action> = [],
 }
 
 fn Library.new() -> Library {
@@ -139,30 +201,44 @@ fn Library.catalog(edit self, series: Series, first: Int, last: Int) {
 // Takes the steps in README.md. The mail that has gone can't be taken back.
 fn Library.restore(edit self) {
   (files, earlier, patrons) = copy @backup
-  books_since = copy @model.books[earlier.books.size..]
   put_back(files)
   start([catch_up_on])
   @patrons = patrons
   @model = Model { ..earlier, mails: @model.mails, is_catching_up: true }
-  for (series, first, last) in books_since { @catalog(series, first, last) }
+  for action in replace(edit @to_repeat, []) { @act(action) }
   start([catch_up_off])
   @model.is_catching_up = false
   wait(1s)
 }
 
 fn Library.act(edit self, action: Action) {
+  if action is :catalog(_, _) | :catalog_range(_, _, _) | :link(_, _) | :unlink(_) {
+    @to_repeat.push(action)
+  }
+
   match action {
     :mark(patron, series, half) => {
       expect follow(@patrons[Int(patron)], series.title, written(half)).status() == 200
-      @model.marks[(patron, series)] = half
+      for name in @model.names(series) {
+        if name == series or (@model.marks.get((patron, name)) is some(mark) and mark > half) {
+          @model.marks[(patron, name)] = half
+        }
+      }
     }
     :drop(patron, series) => {
       reply = @patrons[Int(patron)].delete("/follows?series={series.title.percent_encode()}")
-      was_following = @model.marks.swap_remove((patron, series)) is not none
-      expect reply.status() == if was_following { 204 } else { 404 }
+      expect reply.status() == if @model.mark(patron, series) is none { 404 } else { 204 }
+      for name in @model.names(series) { _ = @model.marks.swap_remove((patron, name)) }
     }
     :catalog(series, half) => @catalog(series, half, half)
     :catalog_range(series, a, b) => @catalog(series, min(a, b), max(a, b))
+    :link(name, series) => {
+      expect link_names(@admin, name.title, series.title).status() == @model.link(name, series)
+    }
+    :unlink(name) => {
+      was_linked = @model.main_names.swap_remove(name) is not none
+      expect unlink_name(@admin, name.title).status() == if was_linked { 204 } else { 404 }
+    }
     :leave_and_join(patron) => {
       password = json.object().put("password", "{patron.name} password").finish()
       expect @patrons[Int(patron)].call("DELETE", "/me", password).status() == 204
@@ -175,7 +251,10 @@ fn Library.act(edit self, action: Action) {
       kill()
       start([])
     }
-    :back_up => @backup = (copy_data(), @model, @patrons)
+    :back_up => {
+      @backup = (copy_data(), @model, @patrons)
+      @to_repeat.clear()
+    }
     :restore => @restore()
   }
 }
@@ -185,10 +264,15 @@ fn Library.sheet(self, query: Str) -> List<Waiting> {
 }
 
 fn Library.expect_agreement(self) {
-  expect @sheet("") == Series.all.flat_map(series => @model.waiting(series))
+  expect @sheet("") == @model.mains().flat_map(series => @model.waiting(series))
   for series in Series.all {
     expect @sheet("?series={series.title.percent_encode()}") == @model.waiting(series)
   }
+
+  expect json.decode<List<Catalogued>>(@admin.get("/series").json_at("series"))
+    == @model.catalogue()
+  expect json.decode<List<Unmatched>>(@admin.get("/series/unmatched").json_at("series"))
+    == @model.unmatched()
 
   undelivered = json.decode<List<Undelivered>>(@admin.get("/undelivered").json_at("notices"))
   expect undelivered.size == @model.kept_back.size
@@ -196,7 +280,11 @@ fn Library.expect_agreement(self) {
 
   for patron in Patron.all {
     listed = json.decode<List<Followed>>(@patrons[Int(patron)].get("/follows").json_at("follows"))
-    expect listed == @model.follows(patron)
+    expect listed == @model.follows(patron).filter(entry => listed.has(entry))
+    for main in @model.mains() {
+      shown = listed.count(entry => @model.names(main).any(name => name.title == entry.series))
+      expect shown == if @model.mark(patron, main) is none { 0 } else { 1 }
+    }
 
     subjects = @since.outgoing_calls("MAIL {patron.name}@example.com")
       .map(call => call.header("subject"))
@@ -210,6 +298,7 @@ type Actions = List<Action> where it.size <= 20
 
 test "the sheet, the lists of follows and the mail agree with the model" (
   marks: [Half; 6],
+  first_links: [(Series, Series); 2],
   actions: Actions,
 ) {
   set_time_limit(2m)
@@ -219,6 +308,7 @@ test "the sheet, the lists of follows and the mail agree with the model" (
       library.act(:mark(Patron.all[at / 2], Series.all[at % 2], half))
     }
 
+    for (name, series) in first_links { library.act(:link(name, series)) }
     library.act(:back_up)
     for action in actions + [:restore] {
       library.act(action)
