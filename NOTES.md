@@ -44,7 +44,8 @@
 - A name or a label of over 200 characters is refused, as is an id of over 200 bytes.
 - If a release makes more names match, their series are joined when it starts, which sends no new
   mail. A patron who followed several of them keeps the furthest mark, and of their notices about
-  one volume, the one whose mail got furthest.
+  one volume, the one whose mail got furthest. A link that a librarian could no longer make is
+  dropped, and the log says so.
 - A patron's mark is read as a label is, and a range marks its last volume. It may move back.
 - Moving a mark sends no mail, even if the next volume is already held. The reply says that it is.
 - A record that's sent again gets 200 and does nothing. Another series or label under the same id

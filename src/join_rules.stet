@@ -9,6 +9,7 @@ pub fn guard_join(before: State, after: State, edit tx: Tx) {
   tx.guard_rule("a join shelves only what records cover", shelves_only_recorded(before, after))
   tx.guard_rule("a join only moves follows, and keeps the furthest", follows_move(before, after))
   tx.guard_rule("a join only moves notices, and queues none again", notices_move(before, after))
+  tx.guard_rule("a join makes no link of its own", links_move(before, after))
 }
 
 fn shelves_only_recorded(before: State, after: State) -> Bool {
@@ -54,4 +55,11 @@ fn notices_move(before: State, after: State) -> Bool {
   }
 
   accounted_for.size == after.notices.size()
+}
+
+fn links_move(before: State, after: State) -> Bool {
+  made = Set.of(
+    before.links.all().values().map(link => (series_key(link.name), series_key(link.series)))
+  )
+  after.links.all().to_list().all(((name, link)) => made.has((name, link.main)))
 }

@@ -1,7 +1,9 @@
 // Rows are kept under their `series_key`, and a release may make more names match. Its start then
 // moves the rows that are under an old key. Otherwise their patrons would never be told, and a
 // reprint would count as new.
+import logging
 import server/rules
+import ./links { add_link }
 import ./mailer { queue_mail }
 import ./series { series_key }
 import ./state { Delivery, NoticeKey, State, database, is_shelved }
@@ -9,11 +11,16 @@ import ./state { Delivery, NoticeKey, State, database, is_shelved }
 // Call this before serving. It saves nothing unless a row has to move.
 pub fn refile_series() {
   if misfiled(database.state()) == Misfiled {} { return }
+  link_count = database.state().links.size()
   database.change(rules.no_caller(), (state, tx) => {
     found = misfiled(state)
     for key in refile(edit state, found) { queue_mail(edit tx, key) }
     state.mark_as_join()
   })
+
+  if database.state().links.size() < link_count {
+    logging.warn("joining series dropped some links, so have a librarian check GET /links")
+  }
 }
 
 // The keys of the rows whose series now has another key.
@@ -21,6 +28,7 @@ data Misfiled {
   records: List<Text> = [],
   follows: List<(Text, Text)> = [],
   notices: List<NoticeKey> = [],
+  links: List<Text> = [],
 }
 
 fn misfiled(state: State) -> Misfiled {
@@ -36,6 +44,13 @@ fn misfiled(state: State) -> Misfiled {
   for row in state.notices.all() {
     series = series_key(state.record_for(row.value()).series)
     if series != row.key().1 { found.notices.push(row.key()) }
+  }
+
+  for row in state.links.all() {
+    link = row.value()
+    if series_key(link.name) != row.key() or series_key(link.series) != link.main {
+      found.links.push(row.key())
+    }
   }
 
   found
@@ -57,6 +72,13 @@ fn refile(edit state: State, found: Misfiled) -> List<NoticeKey> {
     key = (series_key(follow.series), old_key.1)
     if state.follows.get(key) is some(other) and other.last_read >= follow.last_read { continue }
     state.follows.put(key, follow)
+  }
+
+  // A link is dropped if a librarian couldn't make it now, as when its names have come to match.
+  links = state.links.get_all(found.links)
+  for (old_key, _) in links { state.links.remove(old_key) }
+  for (_, link) in links {
+    add_link(edit state, link.name, link.series) catch _ {}
   }
 
   // Of two notices about one volume, the one that got further is kept, so that no second mail goes

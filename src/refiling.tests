@@ -3,7 +3,7 @@ import ./arrivals { add_record }
 import ./labels { Label, read_label }
 import ./series { SeriesName }
 import ./shelf { Shelf }
-import ./state { Delivery, Follow, Notice, Record }
+import ./state { Delivery, Follow, Link, Notice, Record }
 import ./volumes { Volume }
 
 // These save rows as a release would that took each spelling for a series of its own.
@@ -24,6 +24,10 @@ fn old_notice(edit state: State, series: SeriesName, delivery: Delivery) {
   var notice = Notice(series)
   notice.delivery = delivery
   state.notices.put(("ann", series, 8), notice)
+}
+
+fn old_link(edit state: State, name: SeriesName, series: SeriesName) {
+  state.links.put(name, Link { name, series, main: series })
 }
 
 // A join that broke a rule would keep the server from starting.
@@ -100,11 +104,27 @@ test "a mail that was kept back is still listed after a join, unless another cop
     == if other is :sent { :sent } else { :unconfirmed }
 }
 
+test "links move to their names' new keys, unless they couldn't be made now" {
+  var state = State()
+  for (name, series) in [("A", "b"), ("c", "B"), ("D", "d"), ("e", "f"), ("F", "g")] {
+    old_link(edit state, name, series)
+  }
+
+  _ = refile_all(edit state)
+  expect state.links.all().to_list().map(((name, link)) => "{name} {link.main}")
+    == ["a b", "c b", "e f"]
+}
+
 const spellings: List<SeriesName> = ["saga", "Saga", "SAGA", "dune", "Dune"]
 
 type Spelling = Int where 0 <= it < 5
 type Mark = Int where 0 <= it <= 3
-type OldRow = record(Spelling, Mark) | follow(Spelling, Bool, Mark) | notice(Spelling, Delivery)
+
+type OldRow =
+  | record(Spelling, Mark)
+  | follow(Spelling, Bool, Mark)
+  | notice(Spelling, Delivery)
+  | link(Spelling, Spelling)
 
 test "the rules allow the join of any old rows" (rows: List<OldRow>) {
   var state = State()
@@ -115,6 +135,7 @@ test "the rules allow the join of any old rows" (rows: List<OldRow>) {
         old_follow(edit state, if is_ann { "ann" } else { "bo" }, spellings[name], mark)
       }
       :notice(name, delivery) => old_notice(edit state, spellings[name], delivery)
+      :link(name, series) => old_link(edit state, spellings[name], spellings[series])
     }
   }
 

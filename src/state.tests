@@ -341,6 +341,11 @@ test "a join can't drop, add or alter a follow" {
   expect broken_by_join(before, _ => {}) == rule
 }
 
+test "a join makes no link of its own" {
+  expect broken_by_join(misfiled_library(:sent), state => put_link(edit state, "saga", "dune"))
+    == "a join makes no link of its own"
+}
+
 const notices_only_move = "a join only moves notices, and queues none again"
 
 test "a join can't drop, add or alter a notice" {
