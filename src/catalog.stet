@@ -13,10 +13,10 @@ import ./state { NoticeKey, Record, State, database }
 import ./volumes { Span }
 
 pub fn add_routes(edit router: http.Router<Text>) {
-  // The only team is the cataloguers', and a member's session isn't accepted here.
-  router.with(http.Options { caller_kinds: ["team_key"] }, group => {
-    group.write("POST /records", post_record)
-  })
+  // The only team is the cataloguers', and a member's session isn't accepted here. The limits leave
+  // room for 50,000 patrons' notices, which are all saved with their record.
+  options = http.Options { caller_kinds: ["team_key"], cpu: 20s, memory: 2 << 30 }
+  router.with(options, group => group.write("POST /records", post_record))
 
   router.read("GET /records/flagged", list_flagged)
 }

@@ -58,7 +58,12 @@ fn sign_in(request: http.SignInRequest) -> auth.SignIn<Text> {
   members.identify_caller(request, database.members())
 }
 
-const store_options = saved_state.Options { members: members.Options { names: :confirmed_emails } }
+const store_options = saved_state.Options {
+  members: members.Options { names: :confirmed_emails },
+
+  // A record's change has its series' key twice for each patron who was waiting.
+  max_change_bytes: 512 << 20,
+}
 
 fn main() {
   system.private_file_modes()  // so that this machine's other users can't read what it saves
