@@ -1,13 +1,13 @@
 // What a new record does: it's kept, its volumes go on the shelf, and each patron who was waiting
 // for one of them gets a notice.
-import ./linked { followers, joint_shelf, linked_keys }
+import ./linked { followers, is_held, is_mark, is_name_of, is_on_shelf, joint_shelf, linked_keys }
 import ./series { series_key }
 import ./shelf { Shelf }
 import ./state {
-  Delivery, Notice, NoticeKey, Record, State, first_delivery, shelves_only_records,
-  tells_all_who_waited,
+  Delivery, Notice, NoticeKey, Record, State, first_delivery, is_arrival, shelves_only_records,
+  tells_all_who_waited, tells_only_who_waited,
 }
-import ./volumes { Volume }
+import ./volumes { Span, Volume }
 
 // Returns the notices that it added.
 pub fn add_record(edit state: State, id: Str, record: Record) -> List<NoticeKey> {
@@ -36,6 +36,7 @@ pub fn add_record(edit state: State, id: Str, record: Record) -> List<NoticeKey>
 
   // Nobody who was waiting for one of its volumes is left without a notice.
   claim tells_all_who_waited(old state, state)
+  claim tells_only_who_waited(old state, state)
 
   // It saves a new notice under each key that it returns, and leaves the others alone.
   claim every key: NoticeKey {
@@ -52,46 +53,98 @@ pub fn add_record(edit state: State, id: Str, record: Record) -> List<NoticeKey>
   state.records.put(id, record)
   span = record.span else return []
   series = series_key(record.series)
-  names = linked_keys(state, series)
-  before = joint_shelf(state, names)
-  var own_shelf = state.shelf(series)
-  own_shelf.add(span)
-  state.shelves.put(series, own_shelf)
+  due = notices_due(state, series, span)
+  spec earlier = state
+  var shelf = state.shelf(series)
+  shelf.add(span)
+  state.shelves.put(series, shelf)
 
-  due = notices_due(state, series, names, before, joint_shelf(state, names))
   delivery: Delivery = if state.is_catching_up { :unconfirmed } else { :queued }
-  for key in due { state.notices.insert(key, Notice(id, delivery)) }
+  for at, key in due {
+    invariant every other: NoticeKey {
+      if due[..at].has(other) {
+        (old state).notices.row(other) is none
+          and state.notices.row(other) is some(notice)
+          and notice.record_id == id
+          and notice.delivery == delivery
+      } else {
+        state.notices.row(other) == (old state).notices.row(other)
+      }
+    }
 
+    state.notices.insert(key, Notice(id, delivery))
+  }
+
+  proof arrivals_are_due(old state, state, series, span)
+  prove every key: NoticeKey {
+    is_due(earlier, series, span, key) == is_due(old state, series, span, key)
+  }
+
+  prove every key: NoticeKey { due.has(key) == is_arrival(old state, state, key) }
   due
 }
 
-// Returns who is to be told of which volume, when a record of `series` takes the joint shelf of its
-// `names` from `before` to `after`.
-fn notices_due(
-  state: State,
-  series: Str,
-  names: [Text],
-  before: Shelf,
-  after: Shelf,
-) -> List<NoticeKey> {
+// Returns who is to be told of which volume, if a record of `series` brings these.
+fn notices_due(state: State, series: Str, span: Span) -> List<NoticeKey> {
   // No follower is left out.
-  claim every patron: Text {
-    if state.follows.row((series, patron)) is some(follow)
-        and awaited_volume(before, after, follow.last_read) is some(volume) {
-      result.has((patron, series, volume))
-    }
+  claim every key: NoticeKey {
+    if is_due(state, series, span, key) { result.has(key) }
   }
 
   // And nobody else is told.
-  claim every key in result {
-    key.1 == series
-      and state.follows.row((series, key.0)) is some(follow)
-      and awaited_volume(before, after, follow.last_read) == key.2
+  claim every key in result { is_due(state, series, span, key) }
+
+  names = linked_keys(state, series)
+  before = joint_shelf(state, names)
+  prove every volume: Int { before.volumes.has(volume) == is_held(state, series, volume) }
+  var after = copy before
+  after.add(span)
+  prove every volume: Int {
+    after.volumes.has(volume) == (is_held(state, series, volume) or span.covers(volume))
   }
 
-  followers(state, names).filter_map((patron, follow) => {
+  marks = followers(state, names)
+  prove every patron: Text {
+    every mark: Int {
+      is_mark(state, series, patron, mark) == (marks.get(patron)?.last_read == mark)
+    }
+  }
+
+  marks.filter_map((patron, follow) => {
     (patron, series, try awaited_volume(before, after, follow.last_read))
   })
+}
+
+spec fn is_due(state: State, series: Str, span: Span, key: NoticeKey) -> Bool {
+  (patron, name, volume) = key
+  name == series
+    and span.covers(volume)
+    and not is_held(state, series, volume)
+    and (is_mark(state, series, patron, volume - 1)
+      or (volume % 2 == 0
+        and is_mark(state, series, patron, volume - 2)
+        and not is_held(state, series, volume - 1)
+        and not span.covers(volume - 1)))
+}
+
+// What's due before a span is shelved is just what the rules call an arrival afterward.
+proof fn arrivals_are_due(before: State, after: State, series: Str, span: Span) {
+  require identical(after.links, before.links)
+  require every name: Text {
+    every volume: Int {
+      is_on_shelf(after, name, volume)
+        == (is_on_shelf(before, name, volume) or (name == series and span.covers(volume)))
+    }
+  }
+
+  claim every key: NoticeKey {
+    is_arrival(before, after, key) == is_due(before, series, span, key)
+  }
+
+  prove is_name_of(before, series, series)
+  prove every volume: Int {
+    is_held(after, series, volume) == (is_held(before, series, volume) or span.covers(volume))
+  }
 }
 
 // Returns the volume to tell a reader about, when the shelf goes from `before` to `after`.

@@ -8,7 +8,9 @@ import server/jobs
 import server/mail
 import server/rules
 import server/saved_state { Tx }
-import ./linked { furthest_follow, joint_shelf, linked_keys }
+import ./linked {
+  next_after, furthest_follow, is_held, is_mark, is_name_of, joint_shelf, linked_keys,
+}
 import ./postbox { Postbox, ask }
 import ./state { Delivery, NoticeKey, Record, State, database }
 import ./volumes { volume_text }
@@ -110,19 +112,48 @@ fn queued_notice(state: State, key: NoticeKey) -> (Record, Bool)? {
 
 // A mail may wait for days, and its volume may not be the patron's next one by then.
 fn is_still_wanted(state: State, key: NoticeKey) -> Bool {
+  claim result == (is_next(state, key) and not may_have_gone(state, key))
+
   (patron, series, volume) = key
   names = linked_keys(state, series)
   (_, follow) = furthest_follow(state, names, patron) else return false
-  joint_shelf(state, names).next_unread(follow.last_read) == volume and not is_repeat(state, key)
+  prove every mark: Int {
+    is_mark(state, series, patron, mark) == (mark == follow.last_read)
+  }
+
+  shelf = joint_shelf(state, names)
+  prove every held: Int { shelf.volumes.has(held) == is_held(state, series, held) }
+  next = shelf.next_unread(follow.last_read)
+  prove next == next_after(state, series, follow.last_read)
+  prove is_mark(state, series, patron, follow.last_read)
+  next == volume and not is_repeat(state, key)
 }
 
 // Two names may each have queued a mail about a volume before they were linked.
 fn is_repeat(state: State, key: NoticeKey) -> Bool {
+  claim result == may_have_gone(state, key)
+
   (patron, series, volume) = key
   linked_keys(state, series).any(name => {
     name != series
       and state.notices.get((patron, name, volume))?.delivery is some(:sent | :unconfirmed)
   })
+}
+
+spec fn is_next(state: State, key: NoticeKey) -> Bool {
+  (patron, series, volume) = key
+  any mark: Int {
+    is_mark(state, series, patron, mark) and volume == next_after(state, series, mark)
+  }
+}
+
+spec fn may_have_gone(state: State, key: NoticeKey) -> Bool {
+  (patron, series, volume) = key
+  any name: Text {
+    name != series
+      and is_name_of(state, series, name)
+      and state.notices.row((patron, name, volume))?.delivery is some(:sent | :unconfirmed)
+  }
 }
 
 // Returns whether the mail may be completed.
@@ -135,21 +166,30 @@ fn let_go(key: NoticeKey) -> Bool {
 }
 
 fn mark_as_going(edit state: State, key: NoticeKey) -> Bool {
-  // A mail is completed just if it's queued, and its patron still follows the series and has the
-  // volume to read next.
+  // A mail is completed just if it's queued, its patron still follows the series and has the volume
+  // to read next, and no mail to them about that volume has gone under a linked name.
   claim result
     == ((old state).notices.row(key)?.delivery == :queued
-      and state.follows.row((key.1, key.0)) is some(follow)
-      and state.shelf(key.1).next_unread(follow.last_read) == key.2)
+      and is_next(old state, key)
+      and not may_have_gone(old state, key))
   claim if result {
     (old state).notices.row(key)?.delivery == :queued
       and state.notices.row(key)?.delivery == :unconfirmed
   }
 
   // Nobody is told of a volume while there's a whole or held one that they should read first.
-  claim if result and state.follows.row((key.1, key.0)) is some(follow) {
-    every skipped in follow.last_read + 1..key.2 {
-      skipped % 2 == 1 and state.shelves.row(key.1)?.volumes.has(skipped) != true
+  claim every mark: Int {
+    if result and is_mark(old state, key.1, key.0, mark) {
+      mark < key.2 and every skipped in mark + 1..key.2 {
+        skipped % 2 == 1 and not is_held(old state, key.1, skipped)
+      }
+    }
+  }
+
+  // Nor if the relay may have had a mail to them about it, under any of the series' names.
+  claim every name: Text {
+    if result and is_name_of(old state, key.1, name) {
+      (old state).notices.row((key.0, name, key.2))?.delivery is not some(:sent | :unconfirmed)
     }
   }
 

@@ -4,7 +4,9 @@ import server/saved_state { Tx }
 import server/store
 import ./join_rules { guard_join }
 import ./labels { Label, read_label }
-import ./linked { furthest_follow, joint_shelf, linked_keys }
+import ./linked {
+  next_after, furthest_follow, is_held, is_mark, is_on_shelf, joint_shelf, linked_keys,
+}
 import ./series { SeriesName, series_key }
 import ./shelf { Shelf }
 import ./staff { librarian_role }
@@ -260,8 +262,10 @@ pub State is saved_state.Stored {
       adds_only_arrivals(before, after),
     )
 
-    // This is proved and never run, since it would have to look at all of a series' followers.
     if not tx.skips_proof {
+      proved require tells_only_who_waited(before, after)
+
+      // This is proved and never run, since it would have to look at all of a series' followers.
       proved require tells_all_who_waited(before, after)
     }
 
@@ -338,6 +342,27 @@ pub spec fn tells_all_who_waited(before: State, after: State) -> Bool {
   }
 }
 
+// And no other notice is new.
+pub spec fn tells_only_who_waited(before: State, after: State) -> Bool {
+  every key: NoticeKey {
+    if before.notices.row(key) is none and after.notices.row(key) is not none {
+      is_arrival(before, after, key)
+    }
+  }
+}
+
+// Whether a change shelved, under this name, the volume just after the last that a patron read, and
+// no linked name had it before.
+pub spec fn is_arrival(before: State, after: State, key: NoticeKey) -> Bool {
+  (patron, series, volume) = key
+  is_on_shelf(after, series, volume)
+    and not is_on_shelf(before, series, volume)
+    and not is_held(before, series, volume)
+    and any mark: Int {
+      is_mark(before, series, patron, mark) and volume == next_after(after, series, mark)
+    }
+}
+
 // A notice starts in the queue, unless the server is catching up.
 pub fn first_delivery(state: State) -> Delivery {
   if state.is_catching_up { :unconfirmed } else { :queued }
@@ -361,16 +386,6 @@ fn adds_only_arrivals(before: State, after: State) -> Bool {
       and shelving.after.holds(volume)
       and not shelving.before.holds(volume)
   })
-}
-
-// Returns whether a change brought the library the volume just after the last that a patron read.
-fn is_arrival(before: State, after: State, key: NoticeKey) -> Bool {
-  (patron, series, volume) = key
-  follow = before.follows.get((series, patron)) else return false
-  shelf = after.shelf(series)
-  volume == shelf.next_unread(follow.last_read)
-    and shelf.holds(volume)
-    and not before.shelf(series).holds(volume)
 }
 
 // A notice that has ended stays as it is, and one that the relay may have goes back in the queue

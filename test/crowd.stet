@@ -10,13 +10,15 @@ import server/rules
 import server/saved_state { Tx }
 import server/store
 import /src/series { series_key }
-import /src/state { Follow, max_other_names }
 
 const patron_count = 50_000
+const max_other_names = 20
 const password = "a long password"
 
 // The main name is number 0. Each is as long as a name may be.
 fn name(number: Int) -> Text { number.zero_pad(2) + "本".repeat(198) }
+
+data Follow { series: Text, last_read: Int }
 
 // The server's table of follows, without the rule that only a patron can change their own.
 type Crowd { follows: store.Table<(Text, Text), Follow> = store.Table() }
