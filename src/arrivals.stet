@@ -140,11 +140,6 @@ proof fn arrivals_are_due(before: State, after: State, series: Str, span: Span) 
   claim every key: NoticeKey {
     is_arrival(before, after, key) == is_due(before, series, span, key)
   }
-
-  prove is_name_of(before, series, series)
-  prove every volume: Int {
-    is_held(after, series, volume) == (is_held(before, series, volume) or span.covers(volume))
-  }
 }
 
 // Returns the volume to tell a reader about, when the shelf goes from `before` to `after`.

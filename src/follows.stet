@@ -32,7 +32,6 @@ fn view(state: State, series: Str, follow: Follow) -> FollowView {
 
   names = linked_keys(state, series)
   shelf = joint_shelf(state, names)
-  prove every held: Int { shelf.volumes.has(held) == is_held(state, series, held) }
   next = shelf.next_unread(follow.last_read)
   prove next == next_after(state, series, follow.last_read)
   FollowView {

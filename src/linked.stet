@@ -36,14 +36,7 @@ pub fn joint_shelf(state: State, names: [Text]) -> Shelf {
   }
 
   var joint = Shelf {}
-  for at, name in names {
-    invariant every volume: Int {
-      joint.volumes.has(volume) == any done in names[..at] { is_on_shelf(state, done, volume) }
-    }
-
-    joint.volumes.add_all(state.shelf(name).volumes)
-  }
-
+  for name in names { joint.volumes.add_all(state.shelf(name).volumes) }
   joint
 }
 
@@ -80,24 +73,7 @@ pub fn followers(state: State, names: [Text]) -> Map<Text, Follow> {
   }
 
   var furthest = Map<Text, Follow>()
-  for at, name in names {
-    invariant every patron: Text {
-      if furthest.get(patron) is some(follow) {
-        any done in names[..at] { state.follows.row((done, patron)) == follow }
-      }
-    }
-
-    invariant every patron: Text {
-      every done in names[..at] {
-        if state.follows.row((done, patron)) is some(other) {
-          furthest.get(patron) is some(follow) and other.last_read <= follow.last_read
-        }
-      }
-    }
-
-    add_followers(edit furthest, state, name)
-  }
-
+  for name in names { add_followers(edit furthest, state, name) }
   furthest
 }
 

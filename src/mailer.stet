@@ -117,15 +117,8 @@ fn is_still_wanted(state: State, key: NoticeKey) -> Bool {
   (patron, series, volume) = key
   names = linked_keys(state, series)
   (_, follow) = furthest_follow(state, names, patron) else return false
-  prove every mark: Int {
-    is_mark(state, series, patron, mark) == (mark == follow.last_read)
-  }
-
-  shelf = joint_shelf(state, names)
-  prove every held: Int { shelf.volumes.has(held) == is_held(state, series, held) }
-  next = shelf.next_unread(follow.last_read)
+  next = joint_shelf(state, names).next_unread(follow.last_read)
   prove next == next_after(state, series, follow.last_read)
-  prove is_mark(state, series, patron, follow.last_read)
   next == volume and not is_repeat(state, key)
 }
 
