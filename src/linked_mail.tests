@@ -1,6 +1,8 @@
 // Mail that's queued or going when a link is made or undone.
 import tasks
-import server/scenarios { Checkpoint, PeerResponse, TestClient, checkpoint, set_peer, start, wait }
+import server/scenarios {
+  Checkpoint, PeerResponse, TestClient, checkpoint, kill, set_peer, start, wait,
+}
 import ./scenes {
   cataloguer, follow, librarian, link_names, over_slow_link, send_record, sign_up, subjects,
   unlink_name, with_server, with_server_and_slow_link,
@@ -102,6 +104,39 @@ test "a link that's made at any step of a mail stops it from being the second" {
     expect twins.undelivered() == []
     wait(1h)
     expect twins.mail_count() == 1
+  })
+}
+
+test "two records and a link that come together lead to one mail" {
+  with_server(() => {
+    twins = Twins()
+    set_peer("smtp", :down)
+    simulate(only: [], () => {
+      _ = tasks.map_index(3, i => if i == 1 { twins.link() } else { twins.catalog(names[i / 2]) })
+    })
+
+    set_peer("smtp", :ok)
+    wait(1h, jumps: 10)
+    expect twins.mail_count() == 1 and twins.undelivered() == []
+  })
+}
+
+test "of two mails that set out together, one is canceled while the relay confirms the other" {
+  with_server(() => {
+    twins = Twins()
+    set_peer("smtp", :down)
+    for name in names { twins.catalog(name) }
+    twins.link()
+
+    // A queue whose tries have failed makes one at a time. After a start, both are due at once.
+    kill()
+    wait(1m)
+    set_peer("smtp", :slow(10s))
+    start([])
+    wait(500ms)
+    expect twins.undelivered() == ["unconfirmed"]
+    wait(1h)
+    expect twins.mail_count() == 1 and twins.undelivered() == []
   })
 }
 

@@ -1,6 +1,8 @@
 import tasks
 import server/scenarios { anonymous, kill, start }
-import ./scenes { cataloguer, librarian, link_names, pages, sign_up, unlink_name, with_server }
+import ./scenes {
+  cataloguer, follow, librarian, link_names, pages, sign_up, unlink_name, with_server,
+}
 
 with scenarios
 
@@ -53,6 +55,18 @@ test "a series has up to 20 other names, which are listed in order" {
 
     _ = unlink_name(lee, names[0])
     expect link_names(lee, "One more", "B").status() == 204
+  })
+}
+
+test "each linked name that a patron marks counts toward their 1,000 follows" {
+  set_time_limit(2m)
+  with_server(() => {
+    (ann, lee) = (sign_up("ann"), librarian())
+    _ = link_names(lee, "Another", "0")
+    for i in 0..1_000 { expect follow(ann, "{i}", "1").status() == 200 }
+    expect follow(ann, "Another", "0").status() == 409
+    expect ann.get("/follows").text_at("follows.0.last_read") == "1"
+    expect follow(ann, "0", "2").status() == 200
   })
 }
 

@@ -101,6 +101,8 @@ test "the start joins two spellings, and keeps their records and volumes" {
     start_on_old_data((state, tx) => keep_apart(edit state, tx))
     (ann, script, admin) = (log_in("ann"), cataloguer(), log_in("admin"))
     expect admin.get("/records/flagged").text_at("records.0.label") == "Special"
+    expect ann.get("/series").json_at("series")
+      == `[{"series":"Manʼyoshu","other_names":[],"held":["1","2","3"]}]`
     expect send_record(script, "b3", second, "4").status() == 201
     wait(5s)
     expect subjects(since, "ann") == ["Now at the library: {second}, volume 4"]
