@@ -4,6 +4,10 @@
 - Should linked names count once toward a patron's 1,000 follows? For now each name that they've
   marked counts, so that undoing a link can't put anyone over the limit. At the limit, marking one
   more name of a series that they follow gets 409.
+- Is one gap in rule 4 acceptable? A restore forgets the marks made since the backup, and so any
+  mail that they led to. If that volume later arrives under a second name that the patron follows,
+  and the names are linked while its mail is still queued, that mail goes. Stopping it would mean
+  also stopping it for patrons who were never told.
 
 ## Rules that always hold
 1. My library's labels become an exact range of half-volumes. One that can't be read is kept and
@@ -78,9 +82,9 @@
 - A search matches any part of any of a series' names, compared as names are but without accents.
   One that leaves nothing to look for, such as an invisible character, is blank.
 - Lists are in order of name as names are compared, and then by character code, so "É" is after "Z".
-- Linked names are one series for next volumes, half-volumes, reprints, mail and the sheet. The sheet
-  and the lists of series show the main name as a link spells it. Records, and the mail about them,
-  keep their own names.
+- Linked names are one series for next volumes, half-volumes, reprints, mail and the sheet. The
+  sheet and the lists of series show the main name as a link spells it. Records, and the mail about
+  them, keep their own names.
 - A main name has at most 20 other names, and there are no chains. A repeated link keeps its first
   spelling.
 - A patron who follows several linked names follows the series once, at their furthest mark, and

@@ -2,8 +2,9 @@
 
 An HTTP service that mails library patrons when the next volume of a series they follow is
 catalogued. It reads labels such as "Vol. 3", "Book III", "7.5" and "Omnibus 4–6", and stays quiet
-about reprints and volumes that arrive out of order. Librarians can download who is waiting for
-what. NOTES.md has the finer rules.
+about reprints and volumes that arrive out of order. Patrons can search the catalogue's series.
+Librarians can link a series' names, and download who is waiting for what. NOTES.md has the finer
+rules.
 
 ## Running it
 
@@ -41,6 +42,14 @@ The sheet shows that she's waiting for volume 4, and this record has her mailed 
     curl 127.0.0.1:8080/records -H 'Authorization: Bearer SCRIPT_KEY' \
       --json '{"id": "b1001", "series": "Saga", "label": "Omnibus 4–6"}'
 
+A patron who is unsure of the catalogue's spelling can search for it. A librarian can see the names
+that match no record, and link one to the series that it means:
+
+    curl '127.0.0.1:8080/series?q=wheel' -H 'Authorization: Bearer PATRON_TOKEN'
+    curl 127.0.0.1:8080/series/unmatched -H 'Authorization: Bearer ADMIN_TOKEN'
+    curl -X PUT 127.0.0.1:8080/links -H 'Authorization: Bearer ADMIN_TOKEN' \
+      --json '{"name": "Wheel of Time", "series": "The Wheel of Time"}'
+
 Send the records of the books that the library already has before patrons join. Otherwise that old
 stock, or a reprint of it, counts as new and is mailed about.
 
@@ -59,7 +68,8 @@ these steps. **Skipping one can repeat a mail.**
    librarian make or undo again every link since then, with `PUT /links` and `DELETE /links`. Take
    the records and the links in the order that they first came, so that each record meets the links
    that it met before. If the server stops before that's done, start it with the setting again.
-4. Check that `GET /links` is as it was before the restore, and start the server without the setting.
+4. Check that `GET /links` is as it was before the restore, and start the server without the
+   setting.
 
 The server keeps no history of links. So for step 3, have librarians note each one that they make or
 undo, and when, somewhere outside the data folder.
@@ -78,9 +88,9 @@ backup, so remove or revoke again any that you had since.
 | | `POST /password/code` {email}, `POST /password` {code, password} | Resets a password |
 | | `GET /healthz` | Says that the server is up |
 | Patron | `PUT /follows` {series, last_read} | Follows a series, or moves the mark. "0" is not started |
-| | `GET /series`, `GET /series?q=` | Lists the series that have records, and the volumes that are held |
+| | `GET /series`, `GET /series?q=` | Lists the series that have records, with their other names and held volumes |
 | | `GET /follows` | Lists each series, its next unread volume, and `is_held` and `is_catalogued` |
-| | `DELETE /follows?series=` | Stops following |
+| | `DELETE /follows?series=` | Stops following, under all of the series' names |
 | | `POST /logout`, `DELETE /me` {password} | Logs out, or deletes the account and its rows |
 | Script | `POST /records` {id, series, label} | Adds a record, and returns its range or its flag |
 | Librarian | `GET /waiting.csv`, `GET /waiting.csv?series=` | Downloads the waiting patrons |
@@ -98,10 +108,12 @@ The lists of series, links, follows, flagged records and mail come in pages. Pas
 
 ## What's proved and what's tested
 
-A *notice* is the saved decision to mail one patron about one volume. The proofs take the store,
-job and mail libraries on trust. Those about stored rows cover every route and job. They don't cover
-rows that were saved before a rule was added. Of the change at startup that joins series whose names
-have come to match, it's only proved that it changes no record and takes no volume off a shelf.
+A *notice* is the saved decision to mail one patron about one volume. Below, a volume is held if any
+of its series' linked names has it, and a patron's mark is their furthest under those. The proofs
+take the store, job and mail libraries on trust. Those about stored rows cover every route and job.
+They don't cover rows that were saved before a rule was added. Of the change at startup that joins
+series whose names have come to match, it's only proved that it changes no record and takes no
+volume off a shelf.
 
 These are proved:
 - **Labels.** A label is read just if it has one of the forms in NOTES.md, and then as the volumes
@@ -110,23 +122,27 @@ These are proved:
 - **Records.** A record is saved with the reading of its label, or flagged if there's none. It's
   refused as a conflict only if it would change a readable one. No record is ever removed, and only
   a flagged one can change.
-- **Shelves.** A readable record's volumes go on its series' shelf, and no volume goes there without
-  a record that covers it. A held volume stays held. A flagged record shelves nothing and adds no
-  notice.
+- **Shelves.** A readable record's volumes go on its own name's shelf, and no volume goes there
+  without a record that covers it. A held volume stays held. A flagged record shelves nothing and
+  adds no notice.
 - **Who is told.** A notice is added only in the change that first brings its volume to the library,
   and only for a follower whose next unread volume that is. So a reprint or a later volume adds no
-  notice, and no patron has two for one volume. Every such follower gets one, it names a record
-  that covers the volume, and the script's route adds a mail job for it in the same change. That the
-  job names the right notice, and then runs, is only tested. While the server catches up, the notice
-  is saved as unconfirmed instead, and gets no job.
+  notice, and no patron has two for one volume under one name. Every such follower gets one, it
+  names a record that covers the volume, and the script's route adds a mail job for it in the same
+  change. That the job names the right notice, and then runs, is only tested. While the server
+  catches up, the notice is saved as unconfirmed instead, and gets no job.
 - **Never twice.** A try at a mail lets the relay have its last line only after changing the notice
-  from queued to unconfirmed, which it does just if the patron still follows the series and has
-  that volume to read next. The notice goes back in the queue only if the mail library then tells
-  that try that the relay didn't take it. So one that was kept back is never sent. One that's sent,
-  failed or canceled stays so.
+  from queued to unconfirmed, which it does just if the patron still follows the series and has that
+  volume to read next, and no notice to them of that volume under a name that's linked at that
+  moment is sent or unconfirmed. The notice goes back in the queue only if the mail library then
+  tells that try that the relay didn't take it. So one that was kept back is never sent. One that's
+  sent, failed or canceled stays so.
+- **Links.** Making or undoing a link changes no record, shelf, follow or notice. Marking a name
+  sets its mark, lowers the patron's further marks under linked names to match, and changes no other
+  follow. That the route passes on the name and mark that were sent is only tested.
 - **Follows.** Only a patron can change their own follows, and their list has no one else's. The
-  waiting sheet and the list of undelivered mail are for staff only. That a token is the caller's,
-  and that staff means librarians and the admin, is only tested.
+  waiting sheet, the links, and the lists of unmatched series and undelivered mail are for staff
+  only. That a token is the caller's, and that staff means librarians and the admin, is only tested.
 
 These are only tested:
 - Matching the names of series, which the proofs about a series' shelf and followers rely on. It's
@@ -141,18 +157,24 @@ These are only tested:
   through simulated crashes.
 - That the log has the relay's reason for refusing a mail, and not the series, even if the relay
   quotes the mail.
-- What's in the sheet, and that a patron's list is complete. Both are compared with a plain model,
-  as is the mail. The lists of flagged records and undelivered mail are read to their last page.
-- Removing a patron, who may call the other routes, and that no reply tells another patron or the
-  script what someone follows.
+- What's in the sheet and the two lists of series, that a patron's list has each series once, and
+  that a drop drops every name. These are compared with a plain model, as is the mail, while links
+  are made and undone. Every list is read to its last page.
+- Searching, which links are refused, and that of several mails that are queued under linked names,
+  one does go. That's tested through simulated faults, and with a link made at each step of a mail.
+- Removing a patron, who may call the other routes, and that no reply, `GET /series` included,
+  tells another patron or the script what someone follows.
 
 These are checked on every change, and not proved: that only the script's key saves a record, that
-catching up ends only once the queue is empty, and the limit of 1,000 follows. The join at startup
-is checked to shelve only what records cover, to do no more than move follows and notices, and to
-queue no mail that has left the queue.
+catching up ends only once the queue is empty, the limit of 1,000 follows, that only staff change a
+link, and that links make no chain and give a series at most 20 other names. The join at startup is
+checked to shelve only what records cover, to do no more than move follows and notices, to make no
+link of its own, and to queue no mail that has left the queue.
 
-A record's notices are all saved in one change, which the store allows about a second. With 50,000
-patrons waiting for the same volume, that took 0.5 to 0.7 s, as it did with 20,000 and the longest
-name. At about 100,000, the record is refused with 422, and nobody is told. The sheet is made in
-memory: a million ordinary rows took under two seconds, but 150,000 of the longest got 507.
+A record's notices are all saved in one change, for which other writes wait. With 50,000 patrons
+waiting for the same volume, that took 0.5 to 0.8 s, 1.5 s if each had marked 21 linked names, and
+up to 9 s and 2 GB of memory with the longest names. With 300,000 it took 7 s. Past 20 s, the record
+is refused with 422, and nobody is told. Making or undoing a link saves one row, however many wait.
+A search of 200,000 series took 0.3 s. The sheet is made in memory: a million ordinary rows took
+about two seconds, but 150,000 of the longest got 507.
 A start that kept back 500,000 queued notices took about 4 s longer than usual.
