@@ -1,13 +1,11 @@
 # Notes
 
 ## Open questions
-- Should linked names count once toward a patron's 1,000 follows? For now each name that they've
-  marked counts, so that undoing a link can't put anyone over the limit. At the limit, marking one
-  more name of a series that they follow gets 409.
-- Is one gap in rule 4 acceptable? A restore forgets the marks made since the backup, and so any
-  mail that they led to. If that volume later arrives under a second name that the patron follows,
-  and the names are linked while its mail is still queued, that mail goes. Stopping it would mean
-  also stopping it for patrons who were never told.
+- The ticket has "the mail on that list" tried again, and the list has unconfirmed mail too. That
+  may have arrived, so rules 4 and 9 keep it out of the queue. Is that what you meant?
+- A restore forgets whether mail that's failed in the backup was then tried again, and went. So for
+  rule 4, none of it can be tried after a restore. Would you rather that librarians noted each
+  request, as they do links? Less mail would be lost, but a forgotten note would repeat some.
 
 ## Rules that always hold
 1. My library's labels become an exact range of half-volumes. One that can't be read is kept and
@@ -16,8 +14,8 @@
    volume that arrives first sends me nothing.
 3. A reprint of a volume that the library already holds sends me nothing.
 4. I'm never mailed twice about the same volume of the same series, or under names that are linked.
-   That holds even if the link is made while a mail is going, and across a restore that's done as
-   README.md says.
+   That holds even if the link is made while a mail is going, or a librarian has mail tried again.
+   It holds across a restore that's done as README.md says, within the one limit that it gives.
 5. When the volume that I'm waiting for arrives, I'm told, unless the server is catching up.
 6. Only I can change what I follow, unless the admin removes my account. Only librarians and I can
    see it, and `GET /series` tells nobody.
@@ -63,8 +61,13 @@
 - A queued mail is canceled if, at its turn or while it's going to the relay, its volume is no
   longer its patron's next. They may have moved their mark either way, dropped the series or left,
   a half-volume may have come before it, or a link may have been made or undone. One that the relay
-  refuses for good, or that can't be sent for three days, is listed as failed. Neither is ever
-  queued again.
+  refuses for good, or that can't be sent for three days, is listed as failed. A canceled mail is
+  never queued again, and a failed one only if a librarian asks.
+- Trying again queues the failed mail of every patron, or of one, and counts just that. Each has
+  three days afresh, and then goes, is canceled or fails as any queued mail does. Mail that's queued
+  or unconfirmed is left as it is. A `patron` that's null gets 400, and isn't taken for everyone.
+- Mail that's failed when catching up begins is still listed as failed. Trying it again, in that run
+  or later, lists it as unconfirmed, and doesn't queue or count it.
 - A refusal is final if it's about the address or the mail, as a plain 550 in reply to either is.
   One that may be a sending limit or a setting, such as "550 5.4.5", is tried for the three days.
 - Each time the relay refuses or puts off a notice or a code for joining, its reason is logged. A
@@ -90,8 +93,9 @@
 - A patron who follows several linked names follows the series once, at their furthest mark, and
   their list shows a name with that mark. Marking one name lowers their further marks under the
   others to match. Dropping any of the series' names drops them all.
+- Each linked name that a patron has marked counts toward their 1,000 follows.
 - Making or undoing a link adds no mail. Once it's undone, each name holds just what its own records
   cover, and a mail counts only for its record's series.
 - A queued mail is also canceled if its patron's mail about that volume under a linked name was sent
-  or is unconfirmed. Of several that are queued, one goes. A link can't stop a mail that's already
-  unconfirmed, since the relay may have it.
+  or is unconfirmed, or was failed when catching up began. Of several that are queued, one goes. A
+  link can't stop a mail that's already unconfirmed, since the relay may have it.
