@@ -45,8 +45,18 @@ pub fn queue_mail(edit tx: Tx, key: NoticeKey) {
   Mailings {}.add(edit tx, series, Mailing { patron, series, volume })
 }
 
-// What a try can make of a notice, apart from putting it back.
-type Outcome = Delivery where it is not :queued
+// How a try ended. `turned_down` is a failure after this try saved the notice as unconfirmed.
+type Outcome = sent | canceled | failed | turned_down
+
+// A join can leave a notice with two jobs. So a try that didn't complete the mail can't end an
+// unconfirmed notice, which the other's may have sent.
+table after_try(delivery: Delivery, outcome: Outcome) -> Delivery {
+  :queued or :unconfirmed | :sent        => :sent
+  :queued                 | :canceled    => :canceled
+  :queued                 | :failed      => :failed
+  :unconfirmed            | :turned_down => :failed
+  _                       | _            => delivery
+}
 
 // Returns how the notice ended, or none if this try has nothing to add to what's saved.
 fn deliver(postbox: Postbox, job: jobs.Job<Mailing>) -> Outcome? {
@@ -89,14 +99,15 @@ fn deliver(postbox: Postbox, job: jobs.Job<Mailing>) -> Outcome? {
     },
   )
 
+  failure: Outcome = if is_marked { :turned_down } else { :failed }
   match verdict {
     :done(_) => :sent
-    :give_up(_, _) => :failed
+    :give_up(_, _) => failure
     :outcome_unknown(_) => none
     :retry(problem) | :busy(problem) => {
       // Of two mails that set out together, the one that was held back hasn't failed.
       if not is_marked and is_repeat(database.state(), key) { return :canceled }
-      if job.is_last_try { return :failed }
+      if job.is_last_try { return failure }
       if is_marked { tasks.uncanceled(5s, () => requeue(key)) }
       fail problem
     }
@@ -187,7 +198,7 @@ fn mark_as_going(edit state: State, key: NoticeKey) -> Bool {
   }
 
   if state.notices.get(key)?.delivery != :queued or not is_still_wanted(state, key) { return false }
-  set_delivery(edit state, key, :unconfirmed)
+  _ = state.notices.update(key, notice => notice.delivery = :unconfirmed)
   true
 }
 
@@ -199,14 +210,11 @@ fn requeue(key: NoticeKey) {
   })
 }
 
+// The notice may have gone with its patron's account.
 fn save_outcome(edit state: State, edit _tx: Tx, mailing: Mailing, outcome: Outcome?) {
-  if outcome is some(delivery) { set_delivery(edit state, mailing.key(), delivery) }
-}
-
-// The notice may have gone with its patron's account, and one that has ended stays as it is.
-fn set_delivery(edit state: State, key: NoticeKey, delivery: Outcome) {
-  _ = state.notices.update(key, notice => {
-    if not notice.delivery.has_ended() { notice.delivery = delivery }
+  ended = outcome else return
+  _ = state.notices.update(mailing.key(), notice => {
+    notice.delivery = after_try(notice.delivery, ended)
   })
 }
 

@@ -1,4 +1,5 @@
 import json { Json }
+import server/saved_state
 import server/scenarios {
   PeerResponse, Reply, TestClient, anonymous, set_disk_fault, becomes_true, checkpoint, day, kill,
   last_as_reply, power_loss, set_peer, start, wait,
@@ -7,6 +8,7 @@ import ./scenes {
   cataloguer, follow, log_in, expel, send_record, sign_up, subjects, over_slow_link,
   with_server_and_slow_link, with_server,
 }
+import ./state { Notice }
 
 with scenarios
 
@@ -391,4 +393,14 @@ test "whatever fails, several patrons each get just their own mails, once" {
       expect Set.of(subjects(since, name)).size == subjects(since, name).size
     }
   })
+}
+
+test "of two jobs for one notice, one that gives up doesn't hide the other's mail" {
+  var state = State(), tx = saved_state.fake_tx("", Moment.epoch())
+  mailing = Mailing { patron: "ann", series: "saga", volume: 8 }
+  state.notices.put(mailing.key(), Notice("b1", :unconfirmed))
+  save_outcome(edit state, edit tx, mailing, each(Outcome.failed, :canceled))
+  expect state.notices.get(mailing.key())?.delivery == :unconfirmed
+  save_outcome(edit state, edit tx, mailing, :sent)
+  expect state.notices.get(mailing.key())?.delivery == :sent
 }

@@ -48,8 +48,6 @@ pub type NoticeKey = (Text, Text, Int)
 pub type Delivery = queued | unconfirmed | sent | failed | canceled
 pub Delivery is Json
 
-pub fn Delivery.has_ended(self) -> Bool { self is :sent | :failed | :canceled }
-
 // The news, for one patron, that a record has brought their next volume.
 pub type Notice {
   pub readonly record_id: Text,
