@@ -36,8 +36,8 @@ Mailings is jobs.Queue {
   Value = Mailing
 }
 
-// Call this in the change that adds the notice. Series take turns, so that a popular one doesn't
-// hold up the rest.
+// Call this in the change that adds the notice, or queues a failed one. Series take turns, so that
+// a popular one doesn't hold up the rest.
 pub fn queue_mail(edit tx: Tx, key: NoticeKey) {
   claim jobs.Queue.add.calls.size == 1
 

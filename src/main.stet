@@ -21,6 +21,7 @@ import ./mailer
 import ./postbox { Postbox, postbox_from_settings, relay_from_settings }
 import ./refiling
 import ./reports
+import ./retries
 import ./staff
 import ./state { database }
 
@@ -28,7 +29,7 @@ import ./state { database }
 claim never uses arrivals.add_record except [catalog.accept]
 claim never uses catalog.accept except [catalog.post_record]
 
-// Only a try at a mail can put its notice back in the queue, and `deliver` says when.
+// Only a try at a mail can put an unconfirmed notice back in the queue, and `deliver` says when.
 claim never uses state.Notice.put_back except [mailer.requeue]
 claim never uses mailer.requeue except [mailer.deliver]
 
@@ -50,6 +51,7 @@ fn add_routes(edit router: http.Router<Text>, postbox: Postbox) {
   links.add_routes(edit router)
   mailer.add_routes(edit router, postbox)
   reports.add_routes(edit router)
+  retries.add_routes(edit router)
   staff.add_routes(edit router)
   router.health("/healthz", () => true)
 }

@@ -1,11 +1,11 @@
 // Tests of the whole server, which find each route by themselves.
 import server/access_test { Customer }
 import server/request_search
-import server/scenarios { anonymous }
+import server/scenarios { anonymous, set_peer, wait }
 import server/two_worlds
 import ./scenes {
-  appoint, cataloguer, choose_password, follow, link_names, log_in, send_record, sign_up,
-  with_server,
+  appoint, cataloguer, choose_password, follow, link_names, log_in, retry_mail, send_record,
+  sign_up, with_server,
 }
 
 fn set_up_patron(name: Str) -> Customer {
@@ -19,12 +19,22 @@ fn set_up_patron(name: Str) -> Customer {
   _ = send_record(script, "{name}-x", "Saga of {name}", "Special")
   _ = link_names(admin, "The Saga of {name}", "Saga of {name}")
   _ = appoint(admin, name, false)
+
+  // This leaves a mail that has failed twice.
+  _ = follow(patron, "Dune of {name}", "1")
+  wait(1s)
+  set_peer("smtp", :status(550))
+  _ = send_record(script, "{name}-2", "Dune of {name}", "2")
+  wait(1s)
+  _ = retry_mail(admin, "{name}@example.com")
+  wait(1s)
+  set_peer("smtp", :ok)
   Customer {
     people: [patron],
     staff: [admin, script],
     staff_only: [
       "/librarians", "/patrons", "/keys/*", "/links", "/records/*", "/series/unmatched",
-      "/undelivered", "/waiting.csv",
+      "/undelivered", "/undelivered/retry", "/waiting.csv",
     ],
     leavers: [(spare, spare.new_request("POST", "/logout", ""))],
   }

@@ -110,7 +110,7 @@ data NoticeView is Json { patron: Text, series: Text, volume: Text, delivery: De
 data NoticePage { notices: List<NoticeView>, next: Text? }
 NoticePage is Json { writes_null = true }
 
-// The server never repeats a mail that may have gone, so a librarian can follow these up by hand.
+// The server never repeats a mail that may have gone, so a librarian follows those up by hand.
 fn list_undelivered(_: Staff<Text>, request: Request, paging: Paging) -> NoticePage {
   patrons = database.members()
   database.read(request, state => {

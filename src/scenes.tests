@@ -41,7 +41,7 @@ fn serve_slow_link(delay: Duration) {
 }
 
 // Returns once either end has hung up.
-fn pass_on(from: net.Conn, to: net.Conn, delay: Duration) {
+pub fn pass_on(from: net.Conn, to: net.Conn, delay: Duration) {
   while (from.next() catch _ { return }) is some(bytes) {
     _ = tasks.sleep(delay)
     to.add(bytes) catch _ { return }
@@ -145,6 +145,12 @@ pub fn link_names(by: TestClient, name: Str, series: Str) -> Reply {
 
 pub fn unlink_name(by: TestClient, name: Str) -> Reply {
   by.delete("/links?name={name.percent_encode()}")
+}
+
+// Has this address's failed mail tried again, or else everyone's.
+pub fn retry_mail(by: TestClient, address: Text? = none) -> Reply {
+  body = if address is some(patron) { json.object().put("patron", patron) } else { json.object() }
+  by.post("/undelivered/retry", body.finish())
 }
 
 data Waiting is csv.Csv { series: Text, waiting_for: Text, patron: Text, last_read: Text }

@@ -64,7 +64,8 @@ pub fn Notice.new(record_id: Str, delivery: Delivery = :queued) -> Notice {
   Notice { record_id, delivery }
 }
 
-// The rules allow no other way back into the queue, and main.stet says who may call this.
+// The rules allow an unconfirmed notice no other way back into the queue, and main.stet says who
+// may call this.
 pub fn Notice.put_back(edit self) {
   if @delivery is not :unconfirmed { return }
   @delivery = :queued
@@ -288,6 +289,13 @@ pub State is saved_state.Stored {
       tx.keeps_rule("a notice isn't reopened, and only its patron can remove one", never_reopened)
     proved require kept_never_reopened
 
+    only_staff_retry = tx.role >= librarian_role
+      or notices.all_changes(before.notices, (_, was, now) => {
+        was?.delivery != :failed or now?.delivery != :queued
+      })
+
+    tx.guard_rule("only a librarian can have failed mail tried again", only_staff_retry)
+
     only_own_follows =
       follows.all_changes(before.follows, ((_, patron), _, _) => patron == tx.user_id)
     kept_only_own_follows =
@@ -386,12 +394,13 @@ fn adds_only_arrivals(before: State, after: State) -> Bool {
   })
 }
 
-// A notice that has ended stays as it is, and one that the relay may have goes back in the queue
-// only by `put_back`.
+// A notice that's sent or canceled stays as it is, and one that the relay may have goes back in the
+// queue only by `put_back`.
 fn may_become(earlier: Notice, later: Notice) -> Bool {
   later.record_id == earlier.record_id and match earlier.delivery {
     :queued => true
     :unconfirmed => later.delivery is not :queued or later.put_backs > earlier.put_backs
-    :sent | :failed | :canceled => later == earlier
+    :failed => later.delivery is :failed | :queued
+    :sent | :canceled => later == earlier
   }
 }

@@ -246,6 +246,17 @@ test "only a librarian can change a link" {
   expect broken_rule(before, "ann", state => state.links.remove("a")) == rule
 }
 
+test "only a librarian can queue a notice again, and only if it failed" {
+  delivery = each(Delivery.all)
+  before = library_with_notice(delivery)
+  expect (delivery is :queued | :failed)
+    == (broken_by_librarian(before, state => queue_notice(edit state)) is none)
+  expect broken_rule(library_with_notice(:failed), each("", "ann", script), queue_notice)
+    == "only a librarian can have failed mail tried again"
+}
+
+fn queue_notice(edit state: State) { edit_notice(edit state, notice => notice.delivery = :queued) }
+
 test "links make no chain" {
   var before = State {}
   put_link(edit before, "a", "b")

@@ -1,0 +1,207 @@
+import net
+import tasks
+import server/scenarios {
+  Checkpoint, TestClient, anonymous, checkpoint, day, mail_relay_address, peer_port, power_loss,
+  set_peer, start, wait,
+}
+import ./scenes {
+  cataloguer, follow, librarian, log_in, pass_on, retry_mail, send_record, sign_up, subjects,
+  with_server, with_server_beside,
+}
+
+with scenarios
+
+data Library { ann: TestClient, lee: TestClient, script: TestClient, since: Checkpoint }
+
+// The relay has refused Ann's mail about Saga 4 and Dune 2, and Bo's about Saga 4.
+fn Library.new() -> Library {
+  (ann, bo, lee, script) = (sign_up("ann"), sign_up("bo"), librarian(), cataloguer())
+  for patron in [ann, bo] { _ = follow(patron, "Saga", "3") }
+  _ = follow(ann, "Dune", "1")
+  set_peer("smtp", :status(550))
+  _ = send_record(script, "b1", "Saga", "Omnibus 4–6")
+  _ = send_record(script, "b2", "Dune", "2")
+  wait(5s)
+  set_peer("smtp", :ok)
+  library = Library { ann, lee, script, since: checkpoint() }
+  expect library.listed() == all_three("failed")
+  library
+}
+
+// Returns the volumes that this patron has been mailed about since, in order of name.
+fn Library.told(self, name: Str) -> List<Text> {
+  subjects(@since, name).map(subject => copy subject.trim_prefix("Now at the library: ")).sorted()
+}
+
+fn all_three(delivery: Str) -> List<Text> {
+  ["ann Dune 2 {delivery}", "ann Saga 4 {delivery}", "bo Saga 4 {delivery}"]
+}
+
+fn Library.listed(self) -> List<Text> {
+  reply = @lee.get("/undelivered")
+  rows = List.filled_by(reply.int_at("notices.size"), i => {
+    fields = ["patron", "series", "volume", "delivery"].map(it => reply.text_at("notices.{i}.{it}"))
+    fields.join(" ").replace("@example.com", "")
+  })
+
+  rows.sorted()
+}
+
+// Returns how many mails were queued.
+fn Library.retry(self, address: Text? = none) -> Int {
+  reply = retry_mail(@lee, address)
+  expect reply.status() == 200
+  reply.int_at("queued")
+}
+
+fn Library.expect_all_told(self) {
+  expect @told("ann") == ["Dune, volume 2", "Saga, volume 4"] and @told("bo") == ["Saga, volume 4"]
+  expect @listed() == []
+}
+
+test "failed mail stays failed until a librarian or the admin asks, and then goes as before" {
+  with_server(() => {
+    library = Library()
+    start([])
+    wait(day * 4, jumps: 10)
+    expect library.listed() == all_three("failed")
+
+    reply = retry_mail(if each(true, false) { library.lee } else { log_in("admin") })
+    expect reply.status() == 200 and reply.body == `{"queued":3}`
+    wait(5s)
+    library.expect_all_told()
+    saga = "catalogued: Saga, volume 4.\nLook for it under \"Omnibus 4–6\".\n"
+    expect library.since.outgoing_calls("MAIL").count(mail => mail.body.contains(saga)) == 2
+    expect library.retry() == 0
+  })
+}
+
+test "one patron's mail can be tried again, by their address in any case" {
+  with_server(() => {
+    library = Library()
+    expect library.retry("BO@example.com") == 1
+    _ = sign_up("cy")
+    expect library.retry("cy@example.com") == 0
+    for address in ["nobody@example.com", ""] {
+      expect retry_mail(library.lee, address).status() == 404
+    }
+
+    for body in [`{"patron":null}`, `{"email":"ann@example.com"}`, ""] {
+      expect library.lee.post("/undelivered/retry", body).status() == 400
+    }
+
+    wait(1m)
+    expect library.told("bo") == ["Saga, volume 4"] and library.told("ann") == []
+    expect library.listed() == ["ann Dune 2 failed", "ann Saga 4 failed"]
+  })
+}
+
+// Stands in front of the relay, and refuses Ann's address.
+fn serve_all_but_ann() {
+  listener = net.listen("127.0.0.1", 2525) catch e { panic("it can't listen: {e}") }
+  while listener.next_client() is :ok(server) {
+    relay = net.connect("127.0.0.1", peer_port(1)) catch e { panic("the relay is down: {e}") }
+    _ = tasks.race(() => pass_on(relay, server, 0s), () => refuse_ann(server, relay) catch _ {})
+  }
+}
+
+fn refuse_ann(server: net.Conn, relay: net.Conn) {
+  while server.next() is some(bytes) {
+    if bytes.starts_with("RCPT TO:<ann@") { server.add("550 full\r\n") } else { relay.add(bytes) }
+  }
+}
+
+test "mail that fails again can be tried once more" {
+  with_server_beside(serve_all_but_ann, () => {
+    library = Library()
+    start(["SMTP=127.0.0.1:2525"])
+    expect library.retry() == 3
+    wait(5s)
+    expect library.told("bo") == ["Saga, volume 4"]
+    expect library.listed() == ["ann Dune 2 failed", "ann Saga 4 failed"]
+
+    start(["SMTP={mail_relay_address("smtp")}"])
+    expect library.retry() == 2
+    wait(5s)
+    library.expect_all_told()
+  })
+}
+
+test "mail that's tried again is canceled if its volume is no longer its patron's next" {
+  with_server(() => {
+    library = Library()
+    _ = follow(library.ann, "Saga", "4")
+    _ = library.ann.delete("/follows?series=Dune")
+    expect library.retry() == 3
+    wait(5s)
+    expect library.told("ann") == []
+      and library.told("bo") == ["Saga, volume 4"]
+      and library.listed() == []
+
+    _ = follow(library.ann, "Saga", "3")
+    expect library.retry() == 0
+  })
+}
+
+test "mail that's put back is queued once, and outlasts a restart" {
+  with_server(() => {
+    library = Library()
+    set_peer("smtp", :down)
+    expect library.retry() == 3
+    expect library.listed() == all_three("queued")
+    expect library.retry() == 0
+
+    power_loss()
+    start([])
+    set_peer("smtp", :ok)
+    wait(1h)
+    library.expect_all_told()
+  })
+}
+
+test "mail that's put back has three days afresh" {
+  with_server(() => {
+    library = Library()
+    set_peer("smtp", :down)
+    for _ in 0..each(1, 2) {
+      wait(day * 4)
+      expect library.retry() == 3
+      wait(day * 2)
+      expect library.listed() == all_three("queued")
+    }
+
+    set_peer("smtp", :ok)
+    wait(1h)
+    library.expect_all_told()
+  })
+}
+
+test "no patron, script or stranger can have mail tried again" {
+  with_server(() => {
+    library = Library()
+    for address in [none, some("ann@example.com"), some("nobody@example.com")] {
+      expect retry_mail(library.ann, address).status() == 403
+      expect retry_mail(library.script, address).status() == 401
+      expect retry_mail(anonymous(), address).status() == 401
+    }
+
+    wait(1m)
+    expect library.listed() == all_three("failed")
+  })
+}
+
+test "a mail that the relay took without answering isn't tried again" {
+  with_server(() => {
+    library = Library()
+    set_peer("smtp", :drop)
+    expect library.retry("bo@example.com") == 1
+    wait(5s)
+    set_peer("smtp", :ok)
+
+    since = checkpoint()
+    expect library.retry("bo@example.com") == 0 and library.retry() == 2
+    wait(1h)
+    expect since.outgoing_calls("MAIL bo@example.com").is_empty()
+    expect library.listed() == ["bo Saga 4 unconfirmed"]
+  })
+}
