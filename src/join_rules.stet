@@ -42,7 +42,8 @@ fn follows_move(before: State, after: State) -> Bool {
 }
 
 // Of the notices that now share a key, one is under it, which is queued only if they all were.
-// An unconfirmed one gives way only to one that was sent. There are no others.
+// An unconfirmed one gives way only to one that was sent, and one that may have arrived only to
+// another such. There are no others.
 fn notices_move(before: State, after: State) -> Bool {
   var accounted_for = Set<NoticeKey>()
   for row in before.notices.all() {
@@ -50,7 +51,11 @@ fn notices_move(before: State, after: State) -> Bool {
     key = (patron, series_key(before.record_for(notice).series), volume)
     kept = after.notices.get(key) else return false
     if kept.delivery is :queued and notice.delivery is not :queued { return false }
-    if notice.delivery is :unconfirmed and kept.delivery is :failed | :canceled { return false }
+    if notice.delivery is :unconfirmed and kept.delivery is not :unconfirmed | :sent {
+      return false
+    }
+
+    if notice.delivery.may_have_arrived() and not kept.delivery.may_have_arrived() { return false }
     if kept == notice { accounted_for.add(key) }
   }
 

@@ -140,7 +140,7 @@ fn is_repeat(state: State, key: NoticeKey) -> Bool {
   (patron, series, volume) = key
   linked_keys(state, series).any(name => {
     name != series
-      and state.notices.get((patron, name, volume))?.delivery is some(:sent | :unconfirmed)
+      and state.notices.get((patron, name, volume))?.delivery.may_have_arrived() == true
   })
 }
 
@@ -156,7 +156,8 @@ spec fn may_have_gone(state: State, key: NoticeKey) -> Bool {
   any name: Text {
     name != series
       and is_name_of(state, series, name)
-      and state.notices.row((patron, name, volume))?.delivery is some(:sent | :unconfirmed)
+      and state.notices.row((patron, name, volume))?.delivery
+        is some(:sent | :unconfirmed | :failed_in_backup)
   }
 }
 
@@ -193,7 +194,8 @@ fn mark_as_going(edit state: State, key: NoticeKey) -> Bool {
   // Nor if the relay may have had a mail to them about it, under any of the series' names.
   claim every name: Text {
     if result and is_name_of(old state, key.1, name) {
-      (old state).notices.row((key.0, name, key.2))?.delivery is not some(:sent | :unconfirmed)
+      (old state).notices.row((key.0, name, key.2))?.delivery
+        is not some(:sent | :unconfirmed | :failed_in_backup)
     }
   }
 

@@ -97,9 +97,10 @@ fn refile(edit state: State, found: Misfiled) -> List<NoticeKey> {
 }
 
 table progress(delivery: Delivery) -> Int {
-  :queued      => 0
-  :canceled    => 1
-  :failed      => 2
-  :unconfirmed => 3
-  :sent        => 4
+  :queued           => 0
+  :canceled         => 1
+  :failed           => 2
+  :failed_in_backup => 3
+  :unconfirmed      => 4
+  :sent             => 5
 }

@@ -120,7 +120,7 @@ fn list_undelivered(_: Staff<Text>, request: Request, paging: Paging) -> NoticeP
         patron: (try patrons.get(patron)).name,
         series: state.record_for(notice).series,
         volume: volume_text(volume),
-        delivery: notice.delivery,
+        delivery: if notice.delivery is :failed_in_backup { :failed } else { notice.delivery },
       }
     })
 

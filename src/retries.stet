@@ -39,10 +39,19 @@ fn try_again(edit state: State, edit tx: Tx, patron: Text?) -> Int {
   var count = 0
   for key in keys {
     // A removed patron is off the list a moment before their rows go.
-    if tx.members.get(key.0) is none or state.notices.get(key)?.delivery != :failed { continue }
-    _ = state.notices.update(key, notice => notice.delivery = :queued)
-    queue_mail(edit tx, key)
-    count += 1
+    if tx.members.get(key.0) is none { continue }
+    match state.notices.get(key)?.delivery {
+      some(:failed) => {
+        _ = state.notices.update(key, notice => notice.delivery = :queued)
+        queue_mail(edit tx, key)
+        count += 1
+      }
+
+      // The list then shows why it wasn't queued.
+      some(:failed_in_backup) =>
+        _ = state.notices.update(key, notice => notice.delivery = :unconfirmed)
+      else => {}
+    }
   }
 
   count

@@ -5,8 +5,8 @@ import server/scenarios {
   set_peer, start, wait,
 }
 import ./scenes {
-  cataloguer, follow, librarian, log_in, pass_on, retry_mail, send_record, sign_up, subjects,
-  with_server, with_server_beside,
+  cataloguer, catch_up_off, catch_up_on, copy_data, link_names, put_back, follow, librarian, log_in,
+  pass_on, retry_mail, send_record, sign_up, subjects, with_server, with_server_beside,
 }
 
 with scenarios
@@ -203,5 +203,69 @@ test "a mail that the relay took without answering isn't tried again" {
     wait(1h)
     expect since.outgoing_calls("MAIL bo@example.com").is_empty()
     expect library.listed() == ["bo Saga 4 unconfirmed"]
+  })
+}
+
+test "mail that's failed in a backup isn't queued after a restore, since it may have gone since" {
+  with_server(() => {
+    library = Library()
+    backup = copy_data()
+    expect library.retry() == 3
+    wait(5s)
+    library.expect_all_told()
+
+    put_back(backup)
+    start([catch_up_on])
+    if each(false, true) { start([catch_up_off]) }
+    expect library.listed() == all_three("failed")
+    expect library.retry("bo@example.com") == 0
+    expect library.listed() == ["ann Dune 2 failed", "ann Saga 4 failed", "bo Saga 4 unconfirmed"]
+    expect library.retry() == 0
+
+    start([catch_up_off])
+    expect library.retry() == 0
+    wait(1h)
+    expect library.since.outgoing_calls("MAIL").size == 3
+    expect library.listed() == all_three("unconfirmed")
+  })
+}
+
+test "nor is its volume mailed about under a name that's linked after the restore" {
+  with_server(() => {
+    library = Library()
+    _ = follow(library.ann, "The Saga", "3")
+    backup = copy_data()
+    _ = library.retry()
+    wait(5s)
+
+    put_back(backup)
+    start([catch_up_on])
+    start([catch_up_off])
+    set_peer("smtp", :down)
+    _ = send_record(library.script, "b3", "The Saga", "4")
+    _ = link_names(library.lee, "The Saga", "Saga")
+    set_peer("smtp", :ok)
+    wait(1h)
+    expect library.told("ann") == ["Dune, volume 2", "Saga, volume 4"]
+    expect library.listed() == all_three("failed")
+  })
+}
+
+test "mail that fails after a restore can be tried again, unlike what was kept back" {
+  with_server(() => {
+    library = Library()
+    for series in ["Akira", "Berserk"] { _ = follow(library.ann, series, "0") }
+    start([catch_up_on])
+    _ = send_record(library.script, "b3", "Akira", "1")
+    start([catch_up_off])
+    set_peer("smtp", :status(550))
+    _ = send_record(library.script, "b4", "Berserk", "1")
+    wait(5s)
+
+    set_peer("smtp", :ok)
+    expect library.retry() == 1
+    wait(1h)
+    expect library.told("ann") == ["Berserk, volume 1"]
+    expect library.listed() == ["ann Akira 1 unconfirmed"] + all_three("unconfirmed")
   })
 }

@@ -44,9 +44,12 @@ pub type NoticeKey = (Text, Text, Int)
 
 // `unconfirmed` means that the relay may have the mail, or may have had it before a restore.
 // `canceled` means that the patron no longer wanted it when its turn came, or had a mail about that
-// volume under a linked name.
-pub type Delivery = queued | unconfirmed | sent | failed | canceled
+// volume under a linked name. `failed_in_backup` means that it may have been tried again since a
+// backup that's been restored, and is listed as failed.
+pub type Delivery = queued | unconfirmed | sent | failed | canceled | failed_in_backup
 pub Delivery is Json
+
+pub fn Delivery.may_have_arrived(self) -> Bool { self is :sent | :unconfirmed | :failed_in_backup }
 
 // The news, for one patron, that a record has brought their next volume.
 pub type Notice {
@@ -76,7 +79,7 @@ pub data NoticeIndexes { undelivered: store.Index<NoticeKey> }
 
 pub NoticeIndexes is store.Indexes<NoticeKey, Notice> {
   fn add_keys(edit self, key: NoticeKey, notice: Notice) {
-    if notice.delivery is :queued | :unconfirmed | :failed { @undelivered.add(key) }
+    if notice.delivery is not :sent | :canceled { @undelivered.add(key) }
   }
 }
 
@@ -129,9 +132,9 @@ pub fn State.record_for(self, notice: Notice) -> Record {
   @records.get(notice.record_id) else panic("a record is never removed")
 }
 
-pub fn State.queued_notices(self) -> List<NoticeKey> {
+pub fn State.undelivered(self, delivery: Delivery) -> List<NoticeKey> {
   rows = @notices.all_by(it => it.undelivered).to_list()
-  rows.filter_map(((key, notice)) => if notice.delivery is :queued { copy key } else { none })
+  rows.filter_map(((key, notice)) => if notice.delivery == delivery { copy key } else { none })
 }
 
 // main.stet says who may call this.
@@ -205,7 +208,12 @@ pub State is saved_state.Stored {
 
     tx.guard_rule(
       "catching up ends only once the queue is empty",
-      is_catching_up or not before.is_catching_up or after.queued_notices().is_empty(),
+      is_catching_up or not before.is_catching_up or after.undelivered(:queued).is_empty(),
+    )
+
+    tx.guard_rule(
+      "catching up begins only once no mail can be tried again",
+      before.is_catching_up or not is_catching_up or after.undelivered(:failed).is_empty(),
     )
 
     no_chains = links.all_changes(before.links, (name, _, now) => {
@@ -400,7 +408,8 @@ fn may_become(earlier: Notice, later: Notice) -> Bool {
   later.record_id == earlier.record_id and match earlier.delivery {
     :queued => true
     :unconfirmed => later.delivery is not :queued or later.put_backs > earlier.put_backs
-    :failed => later.delivery is :failed | :queued
+    :failed => later.delivery is :failed | :queued | :failed_in_backup
+    :failed_in_backup => later.delivery is :failed_in_backup | :unconfirmed
     :sent | :canceled => later == earlier
   }
 }

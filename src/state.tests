@@ -168,7 +168,9 @@ fn edit_notice(edit state: State, make_edit: fn(edit Notice)) {
 
 test "a notice that has ended stays as it is, and none is simply queued again" {
   (from, to) = (each(Delivery.all), each(Delivery.all))
-  is_fair = from == to or (from is :queued | :unconfirmed and to is not :queued)
+  is_fair = from == to
+    or (from is :queued | :unconfirmed and to is not :queued)
+    or (from, to) is (:failed, :failed_in_backup) | (:failed_in_backup, :unconfirmed)
   expect is_fair == is_allowed(library_with_notice(from), each("", "ann"), state => {
     edit_notice(edit state, notice => notice.delivery = to)
   })
@@ -212,6 +214,12 @@ test "catching up ends only once the queue is empty" {
   var before = library_with_notice(delivery)
   before.set_catching_up(true)
   expect (delivery is not :queued) == is_allowed(before, "", state => state.set_catching_up(false))
+}
+
+test "catching up begins only once no mail can be tried again" {
+  delivery = each(Delivery.all)
+  expect (delivery is not :failed)
+    == is_allowed(library_with_notice(delivery), "", state => state.set_catching_up(true))
 }
 
 test "a patron can change only their own follows" {
@@ -385,6 +393,13 @@ test "a join can replace an unconfirmed notice only with one that was sent" {
   var before = misfiled_library(delivery)
   before.notices.put(anns_notice, Notice { record_id: "b1", delivery: :unconfirmed })
   expect (delivery is :unconfirmed | :sent) == (broken_by_join(before, _ => {}) is none)
+}
+
+test "a join can't replace a notice that may have arrived with one that can be tried again" {
+  var before = misfiled_library(:failed)
+  delivery = each(Delivery.all)
+  before.notices.put(anns_notice, Notice { record_id: "b1", delivery })
+  expect (delivery is :queued | :failed | :canceled) == (broken_by_join(before, _ => {}) is none)
 }
 
 test "the change after a join has the usual rules" {
