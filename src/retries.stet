@@ -11,7 +11,9 @@ import ./state { State, database }
 pub fn add_routes(edit router: http.Router<Text>) {
   claim before http.Router.adds(_, route, _) { route.entry is :staff }
 
-  router.write("POST /undelivered/retry", retry)
+  // The limits leave room for 50,000 mails, which are all queued in one change.
+  options = http.Options { cpu: 20s, memory: 2 << 30 }
+  router.with(options, group => group.write("POST /undelivered/retry", retry))
 }
 
 // A null `patron` is refused, and not taken to mean every patron.

@@ -1,5 +1,6 @@
 // Links and undoes names of the built server while 50,000 patrons wait for one volume, and sends
-// that volume's record. Joining so many by mail would take hours, so this saves their rows itself.
+// that volume's record. It then has a failed mail to each of them tried again. Joining so many by
+// mail would take hours, so this saves their rows itself.
 import exec
 import json
 import settings
@@ -10,6 +11,7 @@ import server/rules
 import server/saved_state { Tx }
 import server/store
 import /src/series { series_key }
+import /src/volumes { Span }
 
 const patron_count = 50_000
 const max_other_names = 20
@@ -18,10 +20,24 @@ const password = "a long password"
 // The main name is number 0. Each is as long as a name may be.
 fn name(number: Int) -> Text { number.zero_pad(2) + "本".repeat(198) }
 
-data Follow { series: Text, last_read: Int }
+// The series whose mail has failed, which they've all dropped since. In a key, each of these notes
+// takes 12 bytes.
+const untold: Text = "\u{1d160}".repeat(200)
 
-// The server's table of follows, without the rule that only a patron can change their own.
-type Crowd { follows: store.Table<(Text, Text), Follow> = store.Table() }
+data Record { series: Text, label: Text, span: Span? }
+data Shelf { volumes: Set<Int> }
+data Follow { series: Text, last_read: Int }
+type Delivery = queued | unconfirmed | sent | failed
+data Notice { record_id: Text, delivery: Delivery }
+
+// The server's tables, without its rules.
+type Crowd {
+  records: store.Table<Text, Record> = store.Table(),
+  shelves: store.Table<Text, Shelf> = store.Table(),
+  follows: store.Table<(Text, Text), Follow> = store.Table(),
+  notices: store.Table<(Text, Text, Int), Notice> = store.Table(),
+}
+
 Crowd is store.Tables
 
 Crowd is saved_state.Stored {
@@ -35,6 +51,17 @@ const database = saved_state.Database<Crowd>.new()
 fn save_crowd() {
   options = saved_state.Options { members: members.Options { names: :confirmed_emails } }
   with saved_state.Store = database.open_in("data", options) {
+    untold_key = series_key(untold)
+    database.change(rules.no_caller(), (state, _) => {
+      state.records.put("b0", Record {
+        series: untold,
+        label: "1",
+        span: Span { first: 2, last: 2 },
+      })
+
+      state.shelves.put(untold_key, Shelf { volumes: Set.of([2]) })
+    })
+
     for first in 0..patron_count by 1_000 {
       database.change(rules.no_caller(), (state, tx) => {
         for patron in first..first + 1_000 {
@@ -44,6 +71,11 @@ fn save_crowd() {
           for (series, last_read) in [(name(1 + patron % max_other_names), 1_996), (name(0), 2)] {
             state.follows.put((series_key(series), member.id), Follow { series, last_read })
           }
+
+          state.notices.put((member.id, untold_key, 2), Notice {
+            record_id: "b0",
+            delivery: :failed,
+          })
         }
       })
     }
@@ -86,6 +118,15 @@ fn start_server() -> exec.Child {
 
 fn waiting_count(admin: Str) -> Int { call("GET", "/waiting.csv", admin).count("@example.com") }
 
+// Counts a delivery on the list's first page, which has 100 patrons if each has two mails.
+fn first_listed(admin: Str, delivery: Str) -> Int {
+  call("GET", "/undelivered?limit=200", admin).count(delivery)
+}
+
+fn retry(admin: Str) -> Int {
+  json.parse(call("POST", "/undelivered/retry", admin, json.object().finish())).at("queued").int()
+}
+
 fn check(holds: Bool, what: Literal) {
   if not holds { panic("it isn't so that {what}") }
 }
@@ -111,7 +152,12 @@ fn main() {
   record = json.object().put("id", "b1").put("series", name(0)).put("label", "Omnibus 0–999.5")
   _ = call("POST", "/records", key, record.finish())
   check(waiting_count(admin) == 0, "nobody waits once the volume has come")
-  check(call("GET", "/undelivered?limit=200", admin).count("queued") == 200, "their mail is queued")
+  check(first_listed(admin, "queued") == 100, "their mail is queued")
+  check(first_listed(admin, "failed") == 100, "their earlier mail has failed")
+
+  check(retry(admin) == patron_count, "each failed mail is put back")
+  check(first_listed(admin, "failed") == 0, "no mail is still failed")
+  check(retry(admin) == 0, "no mail is put back twice")
 
   _ = call("DELETE", "/links?name={name(1)}", admin)
   check(waiting_count(admin) == patron_count / max_other_names, "one name's patrons wait again")

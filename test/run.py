@@ -187,6 +187,13 @@ def main():
         wait_until(lambda: "mailbox unavailable" in open("log").read())
         assert "saga" not in open("log").read().lower()
 
+        Relay.unknown.clear()
+        retried = call("POST", "/undelivered/retry", {"patron": "Cy@example.com"}, admin)
+        assert retried == {"queued": 1}
+        mail = wait_until(lambda: Relay.accepted.get("cy@example.com"))[0]
+        assert mail["subject"] == "Now at the library: Saga, volume 4"
+        assert call("POST", "/undelivered/retry", {"patron": "BO@BÜCHER.example"}, admin) == {"queued": 0}
+
         # The backup is from before Ann's mail about the first record.
         server.kill()
         server.wait()
