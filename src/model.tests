@@ -2,10 +2,10 @@
 // code with it.
 import csv
 import json { Json }
-import server/scenarios { Checkpoint, TestClient, checkpoint, kill, start, wait }
+import server/scenarios { Checkpoint, TestClient, checkpoint, kill, set_peer, start, wait }
 import ./scenes {
   Backup, cataloguer, catch_up_off, catch_up_on, copy_data, follow, link_names, unlink_name, log_in,
-  put_back, send_record, sign_up, with_server,
+  put_back, retry_mail, send_record, sign_up, subjects, with_server,
 }
 
 with scenarios
@@ -27,6 +27,8 @@ type Action =
   | drop(Patron, Series)
   | catalog(Series, Half)
   | catalog_range(Series, Half, Half)
+  | catalog_refused(Series, Half)
+  | retry(Patron?)
   | link(Series, Series)
   | unlink(Series)
   | leave_and_join(Patron)
@@ -36,13 +38,22 @@ type Action =
 
 data Undelivered is Json { patron: Text, series: Text, volume: Text, delivery: Text }
 
+// `forgotten` is a mail that had failed at the time of a backup that's been restored.
+type Fate = sent | kept_back | failed | forgotten | canceled
+
+data News { patron: Patron, series: Series, half: Int, fate: Fate }
+
+fn News.subject(self) -> Text {
+  "Now at the library: {@series.title}, volume {written(@half)}"
+}
+
 data Model {
   books: List<(Series, Int, Int)> = [],
   marks: Map<(Patron, Series), Int> = Map(),
   main_names: Map<Series, Series> = Map(),
   mails: List<(Patron, Text)> = [],
   is_catching_up: Bool = false,
-  kept_back: List<Undelivered> = [],
+  news: List<News> = [],
 }
 
 fn written(half: Int) -> Text {
@@ -85,23 +96,49 @@ fn Model.next(self, series: Series, last_read: Int) -> Int {
   half
 }
 
-fn Model.catalog(edit self, series: Series, first: Int, last: Int) {
+fn Model.catalog(edit self, series: Series, first: Int, last: Int, is_refused: Bool) {
+  fate: Fate = if @is_catching_up { :kept_back } else if is_refused { :failed } else { :sent }
   earlier = copy self
   @books.push((series, first, last))
   for patron in Patron.all {
     next = @next(series, @mark(patron, series) else continue)
     if not @holds(series, next) or earlier.holds(series, next) { continue }
-    if @is_catching_up {
-      @kept_back.push(Undelivered {
-        patron: "{patron.name}@example.com",
-        series: series.title,
-        volume: written(next),
-        delivery: "unconfirmed",
-      })
-    } else {
-      @mails.push((patron, "Now at the library: {series.title}, volume {written(next)}"))
-    }
+    news = News { patron, series, half: next, fate }
+    if fate is :sent { @mails.push((patron, news.subject())) }
+    @news.push(news)
   }
+}
+
+// Returns how many mails are put back. They take their turns in the order of `news`.
+fn Model.retry(edit self, only: Patron?) -> Int {
+  var count = 0
+  for at, news in copy @news {
+    if only is some(patron) and patron != news.patron { continue }
+    if news.fate is :forgotten { @news[at].fate = :kept_back }
+    if news.fate is not :failed { continue }
+    count += 1
+    is_next =
+      @mark(news.patron, news.series) is some(mark) and @next(news.series, mark) == news.half
+    may_know = @news.any(other => {
+      (other.patron, @main(other.series), other.half)
+          == (news.patron, @main(news.series), news.half)
+        and other.fate is :sent | :kept_back | :forgotten
+    })
+
+    @news[at].fate = if is_next and not may_know { :sent } else { :canceled }
+    if @news[at].fate is :sent { @mails.push((news.patron, news.subject())) }
+  }
+
+  count
+}
+
+fn Model.undelivered(self) -> List<Undelivered> {
+  @news.filter(news => news.fate is :kept_back | :failed | :forgotten).map(news => Undelivered {
+    patron: "{news.patron.name}@example.com",
+    series: news.series.title,
+    volume: written(news.half),
+    delivery: if news.fate is :kept_back { "unconfirmed" } else { "failed" },
+  })
 }
 
 data Waiting is csv.Csv { series: Text, waiting_for: Text, patron: Text, last_read: Text }
@@ -191,11 +228,25 @@ fn Library.new() -> Library {
   Library { patrons, script, admin, since: checkpoint(), backup: (copy_data(), Model {}, patrons) }
 }
 
-fn Library.catalog(edit self, series: Series, first: Int, last: Int) {
+fn Library.catalog(edit self, series: Series, first: Int, last: Int, is_refused: Bool = false) {
+  if is_refused { set_peer("smtp", :status(550)) }
   label = if first == last { written(first) } else { "Omnibus {written(first)}–{written(last)}" }
   expect send_record(@script, "b{@model.books.size}", series.title, label).status() == 201
-  @model.catalog(series, first, last)
+  @model.catalog(series, first, last, is_refused)
   wait(1s)  // The mail goes in this time.
+  if is_refused { set_peer("smtp", :ok) }
+}
+
+fn Library.retry(edit self, only: Patron?) {
+  since = checkpoint()
+  queued = retry_mail(@admin, only.map(patron => "{patron.name}@example.com")).int_at("queued")
+  wait(1s)
+
+  // The queue may take them in any order, so the model takes the same one.
+  @model.news.sort_by(
+    news => subjects(since, news.patron.name).find(news.subject()) else Int.max_value()
+  )
+  expect queued == @model.retry(only)
 }
 
 // Takes the steps in README.md. The mail that has gone can't be taken back.
@@ -205,6 +256,10 @@ fn Library.restore(edit self) {
   start([catch_up_on])
   @patrons = patrons
   @model = Model { ..earlier, mails: @model.mails, is_catching_up: true }
+  for edit news in @model.news {
+    if news.fate is :failed { news.fate = :forgotten }
+  }
+
   for action in replace(edit @to_repeat, []) { @act(action) }
   start([catch_up_off])
   @model.is_catching_up = false
@@ -212,7 +267,11 @@ fn Library.restore(edit self) {
 }
 
 fn Library.act(edit self, action: Action) {
-  if action is :catalog(_, _) | :catalog_range(_, _, _) | :link(_, _) | :unlink(_) {
+  if action is :catalog(_, _)
+      | :catalog_range(_, _, _)
+      | :catalog_refused(_, _)
+      | :link(_, _)
+      | :unlink(_) {
     @to_repeat.push(action)
   }
 
@@ -232,6 +291,8 @@ fn Library.act(edit self, action: Action) {
     }
     :catalog(series, half) => @catalog(series, half, half)
     :catalog_range(series, a, b) => @catalog(series, min(a, b), max(a, b))
+    :catalog_refused(series, half) => @catalog(series, half, half, is_refused: true)
+    :retry(only) => @retry(only)
     :link(name, series) => {
       expect link_names(@admin, name.title, series.title).status() == @model.link(name, series)
     }
@@ -243,7 +304,7 @@ fn Library.act(edit self, action: Action) {
       password = json.object().put("password", "{patron.name} password").finish()
       expect @patrons[Int(patron)].call("DELETE", "/me", password).status() == 204
       @model.marks.retain((key, _) => key.0 != patron)
-      @model.kept_back.retain(notice => notice.patron != "{patron.name}@example.com")
+      @model.news.retain(news => news.patron != patron)
       wait(12m, jumps: 2)  // An address is mailed at most five codes an hour.
       @patrons[Int(patron)] = sign_up(patron.name)
     }
@@ -275,8 +336,8 @@ fn Library.expect_agreement(self) {
     == @model.unmatched()
 
   undelivered = json.decode<List<Undelivered>>(@admin.get("/undelivered").json_at("notices"))
-  expect undelivered.size == @model.kept_back.size
-  expect undelivered.all(notice => @model.kept_back.has(notice))
+  expect undelivered.size == @model.undelivered().size
+  expect undelivered.all(notice => @model.undelivered().has(notice))
 
   for patron in Patron.all {
     listed = json.decode<List<Followed>>(@patrons[Int(patron)].get("/follows").json_at("follows"))
@@ -286,11 +347,9 @@ fn Library.expect_agreement(self) {
       expect shown == if @model.mark(patron, main) is none { 0 } else { 1 }
     }
 
-    subjects = @since.outgoing_calls("MAIL {patron.name}@example.com")
-      .map(call => call.header("subject"))
-      .filter(subject => subject != "Confirm your address")
-    expect subjects == @model.mails.filter(mail => mail.0 == patron).map(mail => copy mail.1)
-    expect Set.of(subjects).size == subjects.size
+    mailed = subjects(@since, patron.name).filter(subject => subject != "Confirm your address")
+    expect mailed == @model.mails.filter(mail => mail.0 == patron).map(mail => copy mail.1)
+    expect Set.of(mailed).size == mailed.size
   }
 }
 
@@ -334,5 +393,24 @@ test "they agree for every mark, on every shelf of volumes 1, 1.5, 2 and 2.5, an
 
     library.act(:restore)
     library.expect_agreement()
+  })
+}
+
+test "they agree whatever comes between a mail's failing and its being tried again" (
+  actions: Actions,
+) {
+  set_time_limit(2m)
+  with_server(() => {
+    var library = Library()
+    for series in Series.all {
+      for patron in Patron.all { library.act(:mark(patron, series, 2)) }
+      library.act(:catalog_refused(series, 4))
+    }
+
+    library.act(:back_up)
+    for action in actions + [:retry(none), :restore, :retry(none)] {
+      library.act(action)
+      library.expect_agreement()
+    }
   })
 }
