@@ -1,13 +1,16 @@
 import net
 import tasks
+import server/saved_state
 import server/scenarios {
   Checkpoint, TestClient, anonymous, checkpoint, day, mail_relay_address, peer_port, power_loss,
-  set_peer, start, wait,
+  send_sigterm, set_peer, start, start_command, wait,
 }
 import ./scenes {
-  cataloguer, catch_up_off, catch_up_on, copy_data, link_names, put_back, follow, librarian, log_in,
-  pass_on, retry_mail, send_record, sign_up, subjects, with_server, with_server_beside,
+  cataloguer, catch_up_off, catch_up_on, copy_data, follow, librarian, link_names, log_in,
+  over_slow_link, pass_on, put_back, retry_mail, send_record, sign_up, subjects, with_server,
+  with_server_and_slow_link, with_server_beside,
 }
+import ./state { Notice }
 
 with scenarios
 
@@ -267,5 +270,77 @@ test "mail that fails after a restore can be tried again, unlike what was kept b
     wait(1h)
     expect library.told("ann") == ["Berserk, volume 1"]
     expect library.listed() == ["ann Akira 1 unconfirmed"] + all_three("unconfirmed")
+  })
+}
+
+test "requests that come together count and send each mail once" {
+  with_server(() => {
+    library = Library()
+    scopes: List<Text?> = [none, "ann@example.com", none]
+    simulate(only: [], () => {
+      expect tasks.map(scopes, scope => library.retry(scope)).sum() == 3
+      wait(5s)
+    })
+
+    library.expect_all_told()
+  })
+}
+
+test "asking again at any step of a mail doesn't repeat it" {
+  with_server_and_slow_link(1s, () => {
+    library = Library()
+    start([over_slow_link])
+    expect library.retry() == 3
+    for _ in 0..60 {
+      wait(500ms)
+      expect library.retry() == 0
+    }
+
+    library.expect_all_told()
+  })
+}
+
+test "a removed patron's mail isn't counted, even before their rows have gone" {
+  var state = State(), tx = saved_state.fake_tx("lee", Moment.epoch())
+  state.notices.put(("gone", "saga", 8), Notice("b1", :failed))
+  expect try_again(edit state, edit tx, none) == 0
+  expect state.notices.get(("gone", "saga", 8))?.delivery == :failed
+}
+
+test "whatever fails, a mail that's tried again goes once, or is listed as unconfirmed" {
+  set_time_limit(5m)
+  with_server(() => {
+    library = Library()
+    simulate(() => {
+      _ = retry_mail(library.lee)
+      wait(2s)
+    })
+
+    // The librarian may have had no reply, and so asks again.
+    expect library.retry() is 0 | 3
+    wait(1h, jumps: 10)
+    listed = library.listed()
+    expect listed.all(row => row.ends_with("unconfirmed"))
+    for (name, series, volume) in [("ann", "Dune", 2), ("ann", "Saga", 4), ("bo", "Saga", 4)] {
+      count = library.told(name).count(it => it == "{series}, volume {volume}")
+      expect count == 1 or (count == 0 and listed.has("{name} {series} {volume} unconfirmed"))
+    }
+  })
+}
+
+test "once the log says that it's catching up, no failure lets failed mail be queued" {
+  set_time_limit(5m)
+  with_server(() => {
+    library = Library()
+    send_sigterm()
+    simulate(() => {
+      run = start_command(catch_up_on)
+      wait(1s)
+      run.signal(:kill)
+    })
+
+    start([])
+    expect library.listed() == all_three("failed")
+    if library.since.was_logged(catch_up_on) { expect library.retry() == 0 }
   })
 }
