@@ -77,6 +77,11 @@ fn deliver(postbox: Postbox, job: jobs.Job<Mailing>) -> Outcome? {
     (result == :sent) == any Postbox.try_send_if returned verdict { verdict is :done(_) }
   }
 
+  // It's turned down only if the library says that the relay didn't take it.
+  claim if succeeds and result == :turned_down {
+    any Postbox.try_send_if returned verdict { verdict is :give_up(_, _) | :retry(_) | :busy(_) }
+  }
+
   key = job.value.key()
   (record, is_wanted) = try queued_notice(database.state(), key)
   patron = try database.members().get(job.value.patron)
@@ -214,6 +219,14 @@ fn requeue(key: NoticeKey) {
 
 // The notice may have gone with its patron's account.
 fn save_outcome(edit state: State, edit _tx: Tx, mailing: Mailing, outcome: Outcome?) {
+  // A mail that was completed becomes one that can be tried again only if it was turned down.
+  claim every key: NoticeKey {
+    if state.notices.row(key)?.delivery == :failed {
+      (old state).notices.row(key)?.delivery is some(:queued | :failed)
+        or (key == mailing.key() and outcome == :turned_down)
+    }
+  }
+
   ended = outcome else return
   _ = state.notices.update(mailing.key(), notice => {
     notice.delivery = after_try(notice.delivery, ended)

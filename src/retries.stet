@@ -6,7 +6,7 @@ import server/http { Request, Response, Staff }
 import server/saved_state { Tx }
 import server/verbs { Verbs }
 import ./mailer { queue_mail }
-import ./state { State, database }
+import ./state { NoticeKey, State, database }
 
 pub fn add_routes(edit router: http.Router<Text>) {
   claim before http.Router.adds(_, route, _) { route.entry is :staff }
@@ -36,10 +36,51 @@ fn retry(caller: Staff<Text>, request: Request, scope: Scope) -> Response {
 
 // Covers the patron with this id, or else every patron. Returns how many mails it queued.
 fn try_again(edit state: State, edit tx: Tx, patron: Text?) -> Int {
+  // No record, shelf, follow or link changes.
+  claim identical(state.records, old state.records)
+    and identical(state.shelves, old state.shelves)
+    and identical(state.follows, old state.follows)
+    and identical(state.links, old state.links)
+
+  // Each failed mail that it covers is queued, about the same record as before.
+  claim every key: NoticeKey {
+    if is_due(old state, old tx, patron, key) {
+      state.notices.row(key)?.delivery == :queued
+        and state.notices.row(key)?.record_id == (old state).notices.row(key)?.record_id
+    }
+  }
+
+  // No other notice changes, but to say that it may have gone since a backup.
+  claim every key: NoticeKey {
+    is_due(old state, old tx, patron, key)
+      or state.notices.row(key) == (old state).notices.row(key)
+      or ((old state).notices.row(key)?.delivery == :failed_in_backup
+        and state.notices.row(key)?.delivery == :unconfirmed)
+  }
+
+  // Just those get a job.
+  claim every key: NoticeKey {
+    (any queue_mail(_, queued) returned _ { queued == key })
+      == is_due(old state, old tx, patron, key)
+  }
+
+  claim result == queue_mail.calls.size
+
   listed = state.notices.all_by(it => it.undelivered)
   keys = if patron is some(id) { listed.under(id).keys() } else { listed.keys() }
   var count = 0
-  for key in keys {
+  for at, key in keys {
+    invariant every other: NoticeKey {
+      (any queue_mail(_, queued) returned _ { queued == other })
+        == (keys[..at].has(other) and is_due(old state, old tx, patron, other))
+    }
+
+    invariant every other: NoticeKey {
+      (state.notices.row(other)?.delivery == :failed)
+        == ((old state).notices.row(other)?.delivery == :failed
+          and not (keys[..at].has(other) and is_due(old state, old tx, patron, other)))
+    }
+
     // A removed patron is off the list a moment before their rows go.
     if tx.members.get(key.0) is none { continue }
     match state.notices.get(key)?.delivery {
@@ -57,4 +98,10 @@ fn try_again(edit state: State, edit tx: Tx, patron: Text?) -> Int {
   }
 
   count
+}
+
+spec fn is_due(state: State, tx: Tx, patron: Text?, key: NoticeKey) -> Bool {
+  state.notices.row(key)?.delivery == :failed
+    and (patron is none or patron == key.0)
+    and tx.members.get(key.0) is not none
 }

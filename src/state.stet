@@ -302,7 +302,9 @@ pub State is saved_state.Stored {
         was?.delivery != :failed or now?.delivery != :queued
       })
 
-    tx.guard_rule("only a librarian can have failed mail tried again", only_staff_retry)
+    kept_only_staff_retry =
+      tx.keeps_rule("only a librarian can have failed mail tried again", only_staff_retry)
+    proved require kept_only_staff_retry
 
     only_own_follows =
       follows.all_changes(before.follows, ((_, patron), _, _) => patron == tx.user_id)
