@@ -3,8 +3,8 @@
 An HTTP service that mails library patrons when the next volume of a series they follow is
 catalogued. It reads labels such as "Vol. 3", "Book III", "7.5" and "Omnibus 4–6", and stays quiet
 about reprints and volumes that arrive out of order. Patrons can search the catalogue's series.
-Librarians can link a series' names, and download who is waiting for what. NOTES.md has the finer
-rules.
+Librarians can link a series' names, download who is waiting for what, and have failed mail tried
+again. NOTES.md has the finer rules.
 
 ## Running it
 
@@ -50,6 +50,12 @@ that match no record, and link one to the series that it means:
     curl -X PUT 127.0.0.1:8080/links -H 'Authorization: Bearer ADMIN_TOKEN' \
       --json '{"name": "Wheel of Time", "series": "The Wheel of Time"}'
 
+Once a mailbox has room again, or the relay is back, a librarian can have the failed mail tried
+again. `{}` covers every patron, and `{"patron": "ann@example.com"}` just one. The reply counts the
+mails that were queued. An unconfirmed mail may have arrived, so it's never tried again.
+
+    curl 127.0.0.1:8080/undelivered/retry -H 'Authorization: Bearer ADMIN_TOKEN' --json '{}'
+
 Send the records of the books that the library already has before patrons join. Otherwise that old
 stock, or a reprint of it, counts as new and is mailed about.
 
@@ -79,6 +85,13 @@ Each notice that was queued at step 2, or that a record adds before step 4, is n
 for joining and for passwords go as usual. Accounts, marks and keys are back as they were at the
 backup, so remove or revoke again any that you had since.
 
+Mail that's failed at step 2 is never sent either, since it may have been tried again after the
+backup. It stays listed as failed, and a request to try it again lists it as unconfirmed.
+
+**One repeat is still possible.** Marks made since the backup are forgotten, and so is any mail that
+they led to. If that volume later arrives under a second name that the patron follows, its mail goes
+even if the two names are linked while it waits.
+
 ## Routes
 
 | Who | Route | What it does |
@@ -99,6 +112,7 @@ backup, so remove or revoke again any that you had since.
 | | `DELETE /links?name=`, `GET /links` | Undoes a link, or lists the links |
 | | `GET /records/flagged` | Lists the records whose labels couldn't be read |
 | | `GET /undelivered` | Lists the mail that's queued, failed or unconfirmed |
+| | `POST /undelivered/retry` {} or {patron} | Queues the failed mail again, and returns `queued` |
 | Admin | `PUT /librarians` {email, is_librarian} | Appoints or dismisses someone who has joined |
 | | `DELETE /patrons?email=` | Deletes an account and its rows, unless it's an admin's. Write a + as %2B |
 | | `POST /keys` {label, password}, `GET /keys`, `DELETE /keys/:id` | Manages the script's keys |
@@ -134,9 +148,15 @@ These are proved:
 - **Never twice.** A try at a mail lets the relay have its last line only after changing the notice
   from queued to unconfirmed, which it does just if the patron still follows the series and has that
   volume to read next, and no notice to them of that volume under a name that's linked at that
-  moment is sent or unconfirmed. The notice goes back in the queue only if the mail library then
-  tells that try that the relay didn't take it. So one that was kept back is never sent. One that's
-  sent, failed or canceled stays so.
+  moment is sent, unconfirmed or failed in a restored backup. That try puts the notice back in the
+  queue, or lists it as failed, only if the mail library tells it that the relay didn't take the
+  mail, and no other try does either. So one that was kept back is never sent. One that's sent or
+  canceled stays so.
+- **Trying again.** A failed notice is queued again only by a change that's made for staff. A retry
+  queues the failed notices of the member that it's given, or of every member, each about the same
+  record as before. It adds a mail job for just those, and counts the jobs. It changes no record,
+  shelf, follow or link, and no other notice but to list as unconfirmed one that was failed in a
+  restored backup. Finding the member by their address is only tested.
 - **Links.** Making or undoing a link changes no record, shelf, follow or notice. Marking a name
   sets its mark, lowers the patron's further marks under linked names to match, and changes no other
   follow. That the route passes on the name and mark that were sent is only tested.
@@ -152,9 +172,11 @@ These are only tested:
   as undelivered. This is tested for several patrons and simultaneous records, through simulated
   crashes, power cuts, full disks, outages and lost replies. It's also tested with a patron who
   moves their mark, drops the series, leaves or is removed at each step of their mail.
-- That `CATCH_UP=yes` starts catching up and keeps back what's queued, and that a restore then
-  repeats no mail. This is tested after drawn histories, with a backup from each step of a mail, and
-  through simulated crashes.
+- That a mail that's tried again then goes once, in the same words, and has three days afresh. This
+  is tested with simultaneous requests, through simulated faults, and against the plain model.
+- That `CATCH_UP=yes` starts catching up and keeps back what's queued or failed, and that a restore
+  then repeats no mail. This is tested after drawn histories, with a backup from each step of a
+  mail, and through simulated crashes.
 - That the log has the relay's reason for refusing a mail, and not the series, even if the relay
   quotes the mail.
 - What's in the sheet and the two lists of series, that a patron's list has each series once, and
@@ -166,10 +188,11 @@ These are only tested:
   tells another patron or the script what someone follows.
 
 These are checked on every change, and not proved: that only the script's key saves a record, that
-catching up ends only once the queue is empty, the limit of 1,000 follows, that only staff change a
-link, and that links make no chain and give a series at most 20 other names. The join at startup is
-checked to shelve only what records cover, to do no more than move follows and notices, to make no
-link of its own, and to queue no mail that has left the queue.
+catching up begins only once no mail can be tried again and ends only once the queue is empty, the
+limit of 1,000 follows, that only staff change a link, and that links make no chain and give a
+series at most 20 other names. The join at startup is checked to shelve only what records cover, to
+do no more than move follows and notices, to make no link of its own, to queue no mail that has left
+the queue, and to forget none that may have arrived.
 
 A record's notices are all saved in one change, for which other writes wait. With 50,000 patrons
 waiting for the same volume, that took 0.5 to 0.8 s, 1.5 s if each had marked 21 linked names, and
@@ -178,3 +201,6 @@ is refused with 422, and nobody is told. Making or undoing a link saves one row,
 A search of 200,000 series took 0.3 s. The sheet is made in memory: a million ordinary rows took
 about two seconds, but 150,000 of the longest got 507.
 A start that kept back 500,000 queued notices took about 4 s longer than usual.
+
+A retry is one change too. For 50,000 mails it took 0.8 s, or 2 s with the longest names, and for
+500,000 it took 18 s. Past 20 s it gets 422 and queues nothing, and patrons can be tried one by one.
