@@ -148,10 +148,11 @@ These are proved:
 - **Never twice.** A try at a mail lets the relay have its last line only after changing the notice
   from queued to unconfirmed, which it does just if the patron still follows the series and has that
   volume to read next, and no notice to them of that volume under a name that's linked at that
-  moment is sent, unconfirmed or failed in a restored backup. That try puts the notice back in the
-  queue, or lists it as failed, only if the mail library tells it that the relay didn't take the
-  mail, and no other try does either. So one that was kept back is never sent. One that's sent or
-  canceled stays so.
+  moment is sent, unconfirmed or failed in a restored backup. A try then puts the notice back in the
+  queue only if the mail library tells it that the relay didn't take the mail. It lists it as failed
+  only if it was the one that completed the mail, and that was refused or put off. So one that was
+  kept back is never sent. One that's sent or canceled stays so. Which of the relay's replies count
+  as a refusal is only tested.
 - **Trying again.** A failed notice is queued again only by a change that's made for staff. A retry
   queues the failed notices of the member that it's given, or of every member, each about the same
   record as before. It adds a mail job for just those, and counts the jobs. It changes no record,

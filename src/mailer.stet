@@ -77,9 +77,12 @@ fn deliver(postbox: Postbox, job: jobs.Job<Mailing>) -> Outcome? {
     (result == :sent) == any Postbox.try_send_if returned verdict { verdict is :done(_) }
   }
 
-  // It's turned down only if the library says that the relay didn't take it.
+  // It's turned down only if this try completed it, and the postbox says that it wasn't taken.
   claim if succeeds and result == :turned_down {
-    any Postbox.try_send_if returned verdict { verdict is :give_up(_, _) | :retry(_) | :busy(_) }
+    (any let_go(marked) returned true { marked == job.value.key() })
+      and any Postbox.try_send_if returned verdict {
+        verdict is :give_up(_, _) | :retry(_) | :busy(_)
+      }
   }
 
   key = job.value.key()
@@ -224,6 +227,13 @@ fn save_outcome(edit state: State, edit _tx: Tx, mailing: Mailing, outcome: Outc
     if state.notices.row(key)?.delivery == :failed {
       (old state).notices.row(key)?.delivery is some(:queued | :failed)
         or (key == mailing.key() and outcome == :turned_down)
+    }
+  }
+
+  // No outcome puts a notice back in the queue.
+  claim every key: NoticeKey {
+    if state.notices.row(key)?.delivery == :queued {
+      (old state).notices.row(key)?.delivery == :queued
     }
   }
 
