@@ -122,12 +122,14 @@ The lists of series, links, follows, flagged records and mail come in pages. Pas
 
 ## What's proved and what's tested
 
-A *notice* is the saved decision to mail one patron about one volume. Below, a volume is held if any
-of its series' linked names has it, and a patron's mark is their furthest under those. The proofs
-take the store, job and mail libraries on trust. Those about stored rows cover every route and job.
-They don't cover rows that were saved before a rule was added. Of the change at startup that joins
-series whose names have come to match, it's only proved that it changes no record and takes no
-volume off a shelf.
+A *notice* is the saved decision to mail one patron about one volume. A name's *shelf* has the
+volumes that were catalogued under it. Below, a volume is held if any of its series' linked names
+has it, and a patron's mark is their furthest under those.
+
+The proofs take the store, job and mail libraries on trust, and don't cover rows that were saved
+before a rule was added. That a route passes on just what was sent, and replies with the result, is
+only tested. A start may join series whose names have come to match. Of that change, it's only
+proved that it changes no record and takes no volume off a shelf.
 
 These are proved:
 - **Labels.** A label is read just if it has one of the forms in NOTES.md, and then as the volumes
@@ -137,33 +139,38 @@ These are proved:
   refused as a conflict only if it would change a readable one. No record is ever removed, and only
   a flagged one can change.
 - **Shelves.** A readable record's volumes go on its own name's shelf, and no volume goes there
-  without a record that covers it. A held volume stays held. A flagged record shelves nothing and
+  without a record that covers it. No volume leaves a shelf. A flagged record shelves nothing and
   adds no notice.
-- **Who is told.** A notice is added only in the change that first brings its volume to the library,
-  and only for a follower whose next unread volume that is. So a reprint or a later volume adds no
-  notice, and no patron has two for one volume under one name. Every such follower gets one, it
-  names a record that covers the volume, and the script's route adds a mail job for it in the same
-  change. That the job names the right notice, and then runs, is only tested. While the server
-  catches up, the notice is saved as unconfirmed instead, and gets no job.
-- **Never twice.** A try at a mail lets the relay have its last line only after changing the notice
-  from queued to unconfirmed, which it does just if the patron still follows the series and has that
-  volume to read next, and no notice to them of that volume under a name that's linked at that
-  moment is sent, unconfirmed or failed in a restored backup. A try then puts the notice back in the
-  queue only if the mail library tells it that the relay didn't take the mail. It lists it as failed
-  only if it was the one that completed the mail, and that was refused or put off. So one that was
-  kept back is never sent. One that's sent or canceled stays so. Which of the relay's replies count
-  as a refusal is only tested.
-- **Trying again.** A failed notice is queued again only by a change that's made for staff. A retry
-  queues the failed notices of the member that it's given, or of every member, each about the same
-  record as before. It adds a mail job for just those, and counts the jobs. It changes no record,
-  shelf, follow or link, and no other notice but to list as unconfirmed one that was failed in a
-  restored backup. Finding the member by their address is only tested.
+- **Who is told.** When a record brings a volume that isn't held, each follower who has that volume
+  to read next gets a notice, which names a record that covers it. No other notice is ever added, so
+  a reprint or a later volume adds none, and no patron has two for one volume under one name. Each
+  notice is saved together with a job to mail it. While the server catches up, it's saved as
+  unconfirmed instead, with no job. That the job names the right notice, and runs, is only tested.
+- **Never twice.** Nobody is to be mailed twice about a volume. These parts of that are proved:
+  - The relay gets a mail's last line only once its notice has gone from queued to unconfirmed.
+  - That step is taken just if the patron still has the volume to read next, and no notice to them
+    about it, under a name that's linked at that moment, is sent, unconfirmed or failed in a
+    restored backup.
+  - A sent or canceled notice never changes.
+  - An unconfirmed notice goes straight back to the queue only if the mail library says that the
+    relay didn't take its mail. The mailer lists it as failed only if it has just sent that mail,
+    and takes the answer for a refusal or a delay.
+
+  It isn't proved that a lost answer is never taken for a refusal, that no other code lists an
+  unconfirmed notice as failed, or that a patron's notices are deleted only with their account. So
+  it's only tested that mail that was kept back, or may have arrived, is never sent later.
+- **Trying again.** Only staff can have a failed notice queued again. A retry queues the failed
+  notices of one member, or of every member, and adds a mail job for just those. Each is about the
+  same record as before. One that was failed in a restored backup isn't queued, and may be listed as
+  unconfirmed. No other notice changes, and no record, shelf, follow or link. Finding the member by
+  their address is only tested.
 - **Links.** Making or undoing a link changes no record, shelf, follow or notice. Marking a name
   sets its mark, lowers the patron's further marks under linked names to match, and changes no other
-  follow. That the route passes on the name and mark that were sent is only tested.
-- **Follows.** Only a patron can change their own follows, and their list has no one else's. The
-  waiting sheet, the links, and the lists of unmatched series and undelivered mail are for staff
-  only. That a token is the caller's, and that staff means librarians and the admin, is only tested.
+  follow.
+- **Follows.** Nobody else can change a patron's follows, except by removing their account. Their
+  list has no one else's. The waiting sheet, the links, and the lists of unmatched series and
+  undelivered mail are for staff only. That a token is the caller's, and that staff means librarians
+  and the admin, is only tested.
 
 These are only tested:
 - Matching the names of series, which the proofs about a series' shelf and followers rely on. It's
