@@ -77,3 +77,78 @@ it.
 - Another route lists unconfirmed mail as failed, so a retry would send mail that was kept back.
 - Dropping a series removes all of the patron's notices, including those that stop a repeat.
 - The retry route ignores `patron`, and miscounts. The records route passes on another label.
+
+## 2027-01-07, a second review, of commit 5346c66
+
+One new bug, seen on the built server. The code hasn't changed since the review above, so its two
+bugs stand. This one looked at backups, upgrades, accounts and the limits of the mail queue.
+
+### 1. A backup of a running server can lack earlier records, and restoring it mails people twice
+
+**Input.** README.md says that "a backup is a copy of the data folder", and doesn't say to stop the
+server for it.
+1. Ann marks "R453" 0. The record ("R453", "1") gets 201, and she's mailed. Meanwhile the script
+   sends a record every 20 ms or so, and six patrons keep marking 1,000 long names each.
+2. After that 201, run `cp -a data backup` just as the store finishes rewriting its log. It does so
+   by itself as the log grows, and its manual says also every eight hours. I copied again and again
+   while state.0 and state.1 both had over 64 bytes. `cp` exits with 0.
+3. Restore that copy by the four steps in README.md, sending again every record that hadn't been
+   answered when the copy began.
+4. Send a reprint, ("R453", "Book I"), under a new id.
+
+**Right answer.** The restored server has every record from before the backup, or else refuses the
+copy. The reprint sends nothing. NOTES.md has that no record is lost (rule 8), and that nobody is
+mailed twice across a restore that's done as README.md says (rule 4).
+
+**What it did.** It started with 384 of the 458 records that were saved before the copy. Of the loss,
+its log said just that 1,106 bytes "weren't complete lines". Ann was back on the sheet for volume 1,
+and the reprint mailed her about it a second time.
+
+The moment is brief, and my load was heavy. In two runs, 10 of 33 rewrites gave such a copy, each
+short of 74 to 157 records. In a third, none that I checked was short, but one wouldn't start. When I
+paused a copy between its files, 4 of 8 wouldn't start: "the journal is damaged". All 400 copies
+under a light load were whole. The log at startup does name `out/backup` for copying a running store,
+but README.md doesn't.
+
+### For the owner to decide
+
+I tried each of these, and each can hurt a user. All but the last two are gaps that README.md or
+NOTES.md names.
+- **Nobody can remove or dismiss an admin.** A second admin gets 403 for both. The first, who may
+  have left the library, can still download the sheet and make keys.
+- **A restore gives access back.** Ann resets her password after the backup, and a librarian is
+  dismissed. After the restore, her old password and token work, her new password doesn't, and the
+  librarian can download the sheet. README.md's warning names only removing and revoking.
+- **A mistyped mark can lose a failed mail for good.** Ann is at 3, and her mail about 4 has failed.
+  She marks 33, a librarian has mail tried again, and she goes back to 3. She has no mail, is on no
+  list, and another retry queues 0.
+- **A link doesn't tell those who have already missed a volume.** Ann is at "Wheel of Time" 3, and 4
+  arrives as "The Wheel of Time". The link takes her off the sheet, with no mail, and onto no list.
+- **Undoing a mistaken link doesn't bring back marks.** Ann is at "DB" 9 and "DBZ" 3. If she marks
+  "DBZ" 4 while they're linked, "DB" stays at 4. If she drops "DBZ", "DB" is gone too.
+- **An unconfirmed mail can't be cleared from `GET /undelivered`.** It's still there after its patron
+  has read the volume and dropped the series, so librarians can't tell which they've followed up.
+- **Strangers can stop records from being saved.** With `STET_MEMORY=512M`, 72 new accounts filled the
+  memory with follows of long names in 52 s. A record and Ann's mark then got 507, and the sheet
+  was refused. Removing those accounts mended it, but anyone may join again.
+- **NOTES.md promises more matching than there is.** It says "whatever their case, spacing". But
+  "Fate/Zero" doesn't match "Fate / Zero", nor "Dragon Ball" "DragonBall", nor "Kırmızı" "KIRMIZI",
+  so their follower isn't mailed. The name does show as unmatched. An earlier ticket says that names
+  are to match as they do, so it may be just the words that are wrong.
+
+### What else I tried, and found nothing wrong with
+
+- Upgrades from data that three earlier builds wrote (d609f21, 9ef2c07 and 9c7b336), with sent,
+  queued, failed and unconfirmed mail, and then a retry. A join of 60,000 follows and queued mails
+  from the first of those started in 4 s, and each mail went once.
+- A full disk, a slow disk and a kill around a mail's last try, in simulation. No mail was left
+  queued with nothing to send it.
+- A shutdown while the relay took 3, 15 or 23 s to accept, put off or refuse a mail.
+- 200 mails and 200 codes that the relay refused, in 12 ways, ahead of good ones. Those waited 42 s
+  at most, but for "530 5.7.0", which is about the login, and held up everything.
+- 41 labels and names with line breaks, rare spaces and other odd characters, through to the mail.
+  All six lists, one item to a page, with the longest names. Misspelled and repeated fields.
+- 17 pairs of addresses that look alike, misused codes, wrong passwords, replacing the last admin,
+  and one idempotency key from two callers.
+- Message-IDs across two restores, a backup copied over newer files, and a data folder behind a link.
+- The log, when the relay quotes the mail about each of 12 titles in three ways.
