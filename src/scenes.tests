@@ -3,6 +3,7 @@
 import csv
 import json
 import net
+import streams
 import tasks
 import server/scenarios {
   Checkpoint, Reply, TestClient, anonymous, as_user, becomes_true, checkpoint, last_as_reply, kill,
@@ -45,6 +46,28 @@ pub fn pass_on(from: net.Conn, to: net.Conn, delay: Duration) {
   while (from.next() catch _ { return }) is some(bytes) {
     _ = tasks.sleep(delay)
     to.add(bytes) catch _ { return }
+  }
+}
+
+// Plays a relay that answers `command` with what `reply` makes of the lines that it has had, or
+// hangs up if that's none. The command "." is the line that completes a mail, which a scene's own
+// relay never refuses.
+pub fn refuse(server: net.Conn, command: Str, reply: fn([Text]) -> Text?) {
+  var heard = List<Text>(), lines = streams.LineReader.new(2_000), is_in_mail = false
+  server.add("220 ready\r\n")
+  while server.next_line(edit lines) {
+    line = lines.line().utf8_lossy()
+    heard.push(line)
+    if is_in_mail and line != "." { continue }
+    is_in_mail = line == "DATA" and command != "DATA"
+    if line.starts_with(command) {
+      answer = reply(heard) else return
+      server.add("{answer}\r\n")
+    } else if line == "STARTTLS" {
+      server.add("220 go on\r\n")  // A scene's TLS leaves the bytes as they are.
+    } else {
+      server.add(if is_in_mail { "354 go on\r\n" } else { "250-relay\r\n250 STARTTLS\r\n" })
+    }
   }
 }
 

@@ -10,6 +10,7 @@ import io
 import json
 import os
 import re
+import resource
 import shutil
 import socketserver
 import ssl
@@ -22,10 +23,10 @@ PASSWORD = "a long password"
 
 class Relay(socketserver.BaseRequestHandler):
     """An SMTP relay with STARTTLS, which answers 451 to the first copy of each mail in `put_off`,
-    and 550 to each address in `unknown`."""
+    once it has called that mail's function, and 550 to each address in `unknown`."""
 
     accepted = {}  # The mails that it took, by recipient.
-    put_off = set()
+    put_off = {}  # By subject.
     unknown = set()
 
     def say(self, line):
@@ -62,7 +63,7 @@ class Relay(socketserver.BaseRequestHandler):
             data += line
         mail = email.message_from_bytes(data, policy=email.policy.default)
         if mail["subject"] in self.put_off:
-            self.put_off.remove(mail["subject"])
+            self.put_off.pop(mail["subject"])()
             self.say("451 later")
         else:
             self.accepted.setdefault(str(mail["to"]), []).append(mail)
@@ -103,6 +104,13 @@ def start_server(relay, **more_settings):
     )
     assert server.stdout.readline(), "the server didn't start"
     return server
+
+
+def stop_writes(server, seconds):
+    """Keeps the server from writing its files for a while, as a full disk would."""
+    limits = resource.prlimit(server.pid, resource.RLIMIT_FSIZE)
+    resource.prlimit(server.pid, resource.RLIMIT_FSIZE, (0, limits[1]))
+    threading.Timer(seconds, resource.prlimit, [server.pid, resource.RLIMIT_FSIZE, limits]).start()
 
 
 def call(method, path, body=None, token=None, status=200):
@@ -167,12 +175,14 @@ def main():
         assert mail.get_content().startswith("Your next unread volume has just been catalogued")
         assert len(waiting(admin)) == 999
 
-        # The relay didn't take this one, so it goes back in the queue.
-        Relay.put_off.add(f"Now at the library: {names[1]}, volume 999")
-        call("POST", "/records", {"id": "2", "series": names[1], "label": "999"}, key, 201)
-        wait_until(lambda: not Relay.put_off)
+        # The relay didn't take these, so they go back in the queue, the second once it can be saved.
         undelivered = lambda: call("GET", "/undelivered", token=admin)["notices"]
-        wait_until(lambda: [notice["delivery"] for notice in undelivered()] == ["queued"])
+        for count, meanwhile in enumerate([lambda: None, lambda: stop_writes(server, 2)], 1):
+            name = names[-count]
+            Relay.put_off[f"Now at the library: {name}, volume 999"] = meanwhile
+            call("POST", "/records", {"id": name[:4], "series": name, "label": "999"}, key, 201)
+            wait_until(lambda: not Relay.put_off)
+            wait_until(lambda: [it["delivery"] for it in undelivered()] == ["queued"] * count)
         assert len(Relay.accepted["ann@example.com"]) == 1
 
         # An international domain is sent in ASCII, since this relay doesn't offer SMTPUTF8.

@@ -1,0 +1,95 @@
+// A mail is saved as unconfirmed before the relay gets its last line. These tests have the relay
+// turn it down while the server can't save that.
+import net
+import tasks
+import server/scenarios {
+  Checkpoint, TestClient, checkpoint, peer_port, set_disk_fault, start, wait,
+}
+import ./scenes {
+  cataloguer, follow, log_in, pass_on, refuse, retry_mail, send_record, sign_up, subjects,
+  with_server_beside,
+}
+
+with scenarios
+
+const volume_4 = "Now at the library: Saga, volume 4"
+const try_later = "451 4.3.0 try later"
+
+// Answers the last line of each of the first mails with one of `replies`, after a second, or hangs
+// up if that's none. It passes later mail on to the scene's relay.
+fn serve_replies(replies: [Text?]) {
+  listener = net.listen("127.0.0.1", 2525) catch e { panic("the relay can't listen: {e}") }
+  for reply in replies {
+    :ok(server) = listener.next_client() else return
+    refuse(server, ".", _ => {
+      _ = tasks.sleep(1s)
+      reply
+    }) catch _ {}
+  }
+
+  while listener.next_client() is :ok(server) {
+    relay = net.connect("127.0.0.1", peer_port(1)) catch e { panic("the relay is down: {e}") }
+    _ = tasks.race(() => pass_on(relay, server, 0s), () => pass_on(server, relay, 0s))
+  }
+}
+
+data Library { admin: TestClient, ann: TestClient, since: Checkpoint }
+
+// Begins `scene` when the relay has all of Ann's mail, and is half a second from its first reply.
+fn with_mail_going(replies: [Text?], scene: fn(Library)) {
+  with_server_beside(
+    () => serve_replies(replies),
+    () => {
+      (admin, ann, script) = (log_in("admin"), sign_up("ann"), cataloguer())
+      _ = follow(ann, "Saga", "3")
+      start(["SMTP=127.0.0.1:2525"])
+      library = Library { admin, ann, since: checkpoint() }
+      _ = send_record(script, "b1", "Saga", "Vol. 4")
+      wait(500ms)
+      expect library.listed() == ["unconfirmed"]
+      scene(library)
+    },
+  )
+}
+
+fn Library.listed(self) -> List<Text> {
+  reply = @admin.get("/undelivered")
+  List.filled_by(reply.int_at("notices.size"), i => reply.text_at("notices.{i}.delivery"))
+}
+
+fn Library.expect_one_mail(self) {
+  wait(10m, jumps: 10)
+  expect subjects(@since, "ann") == [volume_4]
+  expect @listed() == []
+}
+
+test "a mail that's put off while the server can't write goes once it can" {
+  with_mail_going([try_later], library => {
+    set_disk_fault(:full)
+    wait(500ms + each(2s, 5m))
+    set_disk_fault(:ok)
+    library.expect_one_mail()
+  })
+}
+
+test "a mail that's put off while another change waits 15 seconds for the disk still goes" {
+  with_mail_going([try_later], library => {
+    set_disk_fault(:slow(15s))
+    expect follow(library.ann, "Dune", "1").status() == 200
+    set_disk_fault(:ok)
+    library.expect_one_mail()
+  })
+}
+
+test "a mail that gets no answer while the server can't write stays unconfirmed" {
+  with_mail_going([none], library => {
+    set_disk_fault(:full)
+    wait(2500ms)
+    set_disk_fault(:ok)
+    wait(1m)
+    expect retry_mail(library.admin).int_at("queued") == 0
+    wait(1h)
+    expect library.listed() == ["unconfirmed"]
+    expect subjects(library.since, "ann") == []
+  })
+}
