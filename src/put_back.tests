@@ -3,7 +3,8 @@
 import net
 import tasks
 import server/scenarios {
-  Checkpoint, TestClient, checkpoint, peer_port, set_disk_fault, start, wait,
+  Checkpoint, DiskFault, TestClient, becomes_true, checkpoint, day, move_clock, send_sigterm,
+  peer_port, set_disk_fault, start, wait,
 }
 import ./scenes {
   cataloguer, follow, log_in, pass_on, refuse, retry_mail, send_record, sign_up, subjects,
@@ -91,5 +92,77 @@ test "a mail that gets no answer while the server can't write stays unconfirmed"
     wait(1h)
     expect library.listed() == ["unconfirmed"]
     expect subjects(library.since, "ann") == []
+  })
+}
+
+const disk_faults: List<DiskFault> = [:full, :error, :error_after(1), :slow(20s)]
+
+test "whatever the disk does, and for however long, mail that's turned down is sent or failed" {
+  set_time_limit(5m)
+  is_final = each(false, true)
+  with_mail_going([if is_final { "550 no" } else { try_later }], library => {
+    set_disk_fault(each(disk_faults), optional: true)
+    wait(each(2s, 1m, 20m, day * 4), jumps: 20)
+    set_disk_fault(:ok)
+    if is_final {
+      wait(2m)
+      expect library.listed() == ["failed"]
+      expect retry_mail(library.admin).int_at("queued") == 1
+    }
+
+    library.expect_one_mail()
+  })
+}
+
+test "a mail that's put off goes once, whichever write fails, unless the server stops" {
+  set_time_limit(5m)
+  with_mail_going([try_later, try_later], library => {
+    simulate(only: [:error, :slow], () => wait(6m, jumps: 10))
+    wait(10m, jumps: 10)
+    library.expect_one_mail()
+  })
+}
+
+test "a mail whose three days run out while it can't be put back still goes" {
+  with_mail_going([try_later, try_later], library => {
+    wait(1s)
+    move_clock(10m)
+    expect becomes_true(5s, () => library.listed() == ["unconfirmed"])
+    set_disk_fault(:full)
+    wait(day * 4, jumps: 20)
+    set_disk_fault(:ok)
+    library.expect_one_mail()
+  })
+}
+
+test "a mail that's put off at its last try is listed as failed once that can be saved" {
+  set_time_limit(2m)
+  with_mail_going([try_later, try_later], library => {
+    wait(1s)
+    move_clock(day * 4)
+    expect becomes_true(5s, () => library.listed() == ["unconfirmed"])
+    set_disk_fault(:full)
+    wait(each(2s, 1h))
+    set_disk_fault(:ok)
+    wait(2m)
+    expect library.listed() == ["failed"]
+  })
+}
+
+test "a shutdown puts a mail back if it can, and isn't held up if it can't" {
+  with_mail_going([try_later], library => {
+    set_disk_fault(:full)
+    wait(1m)
+    can_save = each(true, false)
+    if can_save { set_disk_fault(:ok) }
+    began = checkpoint().at
+    send_sigterm()
+    expect checkpoint().at - began < 10_000
+
+    set_disk_fault(:ok)
+    start([])
+    if can_save { return library.expect_one_mail() }
+    wait(1h, jumps: 10)
+    expect library.listed() == ["unconfirmed"] and subjects(library.since, "ann") == []
   })
 }
