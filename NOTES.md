@@ -24,6 +24,8 @@
 9. A mail that's kept back while the server catches up is never sent, and librarians can see it.
 10. A link loses nothing. Once it's undone, every record and follow is under the name it was given,
     and only its patron has moved a mark.
+11. While the server keeps running, a mail that the relay said it didn't take ends up sent once,
+    canceled or listed as failed.
 
 ## Other rules
 - A label is a number or a rising range, after an optional word: Vol., Volume, v., Book, Bk., Tome,
@@ -75,6 +77,9 @@
   password's code, the mail library logs just the relay's status.
 - A lost mail is better than a second copy. If the server or the connection dies just as the relay
   takes a mail, that mail isn't sent again, and is listed for librarians as unconfirmed.
+- A mail that the relay turns down while the server can't save is listed as unconfirmed until it
+  can, however long that takes. It stays so only if the server stops first. A shutdown keeps trying
+  for five seconds.
 - `CATCH_UP` has to be exactly `yes`, or else unset. As with every setting, an empty one is unset.
 - Catching up begins when the log says so. It keeps back the mail of every record in that run, even
   one that's being sent for the first time.

@@ -180,6 +180,9 @@ These are only tested:
   as undelivered. This is tested for several patrons and simultaneous records, through simulated
   crashes, power cuts, full disks, outages and lost replies. It's also tested with a patron who
   moves their mark, drops the series, leaves or is removed at each step of their mail.
+- That a mail that the relay turns down at its last line is queued again or listed as failed, once
+  the server can save that. This is tested with a disk that's full, failing or slow for up to four
+  days, and through simulated faults at its writes.
 - That a mail that's tried again then goes once, in the same words, and has three days afresh. This
   is tested with simultaneous requests, through simulated faults, and against the plain model.
 - That `CATCH_UP=yes` starts catching up and keeps back what's queued or failed, and that a restore

@@ -1,25 +1,28 @@
 // Mails each notice at most once. A notice is saved as unconfirmed just before the relay gets the
 // line that completes its mail, and is only tried again if the relay is known not to have taken it.
+import backoff
 import json { Json }
 import smtp
+import system
 import tasks
 import server/http
 import server/jobs
-import server/mail
 import server/rules
 import server/saved_state { Tx }
 import ./linked {
   next_after, furthest_follow, is_held, is_mark, is_name_of, joint_shelf, linked_keys,
 }
 import ./postbox { Postbox, ask }
-import ./state { Delivery, NoticeKey, Record, State, database }
+import ./state { Delivery, Notice, NoticeKey, Record, State, database }
 import ./volumes { volume_text }
 
 pub fn add_routes(edit router: http.Router<Text>, postbox: Postbox) {
   from postbox
 
   router.background(() => {
-    options = jobs.Options { try_timeout: mail.try_timeout }
+    // A try may have to wait out any trouble with the store. Its talk with the relay has limits of
+    // its own.
+    options = jobs.Options { try_timeout: forever, limits: tasks.Limits { cpu: :per_slice(10s) } }
     Mailings {}.run(database, :one_peer, job => deliver(postbox, job), save_outcome, options)
   })
 }
@@ -116,7 +119,7 @@ fn deliver(postbox: Postbox, job: jobs.Job<Mailing>) -> Outcome? {
       // Of two mails that set out together, the one that was held back hasn't failed.
       if not is_marked and is_repeat(database.state(), key) { return :canceled }
       if job.is_last_try { return failure }
-      if is_marked { tasks.uncanceled(5s, () => requeue(key)) }
+      if is_marked { requeue(key) }
       fail problem
     }
   }
@@ -212,12 +215,25 @@ fn mark_as_going(edit state: State, key: NoticeKey) -> Bool {
   true
 }
 
+// Only this try knows that the relay didn't take the mail. So it goes on until that's saved, or
+// until 5 s into a shutdown.
 fn requeue(key: NoticeKey) {
-  database.change(rules.no_caller(), (state, _) => {
-    claim state.notices.differs_only_at((old state).notices, key)
-
-    _ = state.notices.update(key, notice => notice.put_back())
+  going = database.state().notices.get(key)
+  as_cleanup(() => {
+    backoff.retry_any_failure(
+      () => database.change(rules.no_caller(), (state, _) => put_back_once(edit state, key, going)),
+      max_attempts: system.no_limit,
+      max_delay: 1s,
+    )
   })
+}
+
+// A change that failed may have been saved all the same, and another job may have sent the mail
+// since.
+fn put_back_once(edit state: State, key: NoticeKey, going: Notice?) {
+  claim state.notices.differs_only_at((old state).notices, key)
+
+  _ = state.notices.update(key, notice => if notice == going { notice.put_back() })
 }
 
 // The notice may have gone with its patron's account.

@@ -8,7 +8,6 @@ import ./scenes {
   cataloguer, follow, log_in, expel, send_record, sign_up, subjects, over_slow_link,
   with_server_and_slow_link, with_server,
 }
-import ./state { Notice }
 
 with scenarios
 
@@ -403,4 +402,17 @@ test "of two jobs for one notice, one that gives up doesn't hide the other's mai
   expect state.notices.get(mailing.key())?.delivery == :unconfirmed
   save_outcome(edit state, edit tx, mailing, :sent)
   expect state.notices.get(mailing.key())?.delivery == :sent
+}
+
+test "putting a mail back again doesn't queue it once another job has completed it" {
+  var state = State()
+  key: NoticeKey = ("ann", "saga", 8)
+  going = Notice("b1", :unconfirmed)
+  state.notices.put(key, going)
+  put_back_once(edit state, key, going)
+  expect state.notices.get(key)?.delivery == :queued
+
+  _ = state.notices.update(key, notice => notice.delivery = :unconfirmed)
+  put_back_once(edit state, key, going)
+  expect state.notices.get(key)?.delivery == :unconfirmed
 }
