@@ -1,7 +1,8 @@
 import net
 import server/scenarios { anonymous, checkpoint, start, wait }
 import ./scenes {
-  cataloguer, follow, log_in, refuse, send_record, sign_up, with_server, with_server_beside,
+  cataloguer, follow, log_in, refuse, retry_mail, send_record, sign_up, with_server,
+  with_server_beside,
 }
 
 with scenarios
@@ -43,8 +44,33 @@ test "a refused mail is listed as failed, and the log has the relay's reason but
   )
 }
 
+test "a mail whose mailbox is refused after its last line is failed, and can be tried again" {
+  reply = each(
+    "550 5.1.1 unknown",
+    "550 5.2.1 disabled",
+    "552 5.2.2 mailbox full",
+    "553 5.1.3 bad address",
+  )
+  with_refusing_relay(
+    ".",
+    _ => reply,
+    () => {
+      expect mail_ann("Saga") == "failed"
+      expect retry_mail(log_in("admin")).body == `{"queued":1}`
+    },
+  )
+}
+
 test "a refusal that may be a sending limit leaves the mail in the queue" {
-  (command, reply) = each((".", "550 5.4.5 over quota"), (".", "554 slow down"), ("MAIL", "550 no"))
+  (command, reply) = each(
+    (".", "550 5.4.5 over quota"),
+    (".", "550 5.7.1 policy"),
+    (".", "550 5.1.8 bad sender"),
+    (".", "452 4.2.2 full"),
+    (".", "554 slow down"),
+    ("MAIL", "550 no"),
+  )
+
   with_refusing_relay(command, _ => reply, () => { expect mail_ann("Saga") == "queued" })
 }
 
