@@ -1,5 +1,5 @@
 import net
-import server/scenarios { anonymous, checkpoint, start, wait }
+import server/scenarios { anonymous, checkpoint, start, start_command, wait }
 import ./scenes {
   cataloguer, follow, log_in, refuse, retry_mail, send_record, sign_up, with_server,
   with_server_beside,
@@ -72,6 +72,81 @@ test "a refusal that may be a sending limit leaves the mail in the queue" {
   )
 
   with_refusing_relay(command, _ => reply, () => { expect mail_ann("Saga") == "queued" })
+}
+
+// Replies with no status, with each that's near a defined one, and with odd spellings.
+fn replies_with(code: Int) -> List<Text> {
+  var texts: List<Text> = [
+    "no",
+    "",
+    "4.2.2 no",
+    "5.1.1",
+    "5.1.1: no",
+    "5.7.1: no",
+    "5.1.01 no",
+    "5.1 no",
+    "5.7.1. no",
+    "10.0.0.1 is blocked",
+    "no (#5.7.1)",
+    "5.1.351 no",
+  ]
+
+  for subject in 0..=7 {
+    for detail in 0..=11 { texts.push("5.{subject}.{detail} no") }
+  }
+
+  texts.map(text => "{code} {text}")
+    + ["{code}-5.1.1 no\r\n{code} such user", "{code}-no\r\n{code} 5.7.1 policy"]
+}
+
+// Gives each reply to one mail's address, and then to another's last line.
+fn serve_each_twice(replies: [Text]) {
+  listener = net.listen("127.0.0.1", 2525) catch e { panic("the relay can't listen: {e}") }
+  for reply in replies {
+    for command in ["RCPT", "."] {
+      :ok(server) = listener.next_client() else return
+      refuse(server, command, _ => reply) catch _ {}
+    }
+  }
+}
+
+// Sends a mail for each of those answers, and prints whether the postbox gave it up.
+fn print_verdicts() -> u8 {
+  postbox = postbox_from_settings() catch _ { return 2 }
+  for _ in 0..2 * replies_with(550).size {
+    letter = postbox.letter(postbox.sender, "Saga", "It's here.")
+    verdict = postbox.try_send_if(
+      "0123456789abcdef0123456789abcdef",
+      letter,
+      secret: "",
+      confirm: () => true,
+    )
+    Console.print(if verdict is :give_up(_, _) { "final" } else { "not final" })
+  }
+
+  0
+}
+
+// The mail library decides at the address, so this also fails if a new one decides differently.
+test "a reply is final after the last line just if it's final at the address" {
+  set_time_limit(2m)
+  code = each(421, 450, 452, 500, 501, 503, 521, 530, 550, 551, 552, 553, 554, 555, 556, 571)
+  replies = replies_with(code)
+  scenarios.run(
+    print_verdicts,
+    autostart: false,
+    settings: [to_refusing_relay, "MAIL_FROM=library@example.org"],
+    beside: () => serve_each_twice(replies),
+    () => {
+      run = start_command("")
+      expect run.wait_for_exit(1m) == 0
+      verdicts = run.stdout().lines()
+      expect verdicts.has("final") == (code >= 500 and code is not 503 | 530)
+      for at, reply in replies {
+        expect "{reply}: {verdicts[2 * at + 1]}" == "{reply}: {verdicts[2 * at]}"
+      }
+    },
+  )
 }
 
 test "the relay's reason is logged at whichever step it refuses or puts off a notice or a code" {
