@@ -70,8 +70,9 @@
   or unconfirmed is left as it is. A `patron` that's null gets 400, and isn't taken for everyone.
 - Mail that's failed when catching up begins is still listed as failed. Trying it again, in that run
   or later, lists it as unconfirmed, and doesn't queue or count it.
-- A refusal is final if it's about the address or the mail, as a plain 550 in reply to either is.
-  One that may be a sending limit or a setting, such as "550 5.4.5", is tried for the three days.
+- A refusal is final if it's about the address, the mailbox or the mail, as a plain 550, "550 5.1.1"
+  and "552 5.2.2" are. For mail about a volume, that's so whether it answers the address or the last
+  line. One that may be a sending limit or a setting, such as "550 5.4.5", is tried for three days.
 - Each time the relay refuses or puts off a notice or a code for joining, its reason is logged. A
   word that may be from the series' name, the label, the volume or the code is logged as "…". For a
   password's code, the mail library logs just the relay's status.

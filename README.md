@@ -183,6 +183,7 @@ These are only tested:
 - That a mail that the relay turns down at its last line is queued again or listed as failed, once
   the server can save that. This is tested with a disk that's full, failing or slow for up to four
   days, and through simulated faults at its writes.
+- Which refusals are final. Some 1,700 replies are tried both at the address and at the last line.
 - That a mail that's tried again then goes once, in the same words, and has three days afresh. This
   is tested with simultaneous requests, through simulated faults, and against the plain model.
 - That `CATCH_UP=yes` starts catching up and keeps back what's queued or failed, and that a restore

@@ -100,13 +100,34 @@ pub fn Postbox.try_send_if(
   mail.verdict(sent)
 }
 
-// A plain 550, with no status such as "5.4.5" to say more, means that the mailbox is unavailable.
-// `mail.verdict` takes it so only in reply to the address, but some relays wait for the whole mail.
+// `mail.verdict` takes a refusal of the mailbox as final only in reply to the address, but some
+// relays wait for the whole mail.
 fn is_mailbox_refused(sent: mail.SendResult) -> Bool {
   sent is :rejected(receipt)
     and receipt.stage is :end_of_data
-    and receipt.code == 550
-    and not receipt.message.starts_with("5.")
+    and blames_mailbox(receipt.code, receipt.message)
+}
+
+// The library doesn't export this rule, so a test compares the two.
+fn blames_mailbox(code: Int, message: Str) -> Bool {
+  if code == 550 and not message.starts_with("5.") { return true }
+  match enhanced_status(message) {
+    some((5, 1, 1..=4 | 6 | 10)) => true  // The address is wrong, or its owner has moved.
+    some((5, 2, 1 | 2)) => true           // The mailbox is disabled or full.
+    some((5, 0, 0)) | none => code is 501 | 550 | 551 | 553 | 556
+    else => false
+  }
+}
+
+expect blames_mailbox(550, "2.1.1 no") and not blames_mailbox(553, "2.1.1 no")
+
+const digits_and_dots = ascii_set("0123456789.")
+
+// Reads a status such as "5.1.1" from the start of a reply's text (RFC 3463).
+fn enhanced_status(message: Str) -> (Int, Int, Int)? {
+  numbers = message[..message.skip(0, digits_and_dots)].split('.').list()
+  [class, subject, detail] = numbers else return none
+  (try class.to_int(), try subject.to_int(), try detail.to_int())
 }
 
 // A claim can name this function's calls, but not a closure's.
