@@ -5,6 +5,11 @@ import ./scenes {
 
 with scenarios
 
+// Max becomes an admin, and is the one that the settings name.
+fn start_with_max() {
+  start(["ADMIN_EMAIL=max@example.com", "ADMIN_PASSWORD=max password"])
+}
+
 test "only the admin appoints and dismisses librarians" {
   with_server(() => {
     (admin, lee, ann) = (log_in("admin"), sign_up("lee"), sign_up("ann"))
@@ -40,7 +45,7 @@ test "once the last admin has left, a start with a new address makes another" {
     expect log_in("admin").delete("/me").status() == 204
     expect send_record(script, "b1", "Saga", "1").status() == 201
 
-    start(["ADMIN_EMAIL=max@example.com", "ADMIN_PASSWORD=max password"])
+    start_with_max()
     expect log_in("max").get("/keys").int_at("keys.size") == 1
   })
 }
@@ -69,13 +74,51 @@ test "only the admin removes a patron, who is then signed out, off the sheet and
   })
 }
 
-test "the admin can remove a librarian, but no admin" {
+test "an admin whom the settings don't name can remove a librarian, but no admin" {
   with_server(() => {
-    start(["ADMIN_EMAIL=max@example.com", "ADMIN_PASSWORD=max password"])
+    start_with_max()
     (admin, lee) = (log_in("admin"), sign_up("lee+books"))
     _ = appoint(admin, "lee+books", true)
     for name in ["admin", "max"] { expect expel(admin, name).status() == 403 }
     expect expel(admin, "LEE+books").status() == 204
     expect lee.get("/waiting.csv").status() == 401
+  })
+}
+
+test "the named admin removes a former one for good, whose keys go on working" {
+  with_server(() => {
+    (former, script) = (log_in("admin"), cataloguer())
+    start_with_max()
+    max = log_in("max")
+    for by in [former, max] {
+      expect expel(by, "max").status() == 403 and appoint(by, "max", false).status() == 403
+    }
+
+    expect expel(max, "admin").status() == 204
+    login = `{"email":"admin@example.com","password":"admin password"}`
+    for address in ["max@example.com", "admin@example.com", "Admin@Example.com"] {
+      expect former.get("/waiting.csv").status() == 401
+      start(["ADMIN_EMAIL={address}", "ADMIN_PASSWORD=admin password"])
+      expect anonymous().post("/login", login).status() == 401
+    }
+
+    expect send_record(script, "b1", "Saga", "4").status() == 201
+  })
+}
+
+test "the named admin makes a former one a librarian or a patron, which a restart doesn't undo" {
+  with_server(() => {
+    (former, script) = (log_in("admin"), cataloguer())
+    start_with_max()
+    max = log_in("max")
+    expect appoint(max, "admin", true).status() == 204
+    expect former.get("/waiting.csv").status() == 200 and former.get("/keys").status() == 403
+    expect appoint(max, "admin", false).status() == 204
+    expect former.get("/waiting.csv").status() == 403
+
+    start(["ADMIN_EMAIL=admin@example.com", "ADMIN_PASSWORD=admin password"])
+    expect log_in("admin").get("/waiting.csv").status() == 403
+    expect new_key(former).status() == 403 and expel(former, "max").status() == 403
+    expect send_record(script, "b1", "Saga", "4").status() == 201
   })
 }
