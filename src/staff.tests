@@ -1,6 +1,6 @@
-import server/scenarios { anonymous, checkpoint, start, stored_rows, wait }
+import server/scenarios { TestClient, anonymous, checkpoint, start, stored_rows, wait }
 import ./scenes {
-  appoint, cataloguer, follow, log_in, new_key, expel, send_record, sign_up, with_server,
+  appoint, cataloguer, follow, librarian, log_in, new_key, expel, send_record, sign_up, with_server,
 }
 
 with scenarios
@@ -120,5 +120,40 @@ test "the named admin makes a former one a librarian or a patron, which a restar
     expect log_in("admin").get("/waiting.csv").status() == 403
     expect new_key(former).status() == 403 and expel(former, "max").status() == 403
     expect send_record(script, "b1", "Saga", "4").status() == 201
+  })
+}
+
+// What a member can do, going by the routes that let them in.
+type Standing = removed | patron | librarian | admin
+
+fn standing(member: TestClient) -> Standing {
+  if member.get("/keys").status() == 200 { return :admin }
+  if member.get("/waiting.csv").status() == 200 { return :librarian }
+  if member.get("/follows").status() == 200 { :patron } else { :removed }
+}
+
+test "an admin is removed or dismissed just if another admin asks, whom the settings name" {
+  set_time_limit(5m)
+  with_server(() => {
+    start_with_max()
+    names = ["admin", "max", "lee", "ann"]
+    people = [log_in("admin"), log_in("max"), librarian(), sign_up("ann")]
+    var expected: List<Standing> = [:admin, :admin, :librarian, :patron]
+    named = each("", "admin", "max", "MAX", "lee", "ann", "newcomer")
+    start([if named.is_empty() { "ADMIN_EMAIL=" } else { "ADMIN_EMAIL={named}@example.com" }])
+
+    (by, about) = (each(0..4), each(0..4))
+    wanted = each(Standing.removed, :patron, :librarian)
+    reply = if wanted is :removed {
+      expel(people[by], names[about])
+    } else {
+      appoint(people[by], names[about], wanted is :librarian)
+    }
+
+    is_allowed = expected[by] is :admin
+      and (expected[about] is not :admin or (by != about and names[by] == named.lower_ascii()))
+    expect reply.status() == if is_allowed { 204 } else { 403 }
+    if is_allowed { expected[about] = wanted }
+    expect people.map(standing) == expected
   })
 }
