@@ -26,6 +26,7 @@
     and only its patron has moved a mark.
 11. While the server keeps running, a mail that the relay said it didn't take ends up sent once,
     canceled or listed as failed.
+12. Only the admin named in `ADMIN_EMAIL` can remove or dismiss another admin.
 
 ## Other rules
 - A label is a number or a rising range, after an optional word: Vol., Volume, v., Book, Bk., Tome,
@@ -87,6 +88,8 @@
 - Anyone with an address may join, even one whom the admin has removed. The admin can remove a
   librarian as well as a patron.
 - The last admin may leave. README.md says how to get a new one.
+- `ADMIN_EMAIL` is matched whatever its case, and gives nothing to a member who isn't an admin. An
+  admin who asks to remove or dismiss themselves gets 403, even the named one.
 - The script's keys belong to the library, and work until the admin revokes them.
 - A search matches any part of any of a series' names, compared as names are but without accents.
   One that leaves nothing to look for, such as an invisible character, is blank.

@@ -17,7 +17,7 @@ again. NOTES.md has the finer rules.
 | `SMTP` | The mail relay, as HOST:PORT. It has to offer TLS. `log` prints mail instead |
 | `SMTP_LOGIN` | user:password@HOST, if the relay needs a login |
 | `MAIL_FROM` | The address that mail comes from |
-| `ADMIN_EMAIL`, `ADMIN_PASSWORD` | The admin's account, which is made on the first start |
+| `ADMIN_EMAIL`, `ADMIN_PASSWORD` | The admin's account, which is made on the first start. Only this admin can remove or dismiss another |
 | `CATCH_UP` | `yes` for the first run after a restore, as below. Otherwise leave it unset |
 | `HOST`, `PORT`, `DATA` | Where it listens and keeps its data: 127.0.0.1, 8080 and data/ unless set |
 
@@ -59,9 +59,15 @@ mails that were queued. An unconfirmed mail may have arrived, so it's never trie
 Send the records of the books that the library already has before patrons join. Otherwise that old
 stock, or a reprint of it, counts as new and is mailed about.
 
-If the last admin has left, start the server with a new `ADMIN_EMAIL` and `ADMIN_PASSWORD`. The
-address can't be a member's, or one that `ADMIN_EMAIL` has had before. The script's keys go on
-working meanwhile.
+## When an admin leaves
+
+1. Start the server with a new `ADMIN_EMAIL` and `ADMIN_PASSWORD`. The address can't be a member's,
+   or one that `ADMIN_EMAIL` has had before. To hand over to another who is already an admin, give
+   their address instead.
+2. As that admin, remove the former one with `DELETE /patrons`, or make them a patron or a librarian
+   with `PUT /librarians`. It takes effect at once, and no restart undoes it.
+3. **Revoke each key that the former admin knows,** with `GET /keys` and `DELETE /keys/:id`, and
+   make the script a new one. A key works until it's revoked, whoever made it.
 
 ## Restoring a backup
 
@@ -114,8 +120,11 @@ even if the two names are linked while it waits.
 | | `GET /undelivered` | Lists the mail that's queued, failed or unconfirmed |
 | | `POST /undelivered/retry` {} or {patron} | Queues the failed mail again, and returns `queued` |
 | Admin | `PUT /librarians` {email, is_librarian} | Appoints or dismisses someone who has joined |
-| | `DELETE /patrons?email=` | Deletes an account and its rows, unless it's an admin's. Write a + as %2B |
+| | `DELETE /patrons?email=` | Deletes an account and its rows. Write a + as %2B |
 | | `POST /keys` {label, password}, `GET /keys`, `DELETE /keys/:id` | Manages the script's keys |
+
+`PUT /librarians` and `DELETE /patrons` get 403 if they're about an admin, unless they come from
+another admin whose address is this run's `ADMIN_EMAIL`.
 
 The lists of series, links, follows, flagged records and mail come in pages. Pass a page's `next` as
 `?from=`, and up to 200 as `limit`.
@@ -196,6 +205,8 @@ These are only tested:
   are made and undone. Every list is read to its last page.
 - Searching, which links are refused, and that of several mails that are queued under linked names,
   one does go. That's tested through simulated faults, and with a link made at each step of a mail.
+- That only the admin in `ADMIN_EMAIL` can remove or dismiss another. It's tried for every kind of
+  caller, member and setting.
 - Removing a patron, who may call the other routes, and that no reply, `GET /series` included,
   tells another patron or the script what someone follows.
 

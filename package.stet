@@ -7,4 +7,5 @@ limits src/main.stet
   // `including` lets an operator link a subfolder to another disk, which they name in MORE_DATA.
   may edit ($DATA or data) including $MORE_DATA
   may connect to $SMTP
+  only src/staff, test/crowd may use members.allowed_by_app
   nobody may use saved_state.Tx.skip_proof

@@ -83,7 +83,8 @@ fn main() {
     members.add_admin_from_env("ADMIN_EMAIL", "ADMIN_PASSWORD", database, role: staff.admin_role)
     cores.each(config.core_count(port), _ => {
       postbox = postbox_from_settings()
-      with mail.Transport = relay_from_settings() {
+      named_admin = staff.named_admin_from_settings()
+      with mail.Transport = relay_from_settings(), settings.Given = settings.give(named_admin) {
         http.serve(
           host,
           port,

@@ -1,3 +1,4 @@
+import tasks
 import server/scenarios { TestClient, anonymous, checkpoint, start, stored_rows, wait }
 import ./scenes {
   appoint, cataloguer, follow, librarian, log_in, new_key, expel, send_record, sign_up, with_server,
@@ -155,5 +156,20 @@ test "an admin is removed or dismissed just if another admin asks, whom the sett
     expect reply.status() == if is_allowed { 204 } else { 403 }
     if is_allowed { expected[about] = wanted }
     expect people.map(standing) == expected
+  })
+}
+
+test "of two admins who remove each other together, the named one stays, and sees every key" {
+  with_server(() => {
+    former = log_in("admin")
+    start_with_max()
+    max = log_in("max")
+    (removal, counter, key) = simulate(only: [], () => {
+      tasks.all(() => expel(max, "admin"), () => expel(former, "max"), () => new_key(former))
+    })
+
+    expect removal.status() == 204 and counter.status() is 401 | 403
+    expect [former, max].map(standing) == [:removed, :admin]
+    expect max.get("/keys").int_at("keys.size") == if key.status() == 201 { 1 } else { 0 }
   })
 }
