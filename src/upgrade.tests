@@ -7,11 +7,14 @@ import server/store
 import ./labels { Label }
 import ./mailer { queue_mail }
 import ./scenes {
-  cataloguer, catch_up_off, catch_up_on, follow, log_in, send_record, subjects, with_server,
+  cataloguer, catch_up_off, catch_up_on, follow, log_in, send_record, subjects, pages, unlink_name,
+  waiting_rows, with_server,
 }
 import ./series { SeriesName }
 import ./shelf { Shelf }
-import ./state { Follow, FollowIndexes, Notice, NoticeIndexes, NoticeKey, Record, RecordIndexes }
+import ./state {
+  Follow, FollowIndexes, Link, LinkIndexes, Notice, NoticeIndexes, NoticeKey, Record, RecordIndexes,
+}
 import ./volumes { Span, Volume }
 
 with scenarios
@@ -23,6 +26,7 @@ type OldState {
   shelves: store.Table<Text, Shelf> = store.Table(),
   follows: store.Table<(Text, Text), Follow, store.InMemory, FollowIndexes> = store.Table(),
   notices: store.Table<NoticeKey, Notice, store.InMemory, NoticeIndexes> = store.Table(),
+  links: store.Table<Text, Link, store.InMemory, LinkIndexes> = store.Table(),
 }
 
 OldState is store.Tables
@@ -159,5 +163,42 @@ test "a record that was read as a large Roman numeral keeps its reading" {
     expect again.status() == 200 and again.text_at("volumes") == "400"
     expect follow(ann, first, "399").json_at("is_held") == "true"
     expect admin.get("/records/flagged").int_at("records.size") == 0
+  })
+}
+
+const blank = "\u{200b}"
+const two_lines = "Saga\u{2028}Two"
+
+test "names that are now refused are kept, and can be dropped and unlinked" {
+  with_server(() => {
+    // A release before the last one had another key for the blank name, so the start moves it.
+    blank_key = each("", blank)
+    start_on_old_data((state, tx) => {
+      ann = member_id(tx, "ann")
+      state.follow(ann, "Saga", 6)
+      state.follows.put((blank_key, ann), Follow { series: blank, last_read: 0 })
+      state.follows.put(("saga two", ann), Follow { series: two_lines, last_read: 4 })
+      span = Span { first: 2, last: 2 }
+      state.records.put("b1", Record { series: blank, label: "1", span })
+      state.shelves.put(blank_key, Shelf { volumes: Set.of([2]) })
+      state.links.put("saga two", Link { name: two_lines, series: "Saga", main: "saga" })
+    })
+
+    (ann, admin) = (log_in("ann"), log_in("admin"))
+    expect pages(ann, "/follows?limit=1", "follows", "series") == [[blank], ["Saga"]]
+    expect ann.get("/series").text_at("series.0.series") == blank
+    expect admin.get("/links").text_at("links.0.name") == two_lines
+
+    // This lowers her mark under the linked name too.
+    expect follow(ann, "Saga", "1").status() == 200
+    expect unlink_name(admin, two_lines).status() == 204
+    expect waiting_rows(admin, "?series={two_lines.percent_encode()}")
+      == ["{two_lines}|2|ann@example.com|1"]
+    for name in [blank, two_lines] {
+      expect ann.delete("/follows?series={name.percent_encode()}").status() == 204
+    }
+
+    expect pages(ann, "/follows?limit=1", "follows", "series") == [["Saga"]]
+    expect admin.get("/links").int_at("links.size") == 0
   })
 }

@@ -1,0 +1,44 @@
+// Which names of series the routes take.
+import server/scenarios { Reply, TestClient, checkpoint, wait }
+import ./scenes {
+  cataloguer, follow, link_names, log_in, send_record, sign_up, subjects, with_server,
+}
+
+with scenarios
+
+// Sends the name in a mark, a record and each side of a link.
+fn send_everywhere(
+  name: Str,
+  patron: TestClient,
+  script: TestClient,
+  admin: TestClient,
+) -> List<Reply> {
+  [
+    follow(patron, name, "3"),
+    send_record(script, "b1", name, "4"),
+    link_names(admin, name, "Dune"),
+    link_names(admin, "Dune", name),
+  ]
+}
+
+test "a name that looks blank or has two lines is refused as a blank one is" {
+  with_server(() => {
+    (ann, script, admin) = (sign_up("ann"), cataloguer(), log_in("admin"))
+    name = each("\u{200b}", "\u{ad} \u{200b}", "Saga\u{2028}Two", "Saga\u{2029}Two")
+    replies = send_everywhere(name, ann, script, admin)
+    expect replies.map(reply => reply.status()) == [400, 400, 400, 400]
+    expect replies.map(reply => copy reply.body)
+      == send_everywhere(" ", ann, script, admin).map(reply => copy reply.body)
+  })
+}
+
+test "a name with an invisible character in it is still its series'" {
+  with_server(() => {
+    script = cataloguer()
+    _ = follow(sign_up("ann"), "Saga", "3")
+    since = checkpoint()
+    expect send_record(script, "b1", "Sa\u{200b}ga", "4").status() == 201
+    wait(5s)
+    expect subjects(since, "ann").size == 1
+  })
+}
