@@ -8,6 +8,12 @@ fn is_name(text: Str) -> Bool {
   not unicode.trim(text).is_empty() and text.chars.all(c => unicode.category(c).label != "Cc")
 }
 
+// Whether a name has something to see, and no line or paragraph separator.
+pub fn is_legible(name: Str) -> Bool {
+  name.chars.any(c => not c.is_space() and not unicode.is_default_ignorable(c))
+    and name.chars.all(c => c is not '\u{2028}' | '\u{2029}')
+}
+
 // Two names are the same series if they differ only in case, in spacing, in the style of an
 // apostrophe, in invisible characters, or in how an accent was typed. Stored rows are kept under
 // this key, and refiling.stet moves them if it changes.

@@ -27,6 +27,16 @@ test "a character counts as a space, an apostrophe or nothing just if it looks l
   }
 }
 
+test "a name is legible just if it has a key of its own, and stays on one line" {
+  set_time_limit(2m)
+  for code in 0..0x11_0000 {
+    c = Char.of(u32(code)) else continue
+    breaks_line = unicode.category(c).label is "Zl" | "Zp"
+    expect (code, is_legible("a{c}b")) == (code, not breaks_line)
+    expect (code, is_legible("{c} {c}")) == (code, series_key("{c} {c}") != series_key(""))
+  }
+}
+
 const words: List<Text> = ["Poke\u{301}mon", "JoJo's", "ΟΔΟΣ", "Straße", "ŉ", "本"]
 
 test "no invisible character changes a name, wherever it is" {

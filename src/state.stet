@@ -7,7 +7,7 @@ import ./labels { Label, read_label }
 import ./linked {
   next_after, furthest_follow, is_held, is_mark, is_on_shelf, joint_shelf, linked_keys,
 }
-import ./series { SeriesName, series_key }
+import ./series { SeriesName, is_legible, series_key }
 import ./shelf { Shelf }
 import ./staff { librarian_role }
 import ./volumes { Span, Volume }
@@ -238,6 +238,20 @@ pub State is saved_state.Stored {
       proved require kept_records_are_untouched
       return guard_join(before, after, edit tx)
     }
+
+    // An older row may have a name that isn't, and keeps it.
+    names_are_legible = records.all_changes(before.records, (_, was, now) => {
+      now is not some(record) or was?.series == record.series or is_legible(record.series)
+    })
+      and follows.all_changes(before.follows, (_, was, now) => {
+        now is not some(follow) or was?.series == follow.series or is_legible(follow.series)
+      })
+      and links.all_changes(before.links, (_, _, now) => {
+        now is not some(link) or (is_legible(link.name) and is_legible(link.series))
+      })
+
+    kept_names_are_legible = tx.keeps_rule("a new name is legible", names_are_legible)
+    proved require kept_names_are_legible
 
     links_stay = links.all_changes(before.links, (_, _, _) => false)
     tx.guard_rule("only a librarian can change a link", links_stay or tx.role >= librarian_role)

@@ -245,6 +245,22 @@ fn broken_by_librarian(before: State, make_edit: fn(edit State)) -> Text? {
   broken_rule(before, "ann", make_edit, role: librarian_role)
 }
 
+test "a new name is legible" {
+  rule = "a new name is legible"
+  name: SeriesName = each("\u{200b}", "Saga\u{2028}Two")
+  follow = Follow { series: name, last_read: 6 }
+  expect broken_rule(State {}, script, state => put_record(edit state, "b1", name, "?")) == rule
+  expect broken_rule(library(), "ann", state => state.follows.put(("saga", "ann"), follow)) == rule
+  expect broken_by_librarian(State {}, state => put_link(edit state, name, "b")) == rule
+  expect broken_by_librarian(State {}, state => put_link(edit state, "a", name)) == rule
+
+  var before = State {}
+  before.follows.put(("saga", "ann"), follow)
+  expect is_allowed(before, "ann", state => {
+    state.follows.put(("saga", "ann"), Follow { ..follow, last_read: 2 })
+  })
+}
+
 test "only a librarian can change a link" {
   rule = "only a librarian can change a link"
   var before = State {}
