@@ -46,6 +46,10 @@
 - Names of series match whatever their case, spacing, style of apostrophe or invisible characters.
   Accents, other punctuation and a leading "The" all count, so "Pokemon" isn't "Pokémon". A patron
   may follow a series that the library doesn't hold.
+- A mark, a record or a link gets 400 if a name has nothing but spaces and invisible characters, or
+  has a control character, U+2028 or U+2029. Invisible means what Unicode calls default-ignorable.
+  Such a name that's already saved is kept and shown. Its follows can be dropped, its links undone
+  and its sheet downloaded, but marking it or sending its record again gets 400.
 - A name or a label of over 200 characters is refused, as is an id of over 200 bytes.
 - If a release makes more names match, their series are joined when it starts, which sends no new
   mail. A patron who followed several of them keeps the furthest mark, and of their notices about

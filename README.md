@@ -173,6 +173,8 @@ These are proved:
   same record as before. One that was failed in a restored backup isn't queued, and may be listed as
   unconfirmed. No other notice changes, and no record, shelf, follow or link. Finding the member by
   their address is only tested.
+- **Names.** No mark, record or link saves a new name that has nothing but spaces and invisible
+  characters, or has U+2028 or U+2029. That such a request gets 400 is only tested.
 - **Links.** Making or undoing a link changes no record, shelf, follow or notice. Marking a name
   sets its mark, lowers the patron's further marks under linked names to match, and changes no other
   follow.

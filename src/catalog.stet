@@ -8,7 +8,7 @@ import ./arrivals { add_record }
 import ./labels { Label, read_label }
 import ./mailer { queue_mail }
 import ./paging { Paging }
-import ./series { SeriesName }
+import ./series { NewName }
 import ./state { NoticeKey, Record, State, database }
 import ./volumes { Span }
 
@@ -23,7 +23,7 @@ pub fn add_routes(edit router: http.Router<Text>) {
 
 type RecordId = Text where 1 <= it.size <= 200, "must be 1 to 200 bytes"
 
-data NewRecord is Json { id: RecordId, series: SeriesName, label: Label }
+data NewRecord is Json { id: RecordId, series: NewName, label: Label }
 
 data RecordView {
   id: Text,

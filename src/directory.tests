@@ -63,8 +63,8 @@ test "the pages of series have each one once, in order of name" {
   with_server(() => {
     (bo, script) = (sign_up("bo"), cataloguer())
 
-    // The first has an empty key, and the last has the longest.
-    names: List<Text> = ["\u{200b}", "a&b=%", "Saga", "saga 2", "Z", "\u{1d160}".repeat(200)]
+    // The last has the longest key. upgrade.tests has an empty one.
+    names: List<Text> = ["!", "a&b=%", "Saga", "saga 2", "Z", "\u{1d160}".repeat(200)]
     for at, name in names.reversed() + names { _ = send_record(script, "b{at}", name, "1") }
     for limit in [1, 2, 6, 200] {
       expect pages(bo, "/series?limit={limit}", "series", "series")

@@ -9,7 +9,7 @@ import ./linked {
   linked_keys,
 }
 import ./paging { Paging }
-import ./series { SeriesName, series_key }
+import ./series { NewName, SeriesName, series_key }
 import ./state { Follow, State, database }
 import ./volumes { Volume, volume_text }
 
@@ -89,12 +89,12 @@ fn page_of_follows(state: State, patron: Text, paging: Paging) -> FollowPage {
   FollowPage { follows, next: page.next }
 }
 
-data Bookmark is Json { series: SeriesName, last_read: Label }
+data Bookmark is Json { series: NewName, last_read: Label }
 
 fn mark_read(caller: SignedIn<Text>, request: Request, bookmark: Bookmark) -> Response {
   span = error.check_field("last_read", read_label(bookmark.last_read), "must be a volume number")
-  follow = Follow { series: bookmark.series, last_read: span.last }
   database.write(request, caller, (state, tx) => {
+    follow = Follow { series: bookmark.series, last_read: span.last }
     series = series_key(follow.series)
     set_mark(edit state, series, tx.user_id, follow)
     http.json_of(200, view(state, series, follow))

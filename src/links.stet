@@ -5,7 +5,7 @@ import json { Json }
 import server/http { Request, Response, Staff }
 import server/verbs { Verbs }
 import ./paging { Paging }
-import ./series { SeriesName, series_key }
+import ./series { NewName, SeriesName, series_key }
 import ./state { Link, State, database, max_other_names }
 
 pub fn add_routes(edit router: http.Router<Text>) {
@@ -16,19 +16,24 @@ pub fn add_routes(edit router: http.Router<Text>) {
   router.write("DELETE /links", unlink)
 }
 
-data Names is Json { name: SeriesName, series: SeriesName }
+data LinkView is Json { name: Text, series: Text }
 
-data LinkPage { links: List<Names>, next: Text? }
+data LinkPage { links: List<LinkView>, next: Text? }
 LinkPage is Json { writes_null = true }
 
 fn list(_: Staff<Text>, request: Request, paging: Paging) -> LinkPage {
   database.read(request, state => {
     rows = state.links.all()
-    page =
-      rows.page(paging.from, paging.limit, (_, row) => Names { name: row.name, series: row.series })
+    page = rows.page(paging.from, paging.limit, (_, row) => LinkView {
+      name: row.name,
+      series: row.series,
+    })
+
     LinkPage { links: page.items, next: page.next }
   })
 }
+
+data Names is Json { name: NewName, series: NewName }
 
 fn link(caller: Staff<Text>, request: Request, names: Names) -> Response {
   database.write(request, caller, (state, _) => {

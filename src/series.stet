@@ -1,8 +1,12 @@
 // The names of series, which patrons and cataloguers type separately.
 import unicode
 
+// Any name that a row may have, and so that a request may look for.
 pub type SeriesName = Text
   where it.char_count() <= 200 and is_name(it), "must be 1 to 200 characters, on one line"
+
+// A name that a request may save. Earlier releases also saved some that aren't legible.
+pub type NewName = SeriesName where is_legible(it), "must be 1 to 200 characters, on one line"
 
 fn is_name(text: Str) -> Bool {
   not unicode.trim(text).is_empty() and text.chars.all(c => unicode.category(c).label != "Cc")

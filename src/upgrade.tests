@@ -186,7 +186,9 @@ test "names that are now refused are kept, and can be dropped and unlinked" {
 
     (ann, admin) = (log_in("ann"), log_in("admin"))
     expect pages(ann, "/follows?limit=1", "follows", "series") == [[blank], ["Saga"]]
-    expect ann.get("/series").text_at("series.0.series") == blank
+    _ = send_record(cataloguer(), "b2", "Dune", "1")
+    expect pages(ann, "/series?limit=1", "series", "series") == [[blank], ["Dune"]]
+    expect pages(ann, "/series?limit=2", "series", "series") == [[blank, "Dune"]]
     expect admin.get("/links").text_at("links.0.name") == two_lines
 
     // This lowers her mark under the linked name too.
