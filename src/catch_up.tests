@@ -1,9 +1,10 @@
 import server/scenarios {
-  TestClient, checkpoint, day, send_sigterm, set_peer, start, start_command, wait,
+  TestClient, becomes_true, checkpoint, day, send_sigterm, set_peer, start, start_command, wait,
 }
 import ./scenes {
   cataloguer, catch_up_off, catch_up_on, choose_password, copy_data, follow, link_names, log_in,
-  put_back, send_record, sign_up, over_slow_link, with_server_and_slow_link, subjects, with_server,
+  pages, put_back, send_record, sign_up, over_slow_link, with_server_and_slow_link, subjects,
+  with_server,
 }
 
 with scenarios
@@ -40,6 +41,29 @@ test "a record that's sent again after a restore mails nobody, and the next one 
     expect subjects(since, "ann")
       == ["Now at the library: Saga, volume 4", "Now at the library: Saga, volume 5"]
     expect undelivered(admin) == anns_kept_back
+  })
+}
+
+test "a backup of a stopped server has what came before it, so a reprint mails nobody" {
+  with_server(() => {
+    (ann, script) = (sign_up("ann"), cataloguer())
+    _ = follow(ann, "Saga", "3")
+    since = checkpoint()
+    _ = send_record(script, "b1", "Saga", "4")
+    expect becomes_true(5s, () => subjects(since, "ann").size == 1)
+    send_sigterm()
+    backup = copy_data()
+    start([])
+    _ = send_record(script, "b2", "Dune", "1")
+
+    put_back(backup)
+    start([catch_up_on])
+    expect send_record(script, "b2", "Dune", "1").status() == 201
+    start([catch_up_off])
+    expect pages(ann, "/series?limit=2", "series", "series") == [["Dune", "Saga"]]
+    expect send_record(script, "b3", "Saga", "Book IV").status() == 201
+    wait(1h)
+    expect since.outgoing_calls("MAIL").size == 1
   })
 }
 

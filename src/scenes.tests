@@ -78,6 +78,7 @@ pub const catch_up_off = "CATCH_UP="
 // The paths and contents of the data folder's files.
 pub type Backup = List<(Text, List<u8>)>
 
+// This copies every file at one instant, which a real copy does only if the server is stopped.
 pub fn copy_data() -> Backup {
   main_host().edit_disk(disk => {
     disk.files.filter_map((path, bytes) => if path.starts_with("data/") {

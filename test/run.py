@@ -2,6 +2,7 @@
 """Checks the built server, for what a simulation can't show: real sockets, files and sizes, and a
 relay that asks for a login and puts a mail off after it has received all of it."""
 import base64
+import contextlib
 import csv
 import email
 import email.policy
@@ -106,6 +107,11 @@ def start_server(relay, **more_settings):
     return server
 
 
+def stop(server):
+    server.terminate()
+    assert server.wait(30) == 0, "the server didn't stop cleanly"
+
+
 def stop_writes(server, seconds):
     """Keeps the server from writing its files for a while, as a full disk would."""
     limits = resource.prlimit(server.pid, resource.RLIMIT_FSIZE)
@@ -145,6 +151,15 @@ def join(address, mailbox=None):
 
 def waiting(admin):
     return list(csv.DictReader(io.StringIO(call("GET", "/waiting.csv", token=admin))))
+
+
+def send_records(key, saved):
+    """Adds each record that's accepted to `saved`, until the server stops taking them."""
+    with contextlib.suppress(OSError, http.client.HTTPException, AssertionError):
+        for number in range(100_000):
+            record = {"id": f"r{number}", "series": f"R{number}", "label": "1"}
+            call("POST", "/records", record, key, 201)
+            saved.append(record)
 
 
 def main():
@@ -224,8 +239,22 @@ def main():
         call("DELETE", "/patrons?email=ann@example.com", token=admin, status=204)
         assert waiting(admin) == [] and undelivered() == []
 
-        server.terminate()
-        assert server.wait(30) == 0, "the server didn't stop cleanly"
+        # A backup by README.md's steps has every record that was saved before the server stopped.
+        saved = []
+        script = threading.Thread(target=send_records, args=[key, saved])
+        script.start()
+        wait_until(lambda: len(saved) > 100)
+        stop(server)
+        script.join()
+        subprocess.run("cp -aL data backup-2", shell=True, check=True)
+        server = start_server(relay)
+        stop(server)
+        subprocess.run("mv data data.old && cp -a backup-2 data", shell=True, check=True)
+        server = start_server(relay, CATCH_UP="yes")
+        for record in saved:
+            call("POST", "/records", record, key, 200)
+
+        stop(server)
     finally:
         server.kill()
         print(*open("log").readlines()[-20:], sep="")
