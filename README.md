@@ -69,12 +69,30 @@ stock, or a reprint of it, counts as new and is mailed about.
 3. **Revoke each key that the former admin knows,** with `GET /keys` and `DELETE /keys/:id`, and
    make the script a new one. A key works until it's revoked, whoever made it.
 
+## Taking a backup
+
+**A backup is a copy of the data folder that's taken while the server is stopped.**
+
+1. Stop the server with SIGTERM, and wait until its process has ended, which can take half a minute.
+   See that nothing starts it again before step 3.
+2. Copy the whole folder to a name that isn't in use, as with `cp -aL data backup-2027-01-07`, and
+   check that this succeeded. `-L` copies what a link leads to. Note the time, for a restore.
+3. Start the server as usual, without `CATCH_UP`. Have the script send again any record that got no
+   answer meanwhile.
+
+Don't rely on any other copy. A running server rewrites its files, so a copy of them can be made of
+parts that don't belong together, though `cp` reports no error. The server may refuse it, with "the
+journal is damaged". **Or it may start, and silently lack records, marks and mails from before the
+copy began.** The steps below don't bring those back, so a reprint can mail a patron again. That a
+copy starts doesn't show that it's whole.
+
 ## Restoring a backup
 
-A backup is a copy of the data folder. It doesn't know what has been mailed since, so take all of
-these steps. **Skipping one can repeat a mail.**
+A backup doesn't know what has been mailed since, so take all of these steps. **Skipping one can
+repeat a mail.**
 
-1. Stop the server, and put the copy in place of the data folder.
+1. Stop the server. Move the data folder aside, and put a copy of the backup in its place, as with
+   `mv data data.old && cp -a backup-2027-01-07 data`.
 2. Start it with `CATCH_UP=yes`. Its log says that this run mails nobody about a volume.
 3. Have the script send again every record since the backup, including any corrected ones. Have a
    librarian make or undo again every link since then, with `PUT /links` and `DELETE /links`. Take
@@ -88,8 +106,9 @@ undo, and when, somewhere outside the data folder.
 
 Each notice that was queued at step 2, or that a record adds before step 4, is never sent.
 `GET /undelivered` lists it as unconfirmed, since its patron may or may not have had the mail. Codes
-for joining and for passwords go as usual. Accounts, marks and keys are back as they were at the
-backup, so remove or revoke again any that you had since.
+for joining and for passwords go as usual. Accounts, passwords, roles, marks and keys are back as
+they were at the backup. So remove, dismiss or revoke again any that you had since, including a
+former admin.
 
 Mail that's failed at step 2 is never sent either, since it may have been tried again after the
 backup. It stays listed as failed, and a request to try it again lists it as unconfirmed.
@@ -200,6 +219,7 @@ These are only tested:
 - That `CATCH_UP=yes` starts catching up and keeps back what's queued or failed, and that a restore
   then repeats no mail. This is tested after drawn histories, with a backup from each step of a
   mail, and through simulated crashes.
+- That a backup that's taken as above has every record that was saved before the server stopped.
 - That the log has the relay's reason for refusing a mail, and not the series, even if the relay
   quotes the mail.
 - What's in the sheet and the two lists of series, that a patron's list has each series once, and
