@@ -1,11 +1,7 @@
 # Notes
 
 ## Open questions
-- The ticket has "the mail on that list" tried again, and the list has unconfirmed mail too. That
-  may have arrived, so rules 4 and 9 keep it out of the queue. Is that what you meant?
-- A restore forgets whether mail that's failed in the backup was then tried again, and went. So for
-  rule 4, none of it can be tried after a restore. Would you rather that librarians noted each
-  request, as they do links? Less mail would be lost, but a forgotten note would repeat some.
+None.
 
 ## Rules that always hold
 1. My library's labels become an exact range of half-volumes. One that can't be read is kept and
@@ -20,7 +16,8 @@
 6. Only I can change what I follow, unless the admin removes my account. Only librarians and I can
    see it, and `GET /series` tells nobody.
 7. Only the cataloguing script's key can add a record.
-8. No change loses a record or a held volume, not even the one at startup.
+8. No change loses a record or a held volume, not even the one at startup. Data that an earlier
+   release saved opens with every record, follow and link, but for what a join merges or drops.
 9. A mail that's kept back while the server catches up is never sent, and librarians can see it.
 10. A link loses nothing. Once it's undone, every record and follow is under the name it was given,
     and only its patron has moved a mark.
@@ -43,9 +40,10 @@
   7.5 still to read isn't mailed about 8. Their list shows that 8 is held once they mark 7.5.
 - A range has no halves inside it. It covers its two ends and the whole volumes between them, so a
   5.5 that arrives after "Omnibus 4–6" is new.
-- Names of series match whatever their case, spacing, style of apostrophe or invisible characters.
-  Accents, other punctuation and a leading "The" all count, so "Pokemon" isn't "Pokémon". A patron
-  may follow a series that the library doesn't hold.
+- Names of series match whatever their case, style of apostrophe or invisible characters, and
+  however wide the gaps between words are. Where there's a gap counts, so "Fate/Zero" isn't
+  "Fate / Zero". So do accents, other punctuation, a leading "The" and the Turkish dotless ı. A
+  patron may follow a series that the library doesn't hold.
 - A mark, a record or a link gets 400 if a name has nothing but spaces and invisible characters, or
   has a control character, U+2028 or U+2029. Invisible means what Unicode calls default-ignorable.
   Such a name that's already saved is kept and shown. Its follows can be dropped, its links undone
