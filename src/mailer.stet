@@ -221,7 +221,11 @@ fn requeue(key: NoticeKey) {
   going = database.state().notices.get(key)
   as_cleanup(() => {
     backoff.retry_any_failure(
-      () => database.change(rules.no_caller(), (state, _) => put_back_once(edit state, key, going)),
+      () => database.change(rules.no_caller(), (state, _) => {
+        claim state.notices.differs_only_at((old state).notices, key)
+
+        put_back_once(edit state, key, going)
+      }),
       max_attempts: system.no_limit,
       max_delay: 1s,
     )
@@ -231,8 +235,6 @@ fn requeue(key: NoticeKey) {
 // A change that failed may have been saved all the same, and another job may have sent the mail
 // since.
 fn put_back_once(edit state: State, key: NoticeKey, going: Notice?) {
-  claim state.notices.differs_only_at((old state).notices, key)
-
   _ = state.notices.update(key, notice => if notice == going { notice.put_back() })
 }
 
