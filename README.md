@@ -193,7 +193,8 @@ These are proved:
   unconfirmed. No other notice changes, and no record, shelf, follow or link. Finding the member by
   their address is only tested.
 - **Names.** No mark, record or link saves a new name that has nothing but spaces and invisible
-  characters, or has U+2028 or U+2029. That such a request gets 400 is only tested.
+  characters, or has U+2028 or U+2029. The test for such a name is itself only tested, on every
+  character, and so is that the request gets 400.
 - **Links.** Making or undoing a link changes no record, shelf, follow or notice. Marking a name
   sets its mark, lowers the patron's further marks under linked names to match, and changes no other
   follow.
