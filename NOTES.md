@@ -11,7 +11,8 @@ None.
 3. A reprint of a volume that the library already holds sends me nothing.
 4. I'm never mailed twice about the same volume of the same series, or under names that are linked.
    That holds even if the link is made while a mail is going, or a librarian has mail tried again.
-   It holds across a backup and a restore that are done as README.md says, within its one limit.
+   It holds across a backup and a restore that are done as README.md says, within the one limit that
+   it gives.
 5. When the volume that I'm waiting for arrives, I'm told, unless the server is catching up.
 6. Only I can change what I follow, unless the admin removes my account. Only librarians and I can
    see it, and `GET /series` tells nobody.
