@@ -3,9 +3,9 @@ import server/scenarios {
 }
 import ./scenes {
   cataloguer, catch_up_off, catch_up_on, choose_password, copy_data, follow, link_names, log_in,
-  pages, put_back, send_record, sign_up, over_slow_link, with_server_and_slow_link, subjects,
-  with_server,
+  pages, put_back, send_record, sign_up, subjects, with_server,
 }
+import ./stand_in { to_stand_in, with_slow_stand_in }
 
 with scenarios
 
@@ -137,10 +137,10 @@ test "any other value of CATCH_UP stops the start" {
 
 test "a patron gets one mail, whichever step of it the backup was taken at" {
   set_time_limit(2m)
-  with_server_and_slow_link(1s, () => {
+  with_slow_stand_in(1s, () => {
     (ann, script) = (sign_up("ann"), cataloguer())
     _ = follow(ann, "Saga", "3")
-    start([over_slow_link])
+    start([to_stand_in])
     since = checkpoint()
     _ = send_record(script, "b1", "Saga", "4")
     wait(1s * each(0..=8) + 500ms)

@@ -4,9 +4,10 @@ import server/scenarios {
   Checkpoint, PeerResponse, TestClient, checkpoint, kill, set_peer, start, wait,
 }
 import ./scenes {
-  cataloguer, follow, librarian, link_names, over_slow_link, send_record, sign_up, subjects,
-  unlink_name, with_server, with_server_and_slow_link,
+  cataloguer, follow, librarian, link_names, send_record, sign_up, subjects, unlink_name,
+  with_server,
 }
+import ./stand_in { to_stand_in, with_slow_stand_in }
 
 with scenarios
 
@@ -90,11 +91,11 @@ test "once a link is undone, a queued mail counts only for its record's series" 
 
 test "a link that's made at any step of a mail stops it from being the second" {
   set_time_limit(2m)
-  with_server_and_slow_link(1s, () => {
+  with_slow_stand_in(1s, () => {
     twins = Twins()
     twins.catalog(names[0])
     wait(1m)
-    start([over_slow_link])
+    start([to_stand_in])
     twins.catalog(names[1])
 
     // The last line leaves after six steps.

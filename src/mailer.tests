@@ -4,10 +4,8 @@ import server/scenarios {
   PeerResponse, Reply, TestClient, anonymous, set_disk_fault, becomes_true, checkpoint, day, kill,
   last_as_reply, power_loss, set_peer, start, wait,
 }
-import ./scenes {
-  cataloguer, follow, log_in, expel, send_record, sign_up, subjects, over_slow_link,
-  with_server_and_slow_link, with_server,
-}
+import ./scenes { cataloguer, expel, follow, log_in, send_record, sign_up, subjects, with_server }
+import ./stand_in { to_stand_in, with_slow_stand_in }
 
 with scenarios
 
@@ -167,10 +165,10 @@ fn change_mind(patron: TestClient, change: ChangeOfMind) -> Reply {
 
 test "a patron who changes their mind part way through a mail gets it only if it's too late" {
   set_time_limit(2m)
-  with_server_and_slow_link(1s, () => {
+  with_slow_stand_in(1s, () => {
     (ann, script, admin) = (sign_up("ann"), cataloguer(), log_in("admin"))
     _ = follow(ann, "Saga", "3")
-    start([over_slow_link])
+    start([to_stand_in])
     since = checkpoint()
     _ = send_record(script, "b1", "Saga", "4")
 
@@ -242,10 +240,10 @@ test "a mail that's put off while the disk is slow still goes, once" {
 }
 
 test "a relay that takes 12 seconds over each step still gets the mail" {
-  with_server_and_slow_link(12s, () => {
+  with_slow_stand_in(12s, () => {
     (ann, script) = (sign_up("ann"), cataloguer())
     _ = follow(ann, "Saga", "3")
-    start([over_slow_link])
+    start([to_stand_in])
     since = checkpoint()
     _ = send_record(script, "b1", "Saga", "4")
     wait(5m)
@@ -255,13 +253,13 @@ test "a relay that takes 12 seconds over each step still gets the mail" {
 
 test "however slow the relay is, a notice gets through if a code for joining does" {
   set_time_limit(2m)
-  with_server_and_slow_link(1s * each(0..=25), () => {
+  with_slow_stand_in(1s * each(0..=25), () => {
     (ann, script) = (sign_up("ann"), cataloguer())
     _ = follow(ann, "Saga", "3")
-    start([over_slow_link])
+    start([to_stand_in])
     since = checkpoint()
 
-    // The link takes one connection at a time.
+    // The stand-in takes one connection at a time.
     _ = anonymous().post("/join/code", `{"email":"bo@example.com"}`)
     wait(4m)
     can_join = not subjects(since, "bo").is_empty()

@@ -1,39 +1,28 @@
 import net
 import server/scenarios { anonymous, checkpoint, start, start_command, wait }
-import ./scenes {
-  cataloguer, follow, log_in, refuse, retry_mail, send_record, sign_up, with_server,
-  with_server_beside,
-}
+import ./scenes { cataloguer, follow, log_in, retry_mail, send_record, sign_up, with_server }
+import ./stand_in { answer, last_line, serve_stand_in, to_stand_in, with_stand_in }
 
 with scenarios
 
-// After `start([to_refusing_relay])`, the relay answers each connection as `refuse` does.
-fn with_refusing_relay(command: Str, reply: pure fn([Text]) -> Text, scene: fn()) {
-  with_server_beside(() => serve_refusals(command, reply), scene)
-}
-
-const to_refusing_relay = "SMTP=127.0.0.1:2525"
-
-fn serve_refusals(command: Str, reply: pure fn([Text]) -> Text) {
-  listener = net.listen("127.0.0.1", 2525) catch e { panic("the relay can't listen: {e}") }
-  while listener.next_client() is :ok(server) {
-    refuse(server, command, heard => reply(heard)) catch _ {}
-  }
+// This stand-in refuses every mail in the same way.
+fn with_refusing_stand_in(command: Str, reply: pure fn([Text]) -> Text, scene: fn()) {
+  with_stand_in((server, _) => answer(server, [command], heard => reply(heard)), scene)
 }
 
 // Has Ann mailed about volume 4, and returns what the librarians then see of that mail.
 fn mail_ann(series: Str) -> Text {
   (ann, script, admin) = (sign_up("ann"), cataloguer(), log_in("admin"))
   _ = follow(ann, series, "3")
-  start([to_refusing_relay])
+  start([to_stand_in])
   _ = send_record(script, "b1", series, "Book IV")
   wait(10s)
   admin.get("/undelivered").text_at("notices.0.delivery")
 }
 
 test "a refused mail is listed as failed, and the log has the relay's reason but not the series" {
-  with_refusing_relay(
-    each("RCPT", "."),
+  with_refusing_stand_in(
+    each("RCPT", last_line),
     _ => "550 mailbox unavailable",
     () => {
       since = checkpoint()
@@ -51,8 +40,8 @@ test "a mail whose mailbox is refused after its last line is failed, and can be 
     "552 5.2.2 mailbox full",
     "553 5.1.3 bad address",
   )
-  with_refusing_relay(
-    ".",
+  with_refusing_stand_in(
+    last_line,
     _ => reply,
     () => {
       expect mail_ann("Saga") == "failed"
@@ -63,15 +52,15 @@ test "a mail whose mailbox is refused after its last line is failed, and can be 
 
 test "a refusal that may be a sending limit leaves the mail in the queue" {
   (command, reply) = each(
-    (".", "550 5.4.5 over quota"),
-    (".", "550 5.7.1 policy"),
-    (".", "550 5.1.8 bad sender"),
-    (".", "452 4.2.2 full"),
-    (".", "554 slow down"),
+    (last_line, "550 5.4.5 over quota"),
+    (last_line, "550 5.7.1 policy"),
+    (last_line, "550 5.1.8 bad sender"),
+    (last_line, "452 4.2.2 full"),
+    (last_line, "554 slow down"),
     ("MAIL", "550 no"),
   )
 
-  with_refusing_relay(command, _ => reply, () => { expect mail_ann("Saga") == "queued" })
+  with_refusing_stand_in(command, _ => reply, () => { expect mail_ann("Saga") == "queued" })
 }
 
 // Replies with no status, with each that's near a defined one, and with odd spellings.
@@ -99,22 +88,21 @@ fn replies_with(code: Int) -> List<Text> {
     + ["{code}-5.1.1 no\r\n{code} such user", "{code}-no\r\n{code} 5.7.1 policy"]
 }
 
-// Gives each reply to one mail's address, and then to another's last line.
-fn serve_each_twice(replies: [Text]) {
-  listener = net.listen("127.0.0.1", 2525) catch e { panic("the relay can't listen: {e}") }
-  for reply in replies {
-    for command in ["RCPT", "."] {
-      :ok(server) = listener.next_client() else return
-      refuse(server, command, _ => reply) catch _ {}
-    }
-  }
+// Gives each reply to one mail's address, and then to another's last line. A mail's number is in
+// its address, since after "452 5.5.3" the library connects a second time for the same mail.
+fn answer_each_twice(server: net.Conn, replies: [Text]) {
+  answer(server, ["RCPT", last_line], heard => {
+    number = heard.filter_map(line => (try line.strip_prefix("RCPT TO:<")).cut('@').0.to_int())[0]
+    if number % 2 == 0 or heard.last() == last_line { replies[number / 2] } else { "250 ok" }
+  })
 }
 
 // Sends a mail for each of those answers, and prints whether the postbox gave it up.
 fn print_verdicts() -> u8 {
   postbox = postbox_from_settings() catch _ { return 2 }
-  for _ in 0..2 * replies_with(550).size {
-    letter = postbox.letter(postbox.sender, "Saga", "It's here.")
+  for number in 0..2 * replies_with(550).size {
+    address = smtp.Address.parse("{number}@example.com") else panic("that's an address")
+    letter = postbox.letter(address, "Saga", "It's here.")
     verdict = postbox.try_send_if(
       "0123456789abcdef0123456789abcdef",
       letter,
@@ -135,8 +123,8 @@ test "a reply is final after the last line just if it's final at the address" {
   scenarios.run(
     print_verdicts,
     autostart: false,
-    settings: [to_refusing_relay, "MAIL_FROM=library@example.org"],
-    beside: () => serve_each_twice(replies),
+    settings: [to_stand_in, "MAIL_FROM=library@example.org"],
+    beside: () => serve_stand_in((server, _) => answer_each_twice(server, replies)),
     () => {
       run = start_command("")
       expect run.wait_for_exit(1m) == 0
@@ -150,8 +138,8 @@ test "a reply is final after the last line just if it's final at the address" {
 }
 
 test "the relay's reason is logged at whichever step it refuses or puts off a notice or a code" {
-  (command, code) = (each("EHLO", "MAIL", "RCPT", "DATA", "."), each(421, 451, 550, 552, 554))
-  with_refusing_relay(
+  (command, code) = (each("EHLO", "MAIL", "RCPT", "DATA", last_line), each(421, 451, 550, 552, 554))
+  with_refusing_stand_in(
     command,
     _ => "{code}-over quota,\r\n{code} see the postmaster",
     () => {
@@ -159,7 +147,7 @@ test "the relay's reason is logged at whichever step it refuses or puts off a no
       if each(false, true) {
         _ = mail_ann("Saga")
       } else {
-        start([to_refusing_relay])
+        start([to_stand_in])
         _ = anonymous().post("/join/code", `{"email":"bo@example.com"}`)
         wait(10s)
       }
@@ -184,7 +172,7 @@ test "a relay that quotes a notice doesn't get its series or its volume into the
     ("ワンピース", ["ワン", "=E3", "utf-8?"]),
   )
 
-  with_refusing_relay(".", quote_mail, () => {
+  with_refusing_stand_in(last_line, quote_mail, () => {
     since = checkpoint()
     _ = mail_ann(series)
     expect since.was_logged("looks like spam")
@@ -194,8 +182,8 @@ test "a relay that quotes a notice doesn't get its series or its volume into the
 }
 
 test "a relay that quotes a code for joining doesn't get it into the log" {
-  with_refusing_relay(".", quote_mail, () => {
-    start([to_refusing_relay])
+  with_refusing_stand_in(last_line, quote_mail, () => {
+    start([to_stand_in])
     since = checkpoint()
     _ = anonymous().post("/join/code", `{"email":"bo@example.com"}`)
     wait(10s)

@@ -4,12 +4,10 @@ import net
 import tasks
 import server/scenarios {
   Checkpoint, DiskFault, TestClient, becomes_true, checkpoint, day, move_clock, send_sigterm,
-  peer_port, set_disk_fault, start, wait,
+  set_disk_fault, start, wait,
 }
-import ./scenes {
-  cataloguer, follow, log_in, pass_on, refuse, retry_mail, send_record, sign_up, subjects,
-  with_server_beside,
-}
+import ./scenes { cataloguer, follow, log_in, retry_mail, send_record, sign_up, subjects }
+import ./stand_in { answer, last_line, pass_to_relay, to_stand_in, with_stand_in }
 
 with scenarios
 
@@ -18,32 +16,24 @@ const try_later = "451 4.3.0 try later"
 
 // Answers the last line of each of the first mails with one of `replies`, after a second, or hangs
 // up if that's none. It passes later mail on to the scene's relay.
-fn serve_replies(replies: [Text?]) {
-  listener = net.listen("127.0.0.1", 2525) catch e { panic("the relay can't listen: {e}") }
-  for reply in replies {
-    :ok(server) = listener.next_client() else return
-    refuse(server, ".", _ => {
-      _ = tasks.sleep(1s)
-      reply
-    }) catch _ {}
-  }
-
-  while listener.next_client() is :ok(server) {
-    relay = net.connect("127.0.0.1", peer_port(1)) catch e { panic("the relay is down: {e}") }
-    _ = tasks.race(() => pass_on(relay, server, 0s), () => pass_on(server, relay, 0s))
-  }
+fn answer_in_turn(server: net.Conn, number: Int, replies: [Text?]) {
+  if number >= replies.size { return pass_to_relay(server) }
+  answer(server, [last_line], _ => {
+    _ = tasks.sleep(1s)
+    replies[number]
+  })
 }
 
 data Library { admin: TestClient, ann: TestClient, since: Checkpoint }
 
 // Begins `scene` when the relay has all of Ann's mail, and is half a second from its first reply.
 fn with_mail_going(replies: [Text?], scene: fn(Library)) {
-  with_server_beside(
-    () => serve_replies(replies),
+  with_stand_in(
+    (server, number) => answer_in_turn(server, number, replies),
     () => {
       (admin, ann, script) = (log_in("admin"), sign_up("ann"), cataloguer())
       _ = follow(ann, "Saga", "3")
-      start(["SMTP=127.0.0.1:2525"])
+      start([to_stand_in])
       library = Library { admin, ann, since: checkpoint() }
       _ = send_record(script, "b1", "Saga", "Vol. 4")
       wait(500ms)

@@ -2,14 +2,14 @@ import net
 import tasks
 import server/saved_state
 import server/scenarios {
-  Checkpoint, TestClient, anonymous, checkpoint, day, mail_relay_address, peer_port, power_loss,
-  send_sigterm, set_peer, start, start_command, wait,
+  Checkpoint, TestClient, anonymous, checkpoint, day, mail_relay_address, power_loss, send_sigterm,
+  set_peer, start, start_command, wait,
 }
 import ./scenes {
-  cataloguer, catch_up_off, catch_up_on, copy_data, follow, librarian, link_names, log_in,
-  over_slow_link, pass_on, put_back, retry_mail, send_record, sign_up, subjects, with_server,
-  with_server_and_slow_link, with_server_beside,
+  cataloguer, catch_up_off, catch_up_on, copy_data, follow, librarian, link_names, log_in, put_back,
+  retry_mail, send_record, sign_up, subjects, with_server,
 }
+import ./stand_in { pass_to_relay, to_stand_in, with_slow_stand_in, with_stand_in }
 import ./state { Notice }
 
 with scenarios
@@ -99,25 +99,12 @@ test "one patron's mail can be tried again, by their address in any case" {
   })
 }
 
-// Stands in front of the relay, and refuses Ann's address.
-fn serve_all_but_ann() {
-  listener = net.listen("127.0.0.1", 2525) catch e { panic("it can't listen: {e}") }
-  while listener.next_client() is :ok(server) {
-    relay = net.connect("127.0.0.1", peer_port(1)) catch e { panic("the relay is down: {e}") }
-    _ = tasks.race(() => pass_on(relay, server, 0s), () => refuse_ann(server, relay) catch _ {})
-  }
-}
-
-fn refuse_ann(server: net.Conn, relay: net.Conn) {
-  while server.next() is some(bytes) {
-    if bytes.starts_with("RCPT TO:<ann@") { server.add("550 full\r\n") } else { relay.add(bytes) }
-  }
-}
+fn refuse_ann(server: net.Conn, _number: Int) { pass_to_relay(server, except: "ann") }
 
 test "mail that fails again can be tried once more" {
-  with_server_beside(serve_all_but_ann, () => {
+  with_stand_in(refuse_ann, () => {
     library = Library()
-    start(["SMTP=127.0.0.1:2525"])
+    start([to_stand_in])
     expect library.retry() == 3
     wait(5s)
     expect library.told("bo") == ["Saga, volume 4"]
@@ -287,9 +274,9 @@ test "requests that come together count and send each mail once" {
 }
 
 test "asking again at any step of a mail doesn't repeat it" {
-  with_server_and_slow_link(1s, () => {
+  with_slow_stand_in(1s, () => {
     library = Library()
-    start([over_slow_link])
+    start([to_stand_in])
     expect library.retry() == 3
     for _ in 0..60 {
       wait(500ms)

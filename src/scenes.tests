@@ -2,12 +2,9 @@
 // clock.
 import csv
 import json
-import net
-import streams
-import tasks
 import server/scenarios {
   Checkpoint, Reply, TestClient, anonymous, as_user, becomes_true, checkpoint, last_as_reply, kill,
-  mail_relay_address, main_host, peer_port, remove_file, write_file,
+  mail_relay_address, main_host, remove_file, write_file,
 }
 import ./main
 
@@ -24,51 +21,6 @@ pub fn with_server(scene: fn()) { scenarios.run(main.main, settings: usual_setti
 
 pub fn with_server_beside(service: concurrent fn(), scene: fn()) {
   scenarios.run(main.main, settings: usual_settings(), beside: service, scene)
-}
-
-// After `start([over_slow_link])`, everything that the server sends to the relay takes `delay`.
-pub fn with_server_and_slow_link(delay: Duration, scene: fn()) {
-  with_server_beside(() => serve_slow_link(delay), scene)
-}
-
-pub const over_slow_link = "SMTP=127.0.0.1:2525"
-
-fn serve_slow_link(delay: Duration) {
-  listener = net.listen("127.0.0.1", 2525) catch e { panic("the link can't listen: {e}") }
-  while listener.next_client() is :ok(server) {
-    relay = net.connect("127.0.0.1", peer_port(1)) catch e { panic("the relay is down: {e}") }
-    _ = tasks.race(() => pass_on(relay, server, 0s), () => pass_on(server, relay, delay))
-  }
-}
-
-// Returns once either end has hung up.
-pub fn pass_on(from: net.Conn, to: net.Conn, delay: Duration) {
-  while (from.next() catch _ { return }) is some(bytes) {
-    _ = tasks.sleep(delay)
-    to.add(bytes) catch _ { return }
-  }
-}
-
-// Plays a relay that answers `command` with what `reply` makes of the lines that it has had, or
-// hangs up if that's none. The command "." is the line that completes a mail, which a scene's own
-// relay never refuses.
-pub fn refuse(server: net.Conn, command: Str, reply: fn([Text]) -> Text?) {
-  var heard = List<Text>(), lines = streams.LineReader.new(2_000), is_in_mail = false
-  server.add("220 ready\r\n")
-  while server.next_line(edit lines) {
-    line = lines.line().utf8_lossy()
-    heard.push(line)
-    if is_in_mail and line != "." { continue }
-    is_in_mail = line == "DATA" and command != "DATA"
-    if line.starts_with(command) {
-      answer = reply(heard) else return
-      server.add("{answer}\r\n")
-    } else if line == "STARTTLS" {
-      server.add("220 go on\r\n")  // A scene's TLS leaves the bytes as they are.
-    } else {
-      server.add(if is_in_mail { "354 go on\r\n" } else { "250-relay\r\n250 STARTTLS\r\n" })
-    }
-  }
 }
 
 // These are for `start`, which keeps a setting until it's changed. An empty one counts as unset.
