@@ -2,17 +2,12 @@ import server/scenarios {
   TestClient, becomes_true, checkpoint, day, send_sigterm, set_peer, start, start_command, wait,
 }
 import ./scenes {
-  cataloguer, catch_up_off, catch_up_on, choose_password, copy_data, follow, link_names, log_in,
-  pages, put_back, send_record, sign_up, subjects, with_server,
+  cataloguer, catch_up_off, catch_up_on, choose_password, copy_data, deliveries, follow, link_names,
+  log_in, pages, put_back, send_record, sign_up, subjects, undelivered, with_server,
 }
 import ./stand_in { to_stand_in, with_slow_stand_in }
 
 with scenarios
-
-fn undelivered(admin: TestClient) -> Text { admin.get("/undelivered").json_at("notices") }
-
-const anns_kept_back =
-  `[{"patron":"ann@example.com","series":"Saga","volume":"4","delivery":"unconfirmed"}]`
 
 test "a record that's sent again after a restore mails nobody, and the next one does" {
   with_server(() => {
@@ -31,7 +26,7 @@ test "a record that's sent again after a restore mails nobody, and the next one 
     expect subjects(since, "ann").size == 1
     expect ann.get("/follows").json_at("follows.0")
       == `{"series":"Saga","last_read":"3","next_unread":"4","is_held":true,"is_catalogued":true}`
-    expect undelivered(admin) == anns_kept_back
+    expect undelivered(admin) == ["ann Saga 4 unconfirmed"]
 
     start([catch_up_off])
     wait(1h)
@@ -40,7 +35,7 @@ test "a record that's sent again after a restore mails nobody, and the next one 
     wait(1m)
     expect subjects(since, "ann")
       == ["Now at the library: Saga, volume 4", "Now at the library: Saga, volume 5"]
-    expect undelivered(admin) == anns_kept_back
+    expect undelivered(admin) == ["ann Saga 4 unconfirmed"]
   })
 }
 
@@ -80,7 +75,7 @@ test "a link that's made again while catching up keeps a volume from being maile
     start([catch_up_on])
     link_and_catalog(admin, script)
     start([catch_up_off])
-    expect undelivered(admin) == anns_kept_back
+    expect undelivered(admin) == ["ann Saga 4 unconfirmed"]
     _ = send_record(script, "b2", "The Saga", "4")
     wait(1h)
     expect subjects(since, "ann") == ["Now at the library: Saga, volume 4"]
@@ -106,13 +101,12 @@ test "a mail that's queued when catching up starts is never sent, but codes stil
     start([catch_up_on])
     _ = sign_up("cy")
     expect choose_password("cy", "a new one!").status() == 204
-    listed = `[{"patron":"bo@example.com","series":"Dune","volume":"2","delivery":"unconfirmed"}]`
-    expect undelivered(admin) == listed
+    expect undelivered(admin) == ["bo Dune 2 unconfirmed"]
     wait(1h)
     start([catch_up_off])
     wait(day * 4)
     expect subjects(since, "bo") == []
-    expect undelivered(admin) == listed
+    expect undelivered(admin) == ["bo Dune 2 unconfirmed"]
   })
 }
 
@@ -181,9 +175,8 @@ test "once the log says that it's catching up, no failure lets a kept-back mail 
     // A start that couldn't open or save its data has begun nothing, and doesn't say that it has.
     if since.was_logged(catch_up_on) {
       expect subjects(since, "ann") == []
-      listed = admin.get("/undelivered")
       held = ann.get("/follows").body.count(`"is_held":true`)
-      expect listed.int_at("notices.size") == held and listed.body.count("unconfirmed") == held
+      expect deliveries(admin) == List.filled(held, "unconfirmed")
     }
   })
 }

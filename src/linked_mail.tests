@@ -4,8 +4,8 @@ import server/scenarios {
   Checkpoint, PeerResponse, TestClient, checkpoint, kill, set_peer, start, wait,
 }
 import ./scenes {
-  cataloguer, follow, librarian, link_names, send_record, sign_up, subjects, unlink_name,
-  with_server,
+  cataloguer, deliveries, follow, librarian, link_names, send_record, sign_up, subjects,
+  undelivered, unlink_name, with_server,
 }
 import ./stand_in { to_stand_in, with_slow_stand_in }
 
@@ -26,11 +26,6 @@ fn Twins.catalog(self, name: Str) { expect send_record(@script, name, name, "2")
 fn Twins.link(self) { expect link_names(@lee, names[0], names[1]).status() == 204 }
 fn Twins.mail_count(self) -> Int { subjects(@since, "ann").size }
 
-fn Twins.undelivered(self) -> List<Text> {
-  reply = @lee.get("/undelivered")
-  List.filled_by(reply.int_at("notices.size"), i => reply.text_at("notices.{i}.delivery"))
-}
-
 test "of the mails that two names queued before they were linked, one goes" {
   with_server(() => {
     twins = Twins()
@@ -39,7 +34,7 @@ test "of the mails that two names queued before they were linked, one goes" {
     twins.link()
     set_peer("smtp", :ok)
     wait(1h)
-    expect twins.mail_count() == 1 and twins.undelivered() == []
+    expect twins.mail_count() == 1 and undelivered(twins.lee) == []
   })
 }
 
@@ -64,7 +59,7 @@ test "a queued mail is canceled just if one under a linked name was sent or is u
       else => (1, ["failed"])
     }
 
-    expect subjects(since, "ann").size == mail_count and twins.undelivered() == listed
+    expect subjects(since, "ann").size == mail_count and deliveries(twins.lee) == listed
   })
 }
 
@@ -77,7 +72,7 @@ test "once a link is undone, a queued mail counts only for its record's series" 
     since = checkpoint()
     set_peer("smtp", :down)
     _ = send_record(script, "b1", "Pokémon", "2")
-    expect lee.get("/undelivered").int_at("notices.size") == 2
+    expect deliveries(lee) == ["queued", "queued"]
     _ = unlink_name(lee, "Pokemon")
     set_peer("smtp", :ok)
     wait(1h)
@@ -102,7 +97,7 @@ test "a link that's made at any step of a mail stops it from being the second" {
     wait(1s * each(0..6) + 500ms)
     twins.link()
     wait(10s)
-    expect twins.undelivered() == []
+    expect undelivered(twins.lee) == []
     wait(1h)
     expect twins.mail_count() == 1
   })
@@ -118,7 +113,7 @@ test "two records and a link that come together lead to one mail" {
 
     set_peer("smtp", :ok)
     wait(1h, jumps: 10)
-    expect twins.mail_count() == 1 and twins.undelivered() == []
+    expect twins.mail_count() == 1 and undelivered(twins.lee) == []
   })
 }
 
@@ -135,9 +130,9 @@ test "of two mails that set out together, one is canceled while the relay confir
     set_peer("smtp", :slow(10s))
     start([])
     wait(500ms)
-    expect twins.undelivered() == ["unconfirmed"]
+    expect deliveries(twins.lee) == ["unconfirmed"]
     wait(1h)
-    expect twins.mail_count() == 1 and twins.undelivered() == []
+    expect twins.mail_count() == 1 and undelivered(twins.lee) == []
   })
 }
 
@@ -152,7 +147,7 @@ test "if the relay puts off the mail that another gave way to, that one still go
     since = checkpoint()
     set_peer("smtp", :ok)
     wait(1h)
-    expect subjects(since, "ann").size == 1 and twins.undelivered() == []
+    expect subjects(since, "ann").size == 1 and undelivered(twins.lee) == []
   })
 }
 
@@ -169,10 +164,10 @@ test "whatever fails, two mails under linked names become one, or one that's lis
     })
 
     wait(1h, jumps: 10)
-    if twins.undelivered().is_empty() {
+    if deliveries(twins.lee).is_empty() {
       expect twins.mail_count() == 1
     } else {
-      expect twins.undelivered() == ["unconfirmed"] and twins.mail_count() <= 1
+      expect deliveries(twins.lee) == ["unconfirmed"] and twins.mail_count() <= 1
     }
   })
 }

@@ -1,10 +1,12 @@
-import json { Json }
 import server/saved_state
 import server/scenarios {
   PeerResponse, Reply, TestClient, anonymous, set_disk_fault, becomes_true, checkpoint, day, kill,
   last_as_reply, power_loss, set_peer, start, wait,
 }
-import ./scenes { cataloguer, expel, follow, log_in, send_record, sign_up, subjects, with_server }
+import ./scenes {
+  cataloguer, deliveries, expel, follow, log_in, send_record, sign_up, subjects, undelivered,
+  with_server,
+}
 import ./stand_in { to_stand_in, with_slow_stand_in }
 
 with scenarios
@@ -116,7 +118,7 @@ test "a queued mail isn't sent once the patron needs an earlier volume first" {
     set_peer("smtp", :ok)
     wait(1h)
     expect subjects(since, "ann") == []
-    expect admin.get("/undelivered").int_at("notices.size") == 0
+    expect undelivered(admin) == []
   })
 }
 
@@ -146,8 +148,7 @@ test "a mail that the relay took without answering isn't sent again" {
     set_peer("smtp", :ok)
     wait(day)
     expect subjects(since, "ann") == [volume_4]
-    expect log_in("admin").get("/undelivered").json_at("notices")
-      == `[{"patron":"ann@example.com","series":"Saga","volume":"4","delivery":"unconfirmed"}]`
+    expect undelivered(log_in("admin")) == ["ann Saga 4 unconfirmed"]
   })
 }
 
@@ -177,13 +178,12 @@ test "a patron who changes their mind part way through a mail gets it only if it
     step = each(0..=steps)
     wait(1s * step + 500ms)
     is_too_late = step == steps
-    expect admin.get("/undelivered").text_at("notices.0.delivery")
-      == if is_too_late { "unconfirmed" } else { "queued" }
+    expect deliveries(admin) == [if is_too_late { "unconfirmed" } else { "queued" }]
 
     expect change_mind(ann, each(ChangeOfMind.all)).status() is 200 | 204
     wait(1m)
     expect subjects(since, "ann") == if is_too_late { [volume_4] } else { [] }
-    expect admin.get("/undelivered").int_at("notices.size") == 0
+    expect undelivered(admin) == []
   })
 }
 
@@ -195,14 +195,14 @@ test "a mail that the relay has all of goes once, whatever its patron does meanw
     since = checkpoint()
     _ = send_record(script, "b1", "Saga", "4")
     wait(2s)
-    expect admin.get("/undelivered").text_at("notices.0.delivery") == "unconfirmed"
+    expect deliveries(admin) == ["unconfirmed"]
 
     change = each(ChangeOfMind.all)
     expect change_mind(ann, change).status() is 200 | 204
     if change is not :leaves | :is_removed { expect follow(ann, "Saga", "3").status() == 200 }
     wait(1h)
     expect subjects(since, "ann") == [volume_4]
-    expect admin.get("/undelivered").int_at("notices.size") == 0
+    expect undelivered(admin) == []
   })
 }
 
@@ -217,7 +217,7 @@ test "a shutdown waits for the relay to confirm a mail that it has all of" {
     start([])
     wait(1m)
     expect subjects(since, "ann") == [volume_4]
-    expect admin.get("/undelivered").int_at("notices.size") == 0
+    expect undelivered(admin) == []
   })
 }
 
@@ -235,7 +235,7 @@ test "a mail that's put off while the disk is slow still goes, once" {
     since = checkpoint()
     wait(1h)
     expect subjects(since, "ann") == [volume_4]
-    expect admin.get("/undelivered").int_at("notices.size") == 0
+    expect undelivered(admin) == []
   })
 }
 
@@ -291,13 +291,13 @@ test "a mail that the relay puts off is tried again" {
     set_peer("smtp", :status(451))
     _ = send_record(script, "b1", "Saga", "4")
     wait(1m)
-    expect admin.get("/undelivered").text_at("notices.0.delivery") == "queued"
+    expect deliveries(admin) == ["queued"]
 
     set_peer("smtp", :ok)
     since = checkpoint()
     wait(1h)
     expect subjects(since, "ann") == [volume_4]
-    expect admin.get("/undelivered").int_at("notices.size") == 0
+    expect undelivered(admin) == []
   })
 }
 
@@ -308,7 +308,7 @@ test "a mail that's refused, or can't be sent for days, is listed as failed" {
     set_peer("smtp", each(PeerResponse.status(550), :down))
     _ = send_record(script, "b1", "Saga", "4")
     wait(day * 4)
-    expect log_in("admin").get("/undelivered").text_at("notices.0.delivery") == "failed"
+    expect deliveries(log_in("admin")) == ["failed"]
   })
 }
 
@@ -326,11 +326,10 @@ test "whatever fails, a patron gets one mail, or else none and is listed for the
     // The script may have had no reply, so it sends the record again.
     expect send_record(script, "b1", "Saga", "4").status() is 200 | 201
     wait(1h, jumps: 10)
-    undelivered = admin.get("/undelivered")
-    if undelivered.int_at("notices.size") == 0 {
+    if undelivered(admin).is_empty() {
       expect subjects(since, "ann") == [volume_4]
     } else {
-      expect undelivered.text_at("notices.0.delivery") == "unconfirmed"
+      expect deliveries(admin) == ["unconfirmed"]
       expect subjects(since, "ann").size <= 1
     }
   })
@@ -340,8 +339,6 @@ fn post_each(script: TestClient) -> List<Reply> {
   records = [("Saga", "Omnibus 4-6"), ("Saga", "Book IV"), ("Dune", "2")]
   tasks.map_index(3, i => send_record(script, "b{i}", records[i].0, records[i].1))
 }
-
-data Listed is Json { patron: Text, series: Text, volume: Text, delivery: Text }
 
 test "whatever fails, several patrons each get just their own mails, once" {
   set_time_limit(5m)
@@ -367,16 +364,15 @@ test "whatever fails, several patrons each get just their own mails, once" {
 
     expect post_each(script).all(reply => reply.status() is 200 | 201)
     wait(1h, jumps: 10)
-    listed = json.decode<List<Listed>>(admin.get("/undelivered").json_at("notices"))
-    expect listed.all(notice => notice.delivery == "unconfirmed")
+    listed = undelivered(admin)
+    expect listed.all(row => row.ends_with(" unconfirmed"))
 
     for (name, series, volume) in [
       ("ann", "Saga", "4"),
       ("ann", "Dune", "2"),
       ("bo", "Saga", "5"),
     ] {
-      is_listed =
-        listed.has(Listed { patron: "{name}@example.com", series, volume, delivery: "unconfirmed" })
+      is_listed = listed.has("{name} {series} {volume} unconfirmed")
       expect is_listed or subjects(since, name).has("Now at the library: {series}, volume {volume}")
     }
 

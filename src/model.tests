@@ -1,11 +1,10 @@
 // Compares the whole server with a plain model of the library, which follows NOTES.md and shares no
 // code with it.
-import csv
 import json { Json }
 import server/scenarios { Checkpoint, TestClient, checkpoint, kill, set_peer, start, wait }
 import ./scenes {
-  Backup, cataloguer, catch_up_off, catch_up_on, copy_data, follow, link_names, unlink_name, log_in,
-  put_back, retry_mail, send_record, sign_up, subjects, with_server,
+  Backup, cataloguer, catch_up_off, catch_up_on, copy_data, follow, link_names, log_in, put_back,
+  retry_mail, send_record, sign_up, subjects, undelivered, unlink_name, waiting_rows, with_server,
 }
 
 with scenarios
@@ -35,8 +34,6 @@ type Action =
   | crash
   | back_up
   | restore
-
-data Undelivered is Json { patron: Text, series: Text, volume: Text, delivery: Text }
 
 // `forgotten` is a mail that had failed at the time of a backup that's been restored.
 type Fate = sent | kept_back | failed | forgotten | canceled
@@ -132,29 +129,23 @@ fn Model.retry(edit self, only: Patron?) -> Int {
   count
 }
 
-fn Model.undelivered(self) -> List<Undelivered> {
-  @news.filter(news => news.fate is :kept_back | :failed | :forgotten).map(news => Undelivered {
-    patron: "{news.patron.name}@example.com",
-    series: news.series.title,
-    volume: written(news.half),
-    delivery: if news.fate is :kept_back { "unconfirmed" } else { "failed" },
+fn Model.undelivered(self) -> List<Text> {
+  rows = @news.filter(news => news.fate is :kept_back | :failed | :forgotten).map(news => {
+    delivery = if news.fate is :kept_back { "unconfirmed" } else { "failed" }
+    "{news.patron.name} {news.series.title} {written(news.half)} {delivery}"
   })
+
+  rows.sorted()
 }
 
-data Waiting is csv.Csv { series: Text, waiting_for: Text, patron: Text, last_read: Text }
-
-fn Model.waiting(self, series: Series) -> List<Waiting> {
-  var rows = List<Waiting>()
+fn Model.waiting(self, series: Series) -> List<Text> {
+  var rows = List<Text>()
   for wanted in 0..=8 {
     for patron in Patron.all {
       mark = @mark(patron, series) else continue
       if @next(series, mark) != wanted or @holds(series, wanted) { continue }
-      rows.push(Waiting {
-        series: @main(series).title,
-        waiting_for: written(wanted),
-        patron: "{patron.name}@example.com",
-        last_read: written(mark),
-      })
+      title = @main(series).title
+      rows.push("{title}|{written(wanted)}|{patron.name}@example.com|{written(mark)}")
     }
   }
 
@@ -320,14 +311,10 @@ fn Library.act(edit self, action: Action) {
   }
 }
 
-fn Library.sheet(self, query: Str) -> List<Waiting> {
-  csv.decode<Waiting>(@admin.get("/waiting.csv{query}").body, ',')
-}
-
 fn Library.expect_agreement(self) {
-  expect @sheet("") == @model.mains().flat_map(series => @model.waiting(series))
+  expect waiting_rows(@admin, "") == @model.mains().flat_map(series => @model.waiting(series))
   for series in Series.all {
-    expect @sheet("?series={series.title.percent_encode()}") == @model.waiting(series)
+    expect waiting_rows(@admin, "?series={series.title.percent_encode()}") == @model.waiting(series)
   }
 
   expect json.decode<List<Catalogued>>(@admin.get("/series").json_at("series"))
@@ -335,9 +322,7 @@ fn Library.expect_agreement(self) {
   expect json.decode<List<Unmatched>>(@admin.get("/series/unmatched").json_at("series"))
     == @model.unmatched()
 
-  undelivered = json.decode<List<Undelivered>>(@admin.get("/undelivered").json_at("notices"))
-  expect undelivered.size == @model.undelivered().size
-  expect undelivered.all(notice => @model.undelivered().has(notice))
+  expect undelivered(@admin) == @model.undelivered()
 
   for patron in Patron.all {
     listed = json.decode<List<Followed>>(@patrons[Int(patron)].get("/follows").json_at("follows"))

@@ -1,6 +1,9 @@
 import net
 import server/scenarios { anonymous, checkpoint, start, start_command, wait }
-import ./scenes { cataloguer, follow, log_in, retry_mail, send_record, sign_up, with_server }
+import ./scenes {
+  cataloguer, deliveries, follow, log_in, retry_mail, send_record, sign_up, undelivered,
+  with_server,
+}
 import ./stand_in { answer, last_line, serve_stand_in, to_stand_in, with_stand_in }
 
 with scenarios
@@ -11,13 +14,13 @@ fn with_refusing_stand_in(command: Str, reply: pure fn([Text]) -> Text, scene: f
 }
 
 // Has Ann mailed about volume 4, and returns what the librarians then see of that mail.
-fn mail_ann(series: Str) -> Text {
+fn mail_ann(series: Str) -> List<Text> {
   (ann, script, admin) = (sign_up("ann"), cataloguer(), log_in("admin"))
   _ = follow(ann, series, "3")
   start([to_stand_in])
   _ = send_record(script, "b1", series, "Book IV")
   wait(10s)
-  admin.get("/undelivered").text_at("notices.0.delivery")
+  deliveries(admin)
 }
 
 test "a refused mail is listed as failed, and the log has the relay's reason but not the series" {
@@ -26,7 +29,7 @@ test "a refused mail is listed as failed, and the log has the relay's reason but
     _ => "550 mailbox unavailable",
     () => {
       since = checkpoint()
-      expect mail_ann("Saga") == "failed"
+      expect mail_ann("Saga") == ["failed"]
       expect since.was_logged("mailbox unavailable")
       expect not since.was_logged("Saga") and not since.was_logged("saga")
     },
@@ -44,7 +47,7 @@ test "a mail whose mailbox is refused after its last line is failed, and can be 
     last_line,
     _ => reply,
     () => {
-      expect mail_ann("Saga") == "failed"
+      expect mail_ann("Saga") == ["failed"]
       expect retry_mail(log_in("admin")).body == `{"queued":1}`
     },
   )
@@ -60,7 +63,7 @@ test "a refusal that may be a sending limit leaves the mail in the queue" {
     ("MAIL", "550 no"),
   )
 
-  with_refusing_stand_in(command, _ => reply, () => { expect mail_ann("Saga") == "queued" })
+  with_refusing_stand_in(command, _ => reply, () => { expect mail_ann("Saga") == ["queued"] })
 }
 
 // Replies with no status, with each that's near a defined one, and with odd spellings.
@@ -200,6 +203,6 @@ test "SMTP=log prints a notice" {
     _ = send_record(script, "b1", "Saga", "4")
     wait(1m)
     expect since.log_lines().count(line => line.contains("catalogued: Saga, volume 4")) == 1
-    expect log_in("admin").get("/undelivered").int_at("notices.size") == 0
+    expect undelivered(log_in("admin")) == []
   })
 }

@@ -6,7 +6,9 @@ import server/scenarios {
   Checkpoint, DiskFault, TestClient, becomes_true, checkpoint, day, move_clock, send_sigterm,
   set_disk_fault, start, wait,
 }
-import ./scenes { cataloguer, follow, log_in, retry_mail, send_record, sign_up, subjects }
+import ./scenes {
+  cataloguer, deliveries, follow, log_in, retry_mail, send_record, sign_up, subjects, undelivered,
+}
 import ./stand_in { answer, last_line, pass_to_relay, to_stand_in, with_stand_in }
 
 with scenarios
@@ -37,21 +39,16 @@ fn with_mail_going(replies: [Text?], scene: fn(Library)) {
       library = Library { admin, ann, since: checkpoint() }
       _ = send_record(script, "b1", "Saga", "Vol. 4")
       wait(500ms)
-      expect library.listed() == ["unconfirmed"]
+      expect deliveries(library.admin) == ["unconfirmed"]
       scene(library)
     },
   )
 }
 
-fn Library.listed(self) -> List<Text> {
-  reply = @admin.get("/undelivered")
-  List.filled_by(reply.int_at("notices.size"), i => reply.text_at("notices.{i}.delivery"))
-}
-
 fn Library.expect_one_mail(self) {
   wait(10m, jumps: 10)
   expect subjects(@since, "ann") == [volume_4]
-  expect @listed() == []
+  expect undelivered(@admin) == []
 }
 
 test "a mail that's put off while the server can't write goes once it can" {
@@ -80,7 +77,7 @@ test "a mail that gets no answer while the server can't write stays unconfirmed"
     wait(1m)
     expect retry_mail(library.admin).int_at("queued") == 0
     wait(1h)
-    expect library.listed() == ["unconfirmed"]
+    expect deliveries(library.admin) == ["unconfirmed"]
     expect subjects(library.since, "ann") == []
   })
 }
@@ -96,7 +93,7 @@ test "whatever the disk does, and for however long, mail that's turned down is s
     set_disk_fault(:ok)
     if is_final {
       wait(2m)
-      expect library.listed() == ["failed"]
+      expect deliveries(library.admin) == ["failed"]
       expect retry_mail(library.admin).int_at("queued") == 1
     }
 
@@ -117,7 +114,7 @@ test "a mail whose three days run out while it can't be put back still goes" {
   with_mail_going([try_later, try_later], library => {
     wait(1s)
     move_clock(10m)
-    expect becomes_true(5s, () => library.listed() == ["unconfirmed"])
+    expect becomes_true(5s, () => deliveries(library.admin) == ["unconfirmed"])
     set_disk_fault(:full)
     wait(day * 4, jumps: 20)
     set_disk_fault(:ok)
@@ -130,12 +127,12 @@ test "a mail that's put off at its last try is listed as failed once that can be
   with_mail_going([try_later, try_later], library => {
     wait(1s)
     move_clock(day * 4)
-    expect becomes_true(5s, () => library.listed() == ["unconfirmed"])
+    expect becomes_true(5s, () => deliveries(library.admin) == ["unconfirmed"])
     set_disk_fault(:full)
     wait(each(2s, 1h))
     set_disk_fault(:ok)
     wait(2m)
-    expect library.listed() == ["failed"]
+    expect deliveries(library.admin) == ["failed"]
   })
 }
 
@@ -153,6 +150,6 @@ test "a shutdown puts a mail back if it can, and isn't held up if it can't" {
     start([])
     if can_save { return library.expect_one_mail() }
     wait(1h, jumps: 10)
-    expect library.listed() == ["unconfirmed"] and subjects(library.since, "ann") == []
+    expect deliveries(library.admin) == ["unconfirmed"] and subjects(library.since, "ann") == []
   })
 }

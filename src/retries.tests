@@ -7,7 +7,7 @@ import server/scenarios {
 }
 import ./scenes {
   cataloguer, catch_up_off, catch_up_on, copy_data, follow, librarian, link_names, log_in, put_back,
-  retry_mail, send_record, sign_up, subjects, with_server,
+  retry_mail, send_record, sign_up, subjects, undelivered, with_server,
 }
 import ./stand_in { pass_to_relay, to_stand_in, with_slow_stand_in, with_stand_in }
 import ./state { Notice }
@@ -27,7 +27,7 @@ fn Library.new() -> Library {
   wait(5s)
   set_peer("smtp", :ok)
   library = Library { ann, lee, script, since: checkpoint() }
-  expect library.listed() == all_three("failed")
+  expect undelivered(library.lee) == all_three("failed")
   library
 }
 
@@ -40,16 +40,6 @@ fn all_three(delivery: Str) -> List<Text> {
   ["ann Dune 2 {delivery}", "ann Saga 4 {delivery}", "bo Saga 4 {delivery}"]
 }
 
-fn Library.listed(self) -> List<Text> {
-  reply = @lee.get("/undelivered")
-  rows = List.filled_by(reply.int_at("notices.size"), i => {
-    fields = ["patron", "series", "volume", "delivery"].map(it => reply.text_at("notices.{i}.{it}"))
-    fields.join(" ").replace("@example.com", "")
-  })
-
-  rows.sorted()
-}
-
 // Returns how many mails were queued.
 fn Library.retry(self, address: Text? = none) -> Int {
   reply = retry_mail(@lee, address)
@@ -59,7 +49,7 @@ fn Library.retry(self, address: Text? = none) -> Int {
 
 fn Library.expect_all_told(self) {
   expect @told("ann") == ["Dune, volume 2", "Saga, volume 4"] and @told("bo") == ["Saga, volume 4"]
-  expect @listed() == []
+  expect undelivered(@lee) == []
 }
 
 test "failed mail stays failed until a librarian or the admin asks, and then goes as before" {
@@ -67,7 +57,7 @@ test "failed mail stays failed until a librarian or the admin asks, and then goe
     library = Library()
     start([])
     wait(day * 4, jumps: 10)
-    expect library.listed() == all_three("failed")
+    expect undelivered(library.lee) == all_three("failed")
 
     reply = retry_mail(if each(true, false) { library.lee } else { log_in("admin") })
     expect reply.status() == 200 and reply.body == `{"queued":3}`
@@ -95,7 +85,7 @@ test "one patron's mail can be tried again, by their address in any case" {
 
     wait(1m)
     expect library.told("bo") == ["Saga, volume 4"] and library.told("ann") == []
-    expect library.listed() == ["ann Dune 2 failed", "ann Saga 4 failed"]
+    expect undelivered(library.lee) == ["ann Dune 2 failed", "ann Saga 4 failed"]
   })
 }
 
@@ -108,7 +98,7 @@ test "mail that fails again can be tried once more" {
     expect library.retry() == 3
     wait(5s)
     expect library.told("bo") == ["Saga, volume 4"]
-    expect library.listed() == ["ann Dune 2 failed", "ann Saga 4 failed"]
+    expect undelivered(library.lee) == ["ann Dune 2 failed", "ann Saga 4 failed"]
 
     start(["SMTP={mail_relay_address("smtp")}"])
     expect library.retry() == 2
@@ -126,7 +116,7 @@ test "mail that's tried again is canceled if its volume is no longer its patron'
     wait(5s)
     expect library.told("ann") == []
       and library.told("bo") == ["Saga, volume 4"]
-      and library.listed() == []
+      and undelivered(library.lee) == []
 
     _ = follow(library.ann, "Saga", "3")
     expect library.retry() == 0
@@ -138,7 +128,7 @@ test "mail that's put back is queued once, and outlasts a restart" {
     library = Library()
     set_peer("smtp", :down)
     expect library.retry() == 3
-    expect library.listed() == all_three("queued")
+    expect undelivered(library.lee) == all_three("queued")
     expect library.retry() == 0
 
     power_loss()
@@ -157,7 +147,7 @@ test "mail that's put back has three days afresh" {
       wait(day * 4)
       expect library.retry() == 3
       wait(day * 2)
-      expect library.listed() == all_three("queued")
+      expect undelivered(library.lee) == all_three("queued")
     }
 
     set_peer("smtp", :ok)
@@ -176,7 +166,7 @@ test "no patron, script or stranger can have mail tried again" {
     }
 
     wait(1m)
-    expect library.listed() == all_three("failed")
+    expect undelivered(library.lee) == all_three("failed")
   })
 }
 
@@ -192,7 +182,7 @@ test "a mail that the relay took without answering isn't tried again" {
     expect library.retry("bo@example.com") == 0 and library.retry() == 2
     wait(1h)
     expect since.outgoing_calls("MAIL bo@example.com").is_empty()
-    expect library.listed() == ["bo Saga 4 unconfirmed"]
+    expect undelivered(library.lee) == ["bo Saga 4 unconfirmed"]
   })
 }
 
@@ -207,16 +197,17 @@ test "mail that's failed in a backup isn't queued after a restore, since it may 
     put_back(backup)
     start([catch_up_on])
     if each(false, true) { start([catch_up_off]) }
-    expect library.listed() == all_three("failed")
+    expect undelivered(library.lee) == all_three("failed")
     expect library.retry("bo@example.com") == 0
-    expect library.listed() == ["ann Dune 2 failed", "ann Saga 4 failed", "bo Saga 4 unconfirmed"]
+    expect undelivered(library.lee)
+      == ["ann Dune 2 failed", "ann Saga 4 failed", "bo Saga 4 unconfirmed"]
     expect library.retry() == 0
 
     start([catch_up_off])
     expect library.retry() == 0
     wait(1h)
     expect library.since.outgoing_calls("MAIL").size == 3
-    expect library.listed() == all_three("unconfirmed")
+    expect undelivered(library.lee) == all_three("unconfirmed")
   })
 }
 
@@ -237,7 +228,7 @@ test "nor is its volume mailed about under a name that's linked after the restor
     set_peer("smtp", :ok)
     wait(1h)
     expect library.told("ann") == ["Dune, volume 2", "Saga, volume 4"]
-    expect library.listed() == all_three("failed")
+    expect undelivered(library.lee) == all_three("failed")
   })
 }
 
@@ -256,7 +247,7 @@ test "mail that fails after a restore can be tried again, unlike what was kept b
     expect library.retry() == 1
     wait(1h)
     expect library.told("ann") == ["Berserk, volume 1"]
-    expect library.listed() == ["ann Akira 1 unconfirmed"] + all_three("unconfirmed")
+    expect undelivered(library.lee) == ["ann Akira 1 unconfirmed"] + all_three("unconfirmed")
   })
 }
 
@@ -306,7 +297,7 @@ test "whatever fails, a mail that's tried again goes once, or is listed as uncon
     // The librarian may have had no reply, and so asks again.
     expect library.retry() is 0 | 3
     wait(1h, jumps: 10)
-    listed = library.listed()
+    listed = undelivered(library.lee)
     expect listed.all(row => row.ends_with("unconfirmed"))
     for (name, series, volume) in [("ann", "Dune", 2), ("ann", "Saga", 4), ("bo", "Saga", 4)] {
       count = library.told(name).count(it => it == "{series}, volume {volume}")
@@ -327,7 +318,7 @@ test "once the log says that it's catching up, no failure lets failed mail be qu
     })
 
     start([])
-    expect library.listed() == all_three("failed")
+    expect undelivered(library.lee) == all_three("failed")
     if library.since.was_logged(catch_up_on) { expect library.retry() == 0 }
   })
 }

@@ -1,7 +1,7 @@
 // Steps that the scenario tests share. They run the real server on a simulated network, disk and
 // clock.
 import csv
-import json
+import json { Json }
 import server/scenarios {
   Checkpoint, Reply, TestClient, anonymous, as_user, becomes_true, checkpoint, last_as_reply, kill,
   mail_relay_address, main_host, remove_file, write_file,
@@ -127,6 +127,26 @@ pub fn unlink_name(by: TestClient, name: Str) -> Reply {
 pub fn retry_mail(by: TestClient, address: Text? = none) -> Reply {
   body = if address is some(patron) { json.object().put("patron", patron) } else { json.object() }
   by.post("/undelivered/retry", body.finish())
+}
+
+data Undelivered is Json { patron: Text, series: Text, volume: Text, delivery: Text }
+
+// Returns what `GET /undelivered` lists, sorted, in rows such as "ann Saga 4 failed".
+pub fn undelivered(reader: TestClient) -> List<Text> {
+  text = reader.get("/undelivered").json_at("notices")
+  notices = json.decode<List<Undelivered>>(text)
+  expect json.encode(notices) == text  // So each has just these fields, in this order.
+  rows = notices.map(notice => {
+    name = notice.patron.strip_suffix("@example.com") else panic("that isn't a patron's address")
+    "{name} {notice.series} {notice.volume} {notice.delivery}"
+  })
+
+  rows.sorted()
+}
+
+// Returns just the last word of each of those rows.
+pub fn deliveries(reader: TestClient) -> List<Text> {
+  undelivered(reader).map(row => copy (row.cut_last(' ').1 else panic("a row has four parts")))
 }
 
 data Waiting is csv.Csv { series: Text, waiting_for: Text, patron: Text, last_read: Text }

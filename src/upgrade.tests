@@ -7,8 +7,8 @@ import server/store
 import ./labels { Label }
 import ./mailer { queue_mail }
 import ./scenes {
-  cataloguer, catch_up_off, catch_up_on, follow, log_in, send_record, subjects, pages, unlink_name,
-  waiting_rows, with_server,
+  cataloguer, catch_up_off, catch_up_on, deliveries, follow, log_in, pages, send_record, subjects,
+  unlink_name, waiting_rows, with_server,
 }
 import ./series { SeriesName }
 import ./shelf { Shelf }
@@ -148,7 +148,7 @@ test "a mail that was queued under an old spelling is kept back by a start that'
     start([catch_up_off])
     wait(1m)
     expect subjects(since, "bo") == []
-    expect log_in("admin").get("/undelivered").text_at("notices.0.delivery") == "unconfirmed"
+    expect deliveries(log_in("admin")) == ["unconfirmed"]
   })
 }
 
