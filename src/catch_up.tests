@@ -2,8 +2,9 @@ import server/scenarios {
   TestClient, becomes_true, checkpoint, day, send_sigterm, set_peer, start, start_command, wait,
 }
 import ./scenes {
-  cataloguer, catch_up_off, catch_up_on, choose_password, copy_data, deliveries, follow, link_names,
-  log_in, pages, put_back, send_record, sign_up, subjects, undelivered, with_server,
+  Library, ann_waits_for_4, cataloguer, catch_up_off, catch_up_on, choose_password, copy_data,
+  deliveries, follow, link_names, log_in, pages, put_back, saga_4, send_record, sign_up, subjects,
+  undelivered, with_server,
 }
 import ./stand_in { to_stand_in, with_slow_stand_in }
 
@@ -11,10 +12,8 @@ with scenarios
 
 test "a record that's sent again after a restore mails nobody, and the next one does" {
   with_server(() => {
-    (ann, script, admin) = (sign_up("ann"), cataloguer(), log_in("admin"))
-    _ = follow(ann, "Saga", "3")
+    Library { ann, script, admin, since } = ann_waits_for_4("Saga")
     backup = copy_data()
-    since = checkpoint()
     _ = send_record(script, "b1", "Saga", "Vol. 4")
     wait(5s)
     expect subjects(since, "ann").size == 1
@@ -33,17 +32,14 @@ test "a record that's sent again after a restore mails nobody, and the next one 
     _ = follow(ann, "Saga", "4")
     _ = send_record(script, "b2", "Saga", "Vol. 5")
     wait(1m)
-    expect subjects(since, "ann")
-      == ["Now at the library: Saga, volume 4", "Now at the library: Saga, volume 5"]
+    expect subjects(since, "ann") == [saga_4, "Now at the library: Saga, volume 5"]
     expect undelivered(admin) == ["ann Saga 4 unconfirmed"]
   })
 }
 
 test "a backup of a stopped server has what came before it, so a reprint mails nobody" {
   with_server(() => {
-    (ann, script) = (sign_up("ann"), cataloguer())
-    _ = follow(ann, "Saga", "3")
-    since = checkpoint()
+    Library { ann, script, since, .. } = ann_waits_for_4("Saga")
     _ = send_record(script, "b1", "Saga", "4")
     expect becomes_true(5s, () => subjects(since, "ann").size == 1)
     send_sigterm()
@@ -64,10 +60,8 @@ test "a backup of a stopped server has what came before it, so a reprint mails n
 
 test "a link that's made again while catching up keeps a volume from being mailed twice" {
   with_server(() => {
-    (ann, script, admin) = (sign_up("ann"), cataloguer(), log_in("admin"))
-    _ = follow(ann, "The Saga", "3")
+    Library { script, admin, since, .. } = ann_waits_for_4("The Saga")
     backup = copy_data()
-    since = checkpoint()
     link_and_catalog(admin, script)
     wait(5s)
 
@@ -78,7 +72,7 @@ test "a link that's made again while catching up keeps a volume from being maile
     expect undelivered(admin) == ["ann Saga 4 unconfirmed"]
     _ = send_record(script, "b2", "The Saga", "4")
     wait(1h)
-    expect subjects(since, "ann") == ["Now at the library: Saga, volume 4"]
+    expect subjects(since, "ann") == [saga_4]
   })
 }
 
@@ -132,10 +126,8 @@ test "any other value of CATCH_UP stops the start" {
 test "a patron gets one mail, whichever step of it the backup was taken at" {
   set_time_limit(2m)
   with_slow_stand_in(1s, () => {
-    (ann, script) = (sign_up("ann"), cataloguer())
-    _ = follow(ann, "Saga", "3")
+    Library { script, since, .. } = ann_waits_for_4("Saga")
     start([to_stand_in])
-    since = checkpoint()
     _ = send_record(script, "b1", "Saga", "4")
     wait(1s * each(0..=8) + 500ms)
     backup = copy_data()

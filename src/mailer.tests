@@ -4,25 +4,21 @@ import server/scenarios {
   last_as_reply, power_loss, set_peer, start, wait,
 }
 import ./scenes {
-  cataloguer, deliveries, expel, follow, log_in, send_record, sign_up, subjects, undelivered,
-  with_server,
+  Library, ann_waits_for_4, cataloguer, deliveries, expel, follow, log_in, saga_4, send_record,
+  sign_up, subjects, undelivered, with_server,
 }
 import ./stand_in { to_stand_in, with_slow_stand_in }
 
 with scenarios
 
-const volume_4 = "Now at the library: Saga, volume 4"
-
 test "a patron is mailed about their next volume, and not a later one or a reprint" {
   with_server(() => {
-    (ann, bo, script) = (sign_up("ann"), sign_up("bo"), cataloguer())
-    _ = follow(ann, "saga", "3")
-    _ = follow(bo, "saga", "1")
-    since = checkpoint()
+    _ = follow(sign_up("bo"), "saga", "1")
+    Library { ann, script, since, .. } = ann_waits_for_4("saga")
     _ = send_record(script, "b1", "Saga", "Vol. 5")
     _ = send_record(script, "b2", "Saga", "Omnibus 4–6")
     wait(5s)
-    expect subjects(since, "ann") == [volume_4]
+    expect subjects(since, "ann") == [saga_4]
     expect last_as_reply(since.outgoing_calls("MAIL")).body.contains("Omnibus 4–6")
 
     kill()
@@ -31,16 +27,14 @@ test "a patron is mailed about their next volume, and not a later one or a repri
     _ = follow(ann, "saga", "6")
     _ = send_record(script, "b4", "Saga", "7")
     wait(5s)
-    expect subjects(since, "ann") == [volume_4, "Now at the library: Saga, volume 7"]
+    expect subjects(since, "ann") == [saga_4, "Now at the library: Saga, volume 7"]
     expect subjects(since, "bo") == []
   })
 }
 
 test "following again, or joining again, doesn't bring a second mail" {
   with_server(() => {
-    (ann, script) = (sign_up("ann"), cataloguer())
-    _ = follow(ann, "Saga", "3")
-    since = checkpoint()
+    Library { ann, script, since, .. } = ann_waits_for_4("Saga")
     _ = send_record(script, "b1", "Saga", "4")
     wait(5s)
 
@@ -51,18 +45,16 @@ test "following again, or joining again, doesn't bring a second mail" {
     _ = follow(sign_up("ann"), "Saga", "3")
     _ = send_record(script, "b3", "Saga", "4")
     wait(5s)
-    expect subjects(since, "ann") == [volume_4, "Confirm your address"]
+    expect subjects(since, "ann") == [saga_4, "Confirm your address"]
   })
 }
 
 test "a patron is told, once, however the catalogue's name for the series was typed" {
   with_server(() => {
-    (ann, script) = (sign_up("ann"), cataloguer())
-    _ = follow(ann, "Man'yoshu", "3")
+    Library { script, since, .. } = ann_waits_for_4("Man'yoshu")
 
     // Catalogues romanize Japanese with the first, and a pasted title often has the second's mark.
     name = each("Man\u{2bc}yoshu", "Man'yoshu\u{200e}")
-    since = checkpoint()
     _ = send_record(script, "b1", name, "4")
     expect becomes_true(5s, () => subjects(since, "ann").size == 1)
     _ = send_record(script, "b2", "Man'yoshu", "4")
@@ -73,14 +65,12 @@ test "a patron is told, once, however the catalogue's name for the series was ty
 
 test "a flagged record mails nobody until it's corrected" {
   with_server(() => {
-    script = cataloguer()
-    _ = follow(sign_up("ann"), "Saga", "3")
-    since = checkpoint()
+    Library { script, since, .. } = ann_waits_for_4("Saga")
     _ = send_record(script, "b1", "Saga", "4?")
     wait(5s)
     expect subjects(since, "ann") == []
     _ = send_record(script, "b1", "Saga", "4")
-    expect becomes_true(5s, () => subjects(since, "ann") == [volume_4])
+    expect becomes_true(5s, () => subjects(since, "ann") == [saga_4])
   })
 }
 
@@ -101,17 +91,15 @@ test "mail outlasts an outage, unless it's no longer wanted" {
 
     set_peer("smtp", :ok)
     wait(1h)
-    expect subjects(since, "ann") == [volume_4]
+    expect subjects(since, "ann") == [saga_4]
     expect since.outgoing_calls("MAIL").size == 1
   })
 }
 
 test "a queued mail isn't sent once the patron needs an earlier volume first" {
   with_server(() => {
-    (ann, script, admin) = (sign_up("ann"), cataloguer(), log_in("admin"))
-    _ = follow(ann, "Saga", "3")
+    Library { ann, script, admin, since } = ann_waits_for_4("Saga")
     set_peer("smtp", :down)
-    since = checkpoint()
     _ = send_record(script, "b1", "Saga", "4")
     expect follow(ann, "Saga", "1").text_at("next_unread") == "2"
 
@@ -124,10 +112,8 @@ test "a queued mail isn't sent once the patron needs an earlier volume first" {
 
 test "a half-volume that arrives while the next whole one's mail waits is told of instead" {
   with_server(() => {
-    script = cataloguer()
-    _ = follow(sign_up("ann"), "Saga", "3")
+    Library { script, since, .. } = ann_waits_for_4("Saga")
     set_peer("smtp", :down)
-    since = checkpoint()
     _ = send_record(script, "b1", "Saga", "4")
     _ = send_record(script, "b2", "Saga", "3.5")
 
@@ -139,15 +125,13 @@ test "a half-volume that arrives while the next whole one's mail waits is told o
 
 test "a mail that the relay took without answering isn't sent again" {
   with_server(() => {
-    script = cataloguer()
-    _ = follow(sign_up("ann"), "Saga", "3")
+    Library { script, since, .. } = ann_waits_for_4("Saga")
     set_peer("smtp", each(PeerResponse.drop, :stall))
-    since = checkpoint()
     _ = send_record(script, "b1", "Saga", "4")
-    expect becomes_true(5s, () => subjects(since, "ann") == [volume_4])
+    expect becomes_true(5s, () => subjects(since, "ann") == [saga_4])
     set_peer("smtp", :ok)
     wait(day)
-    expect subjects(since, "ann") == [volume_4]
+    expect subjects(since, "ann") == [saga_4]
     expect undelivered(log_in("admin")) == ["ann Saga 4 unconfirmed"]
   })
 }
@@ -167,10 +151,8 @@ fn change_mind(patron: TestClient, change: ChangeOfMind) -> Reply {
 test "a patron who changes their mind part way through a mail gets it only if it's too late" {
   set_time_limit(2m)
   with_slow_stand_in(1s, () => {
-    (ann, script, admin) = (sign_up("ann"), cataloguer(), log_in("admin"))
-    _ = follow(ann, "Saga", "3")
+    Library { ann, script, admin, since } = ann_waits_for_4("Saga")
     start([to_stand_in])
-    since = checkpoint()
     _ = send_record(script, "b1", "Saga", "4")
 
     // This tries each step of the talk with the relay. The last line leaves after six of them.
@@ -182,17 +164,15 @@ test "a patron who changes their mind part way through a mail gets it only if it
 
     expect change_mind(ann, each(ChangeOfMind.all)).status() is 200 | 204
     wait(1m)
-    expect subjects(since, "ann") == if is_too_late { [volume_4] } else { [] }
+    expect subjects(since, "ann") == if is_too_late { [saga_4] } else { [] }
     expect undelivered(admin) == []
   })
 }
 
 test "a mail that the relay has all of goes once, whatever its patron does meanwhile" {
   with_server(() => {
-    (ann, script, admin) = (sign_up("ann"), cataloguer(), log_in("admin"))
-    _ = follow(ann, "Saga", "3")
+    Library { ann, script, admin, since } = ann_waits_for_4("Saga")
     set_peer("smtp", :slow(10s))
-    since = checkpoint()
     _ = send_record(script, "b1", "Saga", "4")
     wait(2s)
     expect deliveries(admin) == ["unconfirmed"]
@@ -201,30 +181,27 @@ test "a mail that the relay has all of goes once, whatever its patron does meanw
     expect change_mind(ann, change).status() is 200 | 204
     if change is not :leaves | :is_removed { expect follow(ann, "Saga", "3").status() == 200 }
     wait(1h)
-    expect subjects(since, "ann") == [volume_4]
+    expect subjects(since, "ann") == [saga_4]
     expect undelivered(admin) == []
   })
 }
 
 test "a shutdown waits for the relay to confirm a mail that it has all of" {
   with_server(() => {
-    (script, admin) = (cataloguer(), log_in("admin"))
-    _ = follow(sign_up("ann"), "Saga", "3")
+    Library { script, admin, since, .. } = ann_waits_for_4("Saga")
     set_peer("smtp", :slow(10s))
-    since = checkpoint()
     _ = send_record(script, "b1", "Saga", "4")
     wait(2s)
     start([])
     wait(1m)
-    expect subjects(since, "ann") == [volume_4]
+    expect subjects(since, "ann") == [saga_4]
     expect undelivered(admin) == []
   })
 }
 
 test "a mail that's put off while the disk is slow still goes, once" {
   with_server(() => {
-    (script, admin) = (cataloguer(), log_in("admin"))
-    _ = follow(sign_up("ann"), "Saga", "3")
+    Library { script, admin, .. } = ann_waits_for_4("Saga")
     set_peer("smtp", :status(451))
     set_disk_fault(:slow(each(3s, 8s, 20s)))
     _ = send_record(script, "b1", "Saga", "4")
@@ -234,30 +211,26 @@ test "a mail that's put off while the disk is slow still goes, once" {
     set_peer("smtp", :ok)
     since = checkpoint()
     wait(1h)
-    expect subjects(since, "ann") == [volume_4]
+    expect subjects(since, "ann") == [saga_4]
     expect undelivered(admin) == []
   })
 }
 
 test "a relay that takes 12 seconds over each step still gets the mail" {
   with_slow_stand_in(12s, () => {
-    (ann, script) = (sign_up("ann"), cataloguer())
-    _ = follow(ann, "Saga", "3")
+    Library { script, since, .. } = ann_waits_for_4("Saga")
     start([to_stand_in])
-    since = checkpoint()
     _ = send_record(script, "b1", "Saga", "4")
     wait(5m)
-    expect subjects(since, "ann") == [volume_4]
+    expect subjects(since, "ann") == [saga_4]
   })
 }
 
 test "however slow the relay is, a notice gets through if a code for joining does" {
   set_time_limit(2m)
   with_slow_stand_in(1s * each(0..=25), () => {
-    (ann, script) = (sign_up("ann"), cataloguer())
-    _ = follow(ann, "Saga", "3")
+    Library { script, since, .. } = ann_waits_for_4("Saga")
     start([to_stand_in])
-    since = checkpoint()
 
     // The stand-in takes one connection at a time.
     _ = anonymous().post("/join/code", `{"email":"bo@example.com"}`)
@@ -265,29 +238,26 @@ test "however slow the relay is, a notice gets through if a code for joining doe
     can_join = not subjects(since, "bo").is_empty()
     _ = send_record(script, "b1", "Saga", "4")
     wait(4m)
-    expect subjects(since, "ann") == if can_join { [volume_4] } else { [] }
+    expect subjects(since, "ann") == if can_join { [saga_4] } else { [] }
   })
 }
 
 test "records that arrive together send one mail" {
   with_server(() => {
-    script = cataloguer()
-    _ = follow(sign_up("ann"), "Saga", "3")
-    since = checkpoint()
+    Library { script, since, .. } = ann_waits_for_4("Saga")
     labels = ["4", "Book IV", "Omnibus 4-6"]
     simulate(only: [], () => {
       _ = tasks.map_index(3, i => send_record(script, "b{i}", "Saga", labels[i]))
       wait(5s)
     })
 
-    expect subjects(since, "ann") == [volume_4]
+    expect subjects(since, "ann") == [saga_4]
   })
 }
 
 test "a mail that the relay puts off is tried again" {
   with_server(() => {
-    (script, admin) = (cataloguer(), log_in("admin"))
-    _ = follow(sign_up("ann"), "Saga", "3")
+    Library { script, admin, .. } = ann_waits_for_4("Saga")
     set_peer("smtp", :status(451))
     _ = send_record(script, "b1", "Saga", "4")
     wait(1m)
@@ -296,15 +266,14 @@ test "a mail that the relay puts off is tried again" {
     set_peer("smtp", :ok)
     since = checkpoint()
     wait(1h)
-    expect subjects(since, "ann") == [volume_4]
+    expect subjects(since, "ann") == [saga_4]
     expect undelivered(admin) == []
   })
 }
 
 test "a mail that's refused, or can't be sent for days, is listed as failed" {
   with_server(() => {
-    script = cataloguer()
-    _ = follow(sign_up("ann"), "Saga", "3")
+    Library { script, .. } = ann_waits_for_4("Saga")
     set_peer("smtp", each(PeerResponse.status(550), :down))
     _ = send_record(script, "b1", "Saga", "4")
     wait(day * 4)
@@ -315,9 +284,7 @@ test "a mail that's refused, or can't be sent for days, is listed as failed" {
 test "whatever fails, a patron gets one mail, or else none and is listed for the librarians" {
   set_time_limit(5m)
   with_server(() => {
-    (script, admin) = (cataloguer(), log_in("admin"))
-    _ = follow(sign_up("ann"), "Saga", "3")
-    since = checkpoint()
+    Library { script, admin, since, .. } = ann_waits_for_4("Saga")
     simulate(() => {
       _ = send_record(script, "b1", "Saga", "4")
       wait(2s)
@@ -327,7 +294,7 @@ test "whatever fails, a patron gets one mail, or else none and is listed for the
     expect send_record(script, "b1", "Saga", "4").status() is 200 | 201
     wait(1h, jumps: 10)
     if undelivered(admin).is_empty() {
-      expect subjects(since, "ann") == [volume_4]
+      expect subjects(since, "ann") == [saga_4]
     } else {
       expect deliveries(admin) == ["unconfirmed"]
       expect subjects(since, "ann").size <= 1
@@ -343,9 +310,9 @@ fn post_each(script: TestClient) -> List<Reply> {
 test "whatever fails, several patrons each get just their own mails, once" {
   set_time_limit(5m)
   with_server(() => {
-    (script, admin) = (cataloguer(), log_in("admin"))
-    (ann, bo, cy) = (sign_up("ann"), sign_up("bo"), sign_up("cy"))
-    for patron in [ann, cy] { _ = follow(patron, "Saga", "3") }
+    Library { ann, script, admin, .. } = ann_waits_for_4("Saga")
+    (bo, cy) = (sign_up("bo"), sign_up("cy"))
+    _ = follow(cy, "Saga", "3")
     _ = follow(ann, "Dune", "1")
     _ = follow(bo, "Saga", "4")
     _ = follow(bo, "Dune", "0")
@@ -377,11 +344,10 @@ test "whatever fails, several patrons each get just their own mails, once" {
     }
 
     // Cy read volume 4 at about the time that it came, so she may have been waiting for 4 or 5.
-    (dune_2, volume_5) =
-      ("Now at the library: Dune, volume 2", "Now at the library: Saga, volume 5")
-    expect subjects(since, "ann").all(subject => subject == volume_4 or subject == dune_2)
-    expect subjects(since, "bo").all(subject => subject == volume_5)
-    expect subjects(since, "cy").all(subject => subject == volume_4 or subject == volume_5)
+    (dune_2, saga_5) = ("Now at the library: Dune, volume 2", "Now at the library: Saga, volume 5")
+    expect subjects(since, "ann").all(subject => subject == saga_4 or subject == dune_2)
+    expect subjects(since, "bo").all(subject => subject == saga_5)
+    expect subjects(since, "cy").all(subject => subject == saga_4 or subject == saga_5)
     for name in ["ann", "bo", "cy"] {
       expect Set.of(subjects(since, name)).size == subjects(since, name).size
     }

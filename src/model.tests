@@ -199,7 +199,7 @@ fn Model.unmatched(self) -> List<Unmatched> {
 }
 
 // The server's clients, and the model that it should agree with.
-data Library {
+data Comparison {
   patrons: List<TestClient>,
   script: TestClient,
   admin: TestClient,
@@ -213,13 +213,19 @@ data Library {
   to_repeat: List<Action> = [],
 }
 
-fn Library.new() -> Library {
+fn Comparison.new() -> Comparison {
   patrons = Patron.all.map(patron => sign_up(patron.name))
   (script, admin) = (cataloguer(), log_in("admin"))
-  Library { patrons, script, admin, since: checkpoint(), backup: (copy_data(), Model {}, patrons) }
+  Comparison {
+    patrons,
+    script,
+    admin,
+    since: checkpoint(),
+    backup: (copy_data(), Model {}, patrons),
+  }
 }
 
-fn Library.catalog(edit self, series: Series, first: Int, last: Int, is_refused: Bool = false) {
+fn Comparison.catalog(edit self, series: Series, first: Int, last: Int, is_refused: Bool = false) {
   if is_refused { set_peer("smtp", :status(550)) }
   label = if first == last { written(first) } else { "Omnibus {written(first)}–{written(last)}" }
   expect send_record(@script, "b{@model.books.size}", series.title, label).status() == 201
@@ -228,7 +234,7 @@ fn Library.catalog(edit self, series: Series, first: Int, last: Int, is_refused:
   if is_refused { set_peer("smtp", :ok) }
 }
 
-fn Library.retry(edit self, only: Patron?) {
+fn Comparison.retry(edit self, only: Patron?) {
   since = checkpoint()
   queued = retry_mail(@admin, only.map(patron => "{patron.name}@example.com")).int_at("queued")
   wait(1s)
@@ -241,7 +247,7 @@ fn Library.retry(edit self, only: Patron?) {
 }
 
 // Takes the steps in README.md. The mail that has gone can't be taken back.
-fn Library.restore(edit self) {
+fn Comparison.restore(edit self) {
   (files, earlier, patrons) = copy @backup
   put_back(files)
   start([catch_up_on])
@@ -257,7 +263,7 @@ fn Library.restore(edit self) {
   wait(1s)
 }
 
-fn Library.act(edit self, action: Action) {
+fn Comparison.act(edit self, action: Action) {
   if action is :catalog(_, _)
       | :catalog_range(_, _, _)
       | :catalog_refused(_, _)
@@ -311,7 +317,7 @@ fn Library.act(edit self, action: Action) {
   }
 }
 
-fn Library.expect_agreement(self) {
+fn Comparison.expect_agreement(self) {
   expect waiting_rows(@admin, "") == @model.mains().flat_map(series => @model.waiting(series))
   for series in Series.all {
     expect waiting_rows(@admin, "?series={series.title.percent_encode()}") == @model.waiting(series)
@@ -347,16 +353,16 @@ test "the sheet, the lists of follows and the mail agree with the model" (
 ) {
   set_time_limit(2m)
   with_server(() => {
-    var library = Library()
+    var both = Comparison()
     for at, half in marks {
-      library.act(:mark(Patron.all[at / 2], Series.all[at % 2], half))
+      both.act(:mark(Patron.all[at / 2], Series.all[at % 2], half))
     }
 
-    for (name, series) in first_links { library.act(:link(name, series)) }
-    library.act(:back_up)
+    for (name, series) in first_links { both.act(:link(name, series)) }
+    both.act(:back_up)
     for action in actions + [:restore] {
-      library.act(action)
-      library.expect_agreement()
+      both.act(action)
+      both.expect_agreement()
     }
   })
 }
@@ -364,20 +370,20 @@ test "the sheet, the lists of follows and the mail agree with the model" (
 test "they agree for every mark, on every shelf of volumes 1, 1.5, 2 and 2.5, and after a restore" {
   set_time_limit(2m)
   with_server(() => {
-    var library = Library()
-    for patron in Patron.all { library.act(:mark(patron, :saga, Int(patron) + 1)) }
-    library.act(:back_up)
+    var both = Comparison()
+    for patron in Patron.all { both.act(:mark(patron, :saga, Int(patron) + 1)) }
+    both.act(:back_up)
     for half in 2..=5 {
-      if each(false, true) { library.act(:catalog(:saga, half)) }
+      if each(false, true) { both.act(:catalog(:saga, half)) }
     }
 
     for half in 0..=6 {
-      library.act(:mark(:bo, :saga, half))
-      library.expect_agreement()
+      both.act(:mark(:bo, :saga, half))
+      both.expect_agreement()
     }
 
-    library.act(:restore)
-    library.expect_agreement()
+    both.act(:restore)
+    both.expect_agreement()
   })
 }
 
@@ -386,16 +392,16 @@ test "they agree whatever comes between a mail's failing and its being tried aga
 ) {
   set_time_limit(2m)
   with_server(() => {
-    var library = Library()
+    var both = Comparison()
     for series in Series.all {
-      for patron in Patron.all { library.act(:mark(patron, series, 2)) }
-      library.act(:catalog_refused(series, 4))
+      for patron in Patron.all { both.act(:mark(patron, series, 2)) }
+      both.act(:catalog_refused(series, 4))
     }
 
-    library.act(:back_up)
+    both.act(:back_up)
     for action in actions + [:retry(none), :restore, :retry(none)] {
-      library.act(action)
-      library.expect_agreement()
+      both.act(action)
+      both.expect_agreement()
     }
   })
 }

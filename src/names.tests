@@ -1,7 +1,8 @@
 // Which names of series the routes take.
 import server/scenarios { Reply, TestClient, checkpoint, wait }
 import ./scenes {
-  cataloguer, follow, link_names, log_in, send_record, sign_up, subjects, with_server,
+  Library, ann_waits_for_4, cataloguer, follow, link_names, log_in, send_record, sign_up, subjects,
+  with_server,
 }
 
 with scenarios
@@ -34,9 +35,7 @@ test "a name that looks blank or has two lines is refused as a blank one is" {
 
 test "a name with an invisible character in it is still its series'" {
   with_server(() => {
-    script = cataloguer()
-    _ = follow(sign_up("ann"), "Saga", "3")
-    since = checkpoint()
+    Library { script, since, .. } = ann_waits_for_4("Saga")
     expect send_record(script, "b1", "Sa\u{200b}ga", "4").status() == 201
     wait(5s)
     expect subjects(since, "ann").size == 1

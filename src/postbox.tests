@@ -1,8 +1,7 @@
 import net
 import server/scenarios { anonymous, checkpoint, start, start_command, wait }
 import ./scenes {
-  cataloguer, deliveries, follow, log_in, retry_mail, send_record, sign_up, undelivered,
-  with_server,
+  Library, ann_waits_for_4, deliveries, log_in, retry_mail, send_record, undelivered, with_server,
 }
 import ./stand_in { answer, last_line, serve_stand_in, to_stand_in, with_stand_in }
 
@@ -15,8 +14,7 @@ fn with_refusing_stand_in(command: Str, reply: pure fn([Text]) -> Text, scene: f
 
 // Has Ann mailed about volume 4, and returns what the librarians then see of that mail.
 fn mail_ann(series: Str) -> List<Text> {
-  (ann, script, admin) = (sign_up("ann"), cataloguer(), log_in("admin"))
-  _ = follow(ann, series, "3")
+  Library { script, admin, .. } = ann_waits_for_4(series)
   start([to_stand_in])
   _ = send_record(script, "b1", series, "Book IV")
   wait(10s)
@@ -196,13 +194,11 @@ test "a relay that quotes a code for joining doesn't get it into the log" {
 
 test "SMTP=log prints a notice" {
   with_server(() => {
-    script = cataloguer()
-    _ = follow(sign_up("ann"), "Saga", "3")
+    Library { script, admin, since, .. } = ann_waits_for_4("Saga")
     start(["SMTP=log"])
-    since = checkpoint()
     _ = send_record(script, "b1", "Saga", "4")
     wait(1m)
     expect since.log_lines().count(line => line.contains("catalogued: Saga, volume 4")) == 1
-    expect undelivered(log_in("admin")) == []
+    expect undelivered(admin) == []
   })
 }

@@ -7,13 +7,13 @@ import server/scenarios {
   set_disk_fault, start, wait,
 }
 import ./scenes {
-  cataloguer, deliveries, follow, log_in, retry_mail, send_record, sign_up, subjects, undelivered,
+  Library, ann_waits_for_4, deliveries, follow, retry_mail, saga_4, send_record, subjects,
+  undelivered,
 }
 import ./stand_in { answer, last_line, pass_to_relay, to_stand_in, with_stand_in }
 
 with scenarios
 
-const volume_4 = "Now at the library: Saga, volume 4"
 const try_later = "451 4.3.0 try later"
 
 // Answers the last line of each of the first mails with one of `replies`, after a second, or hangs
@@ -26,18 +26,14 @@ fn answer_in_turn(server: net.Conn, number: Int, replies: [Text?]) {
   })
 }
 
-data Library { admin: TestClient, ann: TestClient, since: Checkpoint }
-
 // Begins `scene` when the relay has all of Ann's mail, and is half a second from its first reply.
 fn with_mail_going(replies: [Text?], scene: fn(Library)) {
   with_stand_in(
     (server, number) => answer_in_turn(server, number, replies),
     () => {
-      (admin, ann, script) = (log_in("admin"), sign_up("ann"), cataloguer())
-      _ = follow(ann, "Saga", "3")
+      library = ann_waits_for_4("Saga")
       start([to_stand_in])
-      library = Library { admin, ann, since: checkpoint() }
-      _ = send_record(script, "b1", "Saga", "Vol. 4")
+      _ = send_record(library.script, "b1", "Saga", "Vol. 4")
       wait(500ms)
       expect deliveries(library.admin) == ["unconfirmed"]
       scene(library)
@@ -45,10 +41,10 @@ fn with_mail_going(replies: [Text?], scene: fn(Library)) {
   )
 }
 
-fn Library.expect_one_mail(self) {
+fn expect_one_mail(library: Library) {
   wait(10m, jumps: 10)
-  expect subjects(@since, "ann") == [volume_4]
-  expect undelivered(@admin) == []
+  expect subjects(library.since, "ann") == [saga_4]
+  expect undelivered(library.admin) == []
 }
 
 test "a mail that's put off while the server can't write goes once it can" {
@@ -56,7 +52,7 @@ test "a mail that's put off while the server can't write goes once it can" {
     set_disk_fault(:full)
     wait(500ms + each(2s, 5m))
     set_disk_fault(:ok)
-    library.expect_one_mail()
+    expect_one_mail(library)
   })
 }
 
@@ -65,7 +61,7 @@ test "a mail that's put off while another change waits 15 seconds for the disk s
     set_disk_fault(:slow(15s))
     expect follow(library.ann, "Dune", "1").status() == 200
     set_disk_fault(:ok)
-    library.expect_one_mail()
+    expect_one_mail(library)
   })
 }
 
@@ -97,7 +93,7 @@ test "whatever the disk does, and for however long, mail that's turned down is s
       expect retry_mail(library.admin).int_at("queued") == 1
     }
 
-    library.expect_one_mail()
+    expect_one_mail(library)
   })
 }
 
@@ -106,7 +102,7 @@ test "a mail that's put off goes once, whichever write fails, unless the server 
   with_mail_going([try_later, try_later], library => {
     simulate(only: [:error, :slow], () => wait(6m, jumps: 10))
     wait(10m, jumps: 10)
-    library.expect_one_mail()
+    expect_one_mail(library)
   })
 }
 
@@ -118,7 +114,7 @@ test "a mail whose three days run out while it can't be put back still goes" {
     set_disk_fault(:full)
     wait(day * 4, jumps: 20)
     set_disk_fault(:ok)
-    library.expect_one_mail()
+    expect_one_mail(library)
   })
 }
 
@@ -148,7 +144,7 @@ test "a shutdown puts a mail back if it can, and isn't held up if it can't" {
 
     set_disk_fault(:ok)
     start([])
-    if can_save { return library.expect_one_mail() }
+    if can_save { return expect_one_mail(library) }
     wait(1h, jumps: 10)
     expect deliveries(library.admin) == ["unconfirmed"] and subjects(library.since, "ann") == []
   })

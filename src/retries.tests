@@ -6,33 +6,34 @@ import server/scenarios {
   set_peer, start, start_command, wait,
 }
 import ./scenes {
-  cataloguer, catch_up_off, catch_up_on, copy_data, follow, librarian, link_names, log_in, put_back,
-  retry_mail, send_record, sign_up, subjects, undelivered, with_server,
+  Library, ann_waits_for_4, catch_up_off, catch_up_on, copy_data, follow, librarian, link_names,
+  log_in, put_back, retry_mail, send_record, sign_up, subjects, undelivered, with_server,
 }
 import ./stand_in { pass_to_relay, to_stand_in, with_slow_stand_in, with_stand_in }
 import ./state { Notice }
 
 with scenarios
 
-data Library { ann: TestClient, lee: TestClient, script: TestClient, since: Checkpoint }
-
 // The relay has refused Ann's mail about Saga 4 and Dune 2, and Bo's about Saga 4.
-fn Library.new() -> Library {
-  (ann, bo, lee, script) = (sign_up("ann"), sign_up("bo"), librarian(), cataloguer())
-  for patron in [ann, bo] { _ = follow(patron, "Saga", "3") }
+data Refusals { ann: TestClient, lee: TestClient, script: TestClient, since: Checkpoint }
+
+fn Refusals.new() -> Refusals {
+  Library { ann, script, .. } = ann_waits_for_4("Saga")
+  (bo, lee) = (sign_up("bo"), librarian())
+  _ = follow(bo, "Saga", "3")
   _ = follow(ann, "Dune", "1")
   set_peer("smtp", :status(550))
   _ = send_record(script, "b1", "Saga", "Omnibus 4–6")
   _ = send_record(script, "b2", "Dune", "2")
   wait(5s)
   set_peer("smtp", :ok)
-  library = Library { ann, lee, script, since: checkpoint() }
-  expect undelivered(library.lee) == all_three("failed")
-  library
+  refusals = Refusals { ann, lee, script, since: checkpoint() }
+  expect undelivered(refusals.lee) == all_three("failed")
+  refusals
 }
 
 // Returns the volumes that this patron has been mailed about since, in order of name.
-fn Library.told(self, name: Str) -> List<Text> {
+fn Refusals.told(self, name: Str) -> List<Text> {
   subjects(@since, name).map(subject => copy subject.trim_prefix("Now at the library: ")).sorted()
 }
 
@@ -41,51 +42,51 @@ fn all_three(delivery: Str) -> List<Text> {
 }
 
 // Returns how many mails were queued.
-fn Library.retry(self, address: Text? = none) -> Int {
+fn Refusals.retry(self, address: Text? = none) -> Int {
   reply = retry_mail(@lee, address)
   expect reply.status() == 200
   reply.int_at("queued")
 }
 
-fn Library.expect_all_told(self) {
+fn Refusals.expect_all_told(self) {
   expect @told("ann") == ["Dune, volume 2", "Saga, volume 4"] and @told("bo") == ["Saga, volume 4"]
   expect undelivered(@lee) == []
 }
 
 test "failed mail stays failed until a librarian or the admin asks, and then goes as before" {
   with_server(() => {
-    library = Library()
+    refusals = Refusals()
     start([])
     wait(day * 4, jumps: 10)
-    expect undelivered(library.lee) == all_three("failed")
+    expect undelivered(refusals.lee) == all_three("failed")
 
-    reply = retry_mail(if each(true, false) { library.lee } else { log_in("admin") })
+    reply = retry_mail(if each(true, false) { refusals.lee } else { log_in("admin") })
     expect reply.status() == 200 and reply.body == `{"queued":3}`
     wait(5s)
-    library.expect_all_told()
+    refusals.expect_all_told()
     saga = "catalogued: Saga, volume 4.\nLook for it under \"Omnibus 4–6\".\n"
-    expect library.since.outgoing_calls("MAIL").count(mail => mail.body.contains(saga)) == 2
-    expect library.retry() == 0
+    expect refusals.since.outgoing_calls("MAIL").count(mail => mail.body.contains(saga)) == 2
+    expect refusals.retry() == 0
   })
 }
 
 test "one patron's mail can be tried again, by their address in any case" {
   with_server(() => {
-    library = Library()
-    expect library.retry("BO@example.com") == 1
+    refusals = Refusals()
+    expect refusals.retry("BO@example.com") == 1
     _ = sign_up("cy")
-    expect library.retry("cy@example.com") == 0
+    expect refusals.retry("cy@example.com") == 0
     for address in ["nobody@example.com", ""] {
-      expect retry_mail(library.lee, address).status() == 404
+      expect retry_mail(refusals.lee, address).status() == 404
     }
 
     for body in [`{"patron":null}`, `{"email":"ann@example.com"}`, ""] {
-      expect library.lee.post("/undelivered/retry", body).status() == 400
+      expect refusals.lee.post("/undelivered/retry", body).status() == 400
     }
 
     wait(1m)
-    expect library.told("bo") == ["Saga, volume 4"] and library.told("ann") == []
-    expect undelivered(library.lee) == ["ann Dune 2 failed", "ann Saga 4 failed"]
+    expect refusals.told("bo") == ["Saga, volume 4"] and refusals.told("ann") == []
+    expect undelivered(refusals.lee) == ["ann Dune 2 failed", "ann Saga 4 failed"]
   })
 }
 
@@ -93,188 +94,188 @@ fn refuse_ann(server: net.Conn, _number: Int) { pass_to_relay(server, except: "a
 
 test "mail that fails again can be tried once more" {
   with_stand_in(refuse_ann, () => {
-    library = Library()
+    refusals = Refusals()
     start([to_stand_in])
-    expect library.retry() == 3
+    expect refusals.retry() == 3
     wait(5s)
-    expect library.told("bo") == ["Saga, volume 4"]
-    expect undelivered(library.lee) == ["ann Dune 2 failed", "ann Saga 4 failed"]
+    expect refusals.told("bo") == ["Saga, volume 4"]
+    expect undelivered(refusals.lee) == ["ann Dune 2 failed", "ann Saga 4 failed"]
 
     start(["SMTP={mail_relay_address("smtp")}"])
-    expect library.retry() == 2
+    expect refusals.retry() == 2
     wait(5s)
-    library.expect_all_told()
+    refusals.expect_all_told()
   })
 }
 
 test "mail that's tried again is canceled if its volume is no longer its patron's next" {
   with_server(() => {
-    library = Library()
-    _ = follow(library.ann, "Saga", "4")
-    _ = library.ann.delete("/follows?series=Dune")
-    expect library.retry() == 3
+    refusals = Refusals()
+    _ = follow(refusals.ann, "Saga", "4")
+    _ = refusals.ann.delete("/follows?series=Dune")
+    expect refusals.retry() == 3
     wait(5s)
-    expect library.told("ann") == []
-      and library.told("bo") == ["Saga, volume 4"]
-      and undelivered(library.lee) == []
+    expect refusals.told("ann") == []
+      and refusals.told("bo") == ["Saga, volume 4"]
+      and undelivered(refusals.lee) == []
 
-    _ = follow(library.ann, "Saga", "3")
-    expect library.retry() == 0
+    _ = follow(refusals.ann, "Saga", "3")
+    expect refusals.retry() == 0
   })
 }
 
 test "mail that's put back is queued once, and outlasts a restart" {
   with_server(() => {
-    library = Library()
+    refusals = Refusals()
     set_peer("smtp", :down)
-    expect library.retry() == 3
-    expect undelivered(library.lee) == all_three("queued")
-    expect library.retry() == 0
+    expect refusals.retry() == 3
+    expect undelivered(refusals.lee) == all_three("queued")
+    expect refusals.retry() == 0
 
     power_loss()
     start([])
     set_peer("smtp", :ok)
     wait(1h)
-    library.expect_all_told()
+    refusals.expect_all_told()
   })
 }
 
 test "mail that's put back has three days afresh" {
   with_server(() => {
-    library = Library()
+    refusals = Refusals()
     set_peer("smtp", :down)
     for _ in 0..each(1, 2) {
       wait(day * 4)
-      expect library.retry() == 3
+      expect refusals.retry() == 3
       wait(day * 2)
-      expect undelivered(library.lee) == all_three("queued")
+      expect undelivered(refusals.lee) == all_three("queued")
     }
 
     set_peer("smtp", :ok)
     wait(1h)
-    library.expect_all_told()
+    refusals.expect_all_told()
   })
 }
 
 test "no patron, script or stranger can have mail tried again" {
   with_server(() => {
-    library = Library()
+    refusals = Refusals()
     for address in [none, some("ann@example.com"), some("nobody@example.com")] {
-      expect retry_mail(library.ann, address).status() == 403
-      expect retry_mail(library.script, address).status() == 401
+      expect retry_mail(refusals.ann, address).status() == 403
+      expect retry_mail(refusals.script, address).status() == 401
       expect retry_mail(anonymous(), address).status() == 401
     }
 
     wait(1m)
-    expect undelivered(library.lee) == all_three("failed")
+    expect undelivered(refusals.lee) == all_three("failed")
   })
 }
 
 test "a mail that the relay took without answering isn't tried again" {
   with_server(() => {
-    library = Library()
+    refusals = Refusals()
     set_peer("smtp", :drop)
-    expect library.retry("bo@example.com") == 1
+    expect refusals.retry("bo@example.com") == 1
     wait(5s)
     set_peer("smtp", :ok)
 
     since = checkpoint()
-    expect library.retry("bo@example.com") == 0 and library.retry() == 2
+    expect refusals.retry("bo@example.com") == 0 and refusals.retry() == 2
     wait(1h)
     expect since.outgoing_calls("MAIL bo@example.com").is_empty()
-    expect undelivered(library.lee) == ["bo Saga 4 unconfirmed"]
+    expect undelivered(refusals.lee) == ["bo Saga 4 unconfirmed"]
   })
 }
 
 test "mail that's failed in a backup isn't queued after a restore, since it may have gone since" {
   with_server(() => {
-    library = Library()
+    refusals = Refusals()
     backup = copy_data()
-    expect library.retry() == 3
+    expect refusals.retry() == 3
     wait(5s)
-    library.expect_all_told()
+    refusals.expect_all_told()
 
     put_back(backup)
     start([catch_up_on])
     if each(false, true) { start([catch_up_off]) }
-    expect undelivered(library.lee) == all_three("failed")
-    expect library.retry("bo@example.com") == 0
-    expect undelivered(library.lee)
+    expect undelivered(refusals.lee) == all_three("failed")
+    expect refusals.retry("bo@example.com") == 0
+    expect undelivered(refusals.lee)
       == ["ann Dune 2 failed", "ann Saga 4 failed", "bo Saga 4 unconfirmed"]
-    expect library.retry() == 0
+    expect refusals.retry() == 0
 
     start([catch_up_off])
-    expect library.retry() == 0
+    expect refusals.retry() == 0
     wait(1h)
-    expect library.since.outgoing_calls("MAIL").size == 3
-    expect undelivered(library.lee) == all_three("unconfirmed")
+    expect refusals.since.outgoing_calls("MAIL").size == 3
+    expect undelivered(refusals.lee) == all_three("unconfirmed")
   })
 }
 
 test "nor is its volume mailed about under a name that's linked after the restore" {
   with_server(() => {
-    library = Library()
-    _ = follow(library.ann, "The Saga", "3")
+    refusals = Refusals()
+    _ = follow(refusals.ann, "The Saga", "3")
     backup = copy_data()
-    _ = library.retry()
+    _ = refusals.retry()
     wait(5s)
 
     put_back(backup)
     start([catch_up_on])
     start([catch_up_off])
     set_peer("smtp", :down)
-    _ = send_record(library.script, "b3", "The Saga", "4")
-    _ = link_names(library.lee, "The Saga", "Saga")
+    _ = send_record(refusals.script, "b3", "The Saga", "4")
+    _ = link_names(refusals.lee, "The Saga", "Saga")
     set_peer("smtp", :ok)
     wait(1h)
-    expect library.told("ann") == ["Dune, volume 2", "Saga, volume 4"]
-    expect undelivered(library.lee) == all_three("failed")
+    expect refusals.told("ann") == ["Dune, volume 2", "Saga, volume 4"]
+    expect undelivered(refusals.lee) == all_three("failed")
   })
 }
 
 test "mail that fails after a restore can be tried again, unlike what was kept back" {
   with_server(() => {
-    library = Library()
-    for series in ["Akira", "Berserk"] { _ = follow(library.ann, series, "0") }
+    refusals = Refusals()
+    for series in ["Akira", "Berserk"] { _ = follow(refusals.ann, series, "0") }
     start([catch_up_on])
-    _ = send_record(library.script, "b3", "Akira", "1")
+    _ = send_record(refusals.script, "b3", "Akira", "1")
     start([catch_up_off])
     set_peer("smtp", :status(550))
-    _ = send_record(library.script, "b4", "Berserk", "1")
+    _ = send_record(refusals.script, "b4", "Berserk", "1")
     wait(5s)
 
     set_peer("smtp", :ok)
-    expect library.retry() == 1
+    expect refusals.retry() == 1
     wait(1h)
-    expect library.told("ann") == ["Berserk, volume 1"]
-    expect undelivered(library.lee) == ["ann Akira 1 unconfirmed"] + all_three("unconfirmed")
+    expect refusals.told("ann") == ["Berserk, volume 1"]
+    expect undelivered(refusals.lee) == ["ann Akira 1 unconfirmed"] + all_three("unconfirmed")
   })
 }
 
 test "requests that come together count and send each mail once" {
   with_server(() => {
-    library = Library()
+    refusals = Refusals()
     scopes: List<Text?> = [none, "ann@example.com", none]
     simulate(only: [], () => {
-      expect tasks.map(scopes, scope => library.retry(scope)).sum() == 3
+      expect tasks.map(scopes, scope => refusals.retry(scope)).sum() == 3
       wait(5s)
     })
 
-    library.expect_all_told()
+    refusals.expect_all_told()
   })
 }
 
 test "asking again at any step of a mail doesn't repeat it" {
   with_slow_stand_in(1s, () => {
-    library = Library()
+    refusals = Refusals()
     start([to_stand_in])
-    expect library.retry() == 3
+    expect refusals.retry() == 3
     for _ in 0..60 {
       wait(500ms)
-      expect library.retry() == 0
+      expect refusals.retry() == 0
     }
 
-    library.expect_all_told()
+    refusals.expect_all_told()
   })
 }
 
@@ -288,19 +289,19 @@ test "a removed patron's mail isn't counted, even before their rows have gone" {
 test "whatever fails, a mail that's tried again goes once, or is listed as unconfirmed" {
   set_time_limit(5m)
   with_server(() => {
-    library = Library()
+    refusals = Refusals()
     simulate(() => {
-      _ = retry_mail(library.lee)
+      _ = retry_mail(refusals.lee)
       wait(2s)
     })
 
     // The librarian may have had no reply, and so asks again.
-    expect library.retry() is 0 | 3
+    expect refusals.retry() is 0 | 3
     wait(1h, jumps: 10)
-    listed = undelivered(library.lee)
+    listed = undelivered(refusals.lee)
     expect listed.all(row => row.ends_with("unconfirmed"))
     for (name, series, volume) in [("ann", "Dune", 2), ("ann", "Saga", 4), ("bo", "Saga", 4)] {
-      count = library.told(name).count(it => it == "{series}, volume {volume}")
+      count = refusals.told(name).count(it => it == "{series}, volume {volume}")
       expect count == 1 or (count == 0 and listed.has("{name} {series} {volume} unconfirmed"))
     }
   })
@@ -309,7 +310,7 @@ test "whatever fails, a mail that's tried again goes once, or is listed as uncon
 test "once the log says that it's catching up, no failure lets failed mail be queued" {
   set_time_limit(5m)
   with_server(() => {
-    library = Library()
+    refusals = Refusals()
     send_sigterm()
     simulate(() => {
       run = start_command(catch_up_on)
@@ -318,7 +319,7 @@ test "once the log says that it's catching up, no failure lets failed mail be qu
     })
 
     start([])
-    expect undelivered(library.lee) == all_three("failed")
-    if library.since.was_logged(catch_up_on) { expect library.retry() == 0 }
+    expect undelivered(refusals.lee) == all_three("failed")
+    if refusals.since.was_logged(catch_up_on) { expect refusals.retry() == 0 }
   })
 }

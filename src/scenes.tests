@@ -115,6 +115,19 @@ pub fn follow(patron: TestClient, series: Str, last_read: Str) -> Reply {
   patron.put("/follows", json.object().put("series", series).put("last_read", last_read).finish())
 }
 
+// The usual people in a scene. `since` is from when they were ready.
+pub data Library { ann: TestClient, script: TestClient, admin: TestClient, since: Checkpoint }
+
+// Ann joins, and marks volume 3 of the series.
+pub fn ann_waits_for_4(series: Str) -> Library {
+  (ann, script, admin) = (sign_up("ann"), cataloguer(), log_in("admin"))
+  expect follow(ann, series, "3").status() == 200
+  Library { ann, script, admin, since: checkpoint() }
+}
+
+// The subject of a mail about that volume of Saga.
+pub const saga_4 = "Now at the library: Saga, volume 4"
+
 pub fn link_names(by: TestClient, name: Str, series: Str) -> Reply {
   by.put("/links", json.object().put("name", name).put("series", series).finish())
 }

@@ -1,7 +1,8 @@
 import tasks
 import server/scenarios { TestClient, anonymous, checkpoint, start, stored_rows, wait }
 import ./scenes {
-  appoint, cataloguer, follow, librarian, log_in, new_key, expel, send_record, sign_up, with_server,
+  Library, ann_waits_for_4, appoint, cataloguer, expel, librarian, log_in, new_key, send_record,
+  sign_up, with_server,
 }
 
 with scenarios
@@ -53,9 +54,8 @@ test "once the last admin has left, a start with a new address makes another" {
 
 test "only the admin removes a patron, who is then signed out, off the sheet and not mailed" {
   with_server(() => {
-    (admin, script, lee, ann) = (log_in("admin"), cataloguer(), sign_up("lee"), sign_up("ann"))
-    _ = appoint(admin, "lee", true)
-    _ = follow(ann, "Saga", "3")
+    Library { ann, script, admin, .. } = ann_waits_for_4("Saga")
+    lee = librarian()
     for stranger in [anonymous(), script] { expect expel(stranger, "ann").status() == 401 }
     for member in [lee, ann] {
       for name in ["ann", "nobody"] { expect expel(member, name).status() == 403 }
