@@ -1,5 +1,7 @@
 import server/scenarios { anonymous, as_user, kill, start }
-import ./scenes { appoint, cataloguer, log_in, new_key, pages, send_record, sign_up, with_server }
+import ./scenes {
+  appoint, cataloguer, follow, log_in, new_key, pages, send_record, sign_up, with_server,
+}
 
 with scenarios
 
@@ -52,6 +54,39 @@ test "a record can be sent again, but not changed once it has been read" {
     expect send_record(script, "b1", "Saga", "Vol. 1").status() == 200
     expect send_record(script, "b1", "Saga", "Vol. 2").status() == 409
     expect send_record(script, "b1", "Dune", "Vol. 1").status() == 409
+  })
+}
+
+test "another spelling of a record's series or label is a conflict" {
+  with_server(() => {
+    script = cataloguer()
+    for status in [201, 200] {
+      expect send_record(script, "b1", "Dune", "Vol. 4").status() == status
+    }
+
+    for (series, label) in [("dune", "Vol. 4"), ("Dune", "4")] {
+      reply = send_record(script, "b1", series, label)
+      expect reply.status() == 409 and reply.text_at("error") == "already_catalogued"
+    }
+  })
+}
+
+test "a name or a label has up to 200 characters, and an id has 1 to 200 bytes" {
+  with_server(() => {
+    (ann, script) = (sign_up("ann"), cataloguer())
+    (longest, too_long) = ("é".repeat(200), "é".repeat(201))
+    expect follow(ann, longest, "0").status() == 200
+    expect follow(ann, too_long, "0").status() == 400
+    expect send_record(script, "b1", longest, "1").status() == 201
+    expect send_record(script, "b2", too_long, "1").status() == 400
+
+    reply = send_record(script, "b3", "Saga", longest)
+    expect reply.status() == 201 and reply.json_at("is_flagged") == "true"
+    expect send_record(script, "b4", "Saga", too_long).status() == 400
+
+    longest_id = "é".repeat(100)
+    expect send_record(script, longest_id, "Saga", "1").status() == 201
+    for id in [longest_id + "a", ""] { expect send_record(script, id, "Saga", "1").status() == 400 }
   })
 }
 

@@ -2,9 +2,9 @@ import server/scenarios {
   TestClient, becomes_true, checkpoint, day, send_sigterm, set_peer, start, start_command, wait,
 }
 import ./scenes {
-  Library, ann_waits_for_4, cataloguer, catch_up_off, catch_up_on, choose_password, copy_data,
-  deliveries, follow, link_names, log_in, pages, put_back, saga_4, send_record, sign_up, subjects,
-  undelivered, with_server,
+  Library, ann_waits_for_4, appoint, cataloguer, catch_up_off, catch_up_on, choose_password,
+  copy_data, deliveries, expel, follow, link_names, log_in, pages, put_back, saga_4, send_record,
+  sign_up, subjects, undelivered, waiting_rows, with_server,
 }
 import ./stand_in { to_stand_in, with_slow_stand_in }
 
@@ -55,6 +55,26 @@ test "a backup of a stopped server has what came before it, so a reprint mails n
     expect send_record(script, "b3", "Saga", "Book IV").status() == 201
     wait(1h)
     expect since.outgoing_calls("MAIL").size == 1
+  })
+}
+
+test "a restore brings back a patron who was removed, and a librarian who was dismissed" {
+  with_server(() => {
+    Library { admin, .. } = ann_waits_for_4("Saga")
+    bob = sign_up("bob")
+    expect appoint(admin, "bob", true).status() == 204
+    send_sigterm()
+    backup = copy_data()
+    start([])
+    expect expel(admin, "ann").status() == 204 and appoint(admin, "bob", false).status() == 204
+
+    put_back(backup)
+    start([catch_up_on])
+    start([catch_up_off])
+    follows = log_in("ann").get("/follows")
+    expect follows.text_at("follows.0.series") == "Saga"
+    expect follows.text_at("follows.0.last_read") == "3"
+    expect waiting_rows(bob, "") == ["Saga|4|ann@example.com|3"]
   })
 }
 

@@ -1,7 +1,7 @@
 import server/scenarios { TestClient, checkpoint, kill, start, wait }
 import ./scenes {
-  cataloguer, follow, librarian, link_names, pages, send_record, sign_up, subjects, unlink_name,
-  waiting_rows, with_server,
+  Library, ann_waits_for_4, cataloguer, follow, librarian, link_names, pages, send_record, sign_up,
+  subjects, undelivered, unlink_name, waiting_rows, with_server,
 }
 
 with scenarios
@@ -86,6 +86,21 @@ test "a link that's made by mistake loses nothing" {
     [plain, z] = ["", " Z"].map(end => "Now at the library: Dragon Ball{end}, volume 4")
       else panic("there are two")
     expect subjects(since, "ann") == [z] and subjects(since, "bo") == [plain, z]
+  })
+}
+
+test "a volume that a mistaken link made a reprint isn't mailed about or listed afterward" {
+  with_server(() => {
+    _ = send_record(cataloguer(), "b1", "Dragon Ball", "1-16")
+    Library { ann, script, admin, since } = ann_waits_for_4("Dragon Ball Z")
+    while_linked(admin, () => {
+      expect send_record(script, "b2", "Dragon Ball Z", "4").status() == 201
+    })
+
+    wait(1m)
+    expect subjects(since, "ann") == []
+    expect waiting_rows(admin, "") == [] and undelivered(admin) == []
+    expect entries(ann) == ["Dragon Ball Z at 3, next 4, held"]
   })
 }
 

@@ -1,5 +1,5 @@
 import tasks
-import server/scenarios { anonymous, kill, start }
+import server/scenarios { Reply, anonymous, kill, start }
 import ./scenes {
   cataloguer, follow, librarian, link_names, pages, sign_up, unlink_name, with_server,
 }
@@ -42,6 +42,25 @@ test "a link joins two different names, makes no chain, and outlasts a restart" 
     expect unlink_name(lee, "A").status() == 404
     expect link_names(lee, "B", "A").status() == 204
   })
+}
+
+test "a link that's refused says why" {
+  with_server(() => {
+    lee = librarian()
+    expect link_names(lee, "A", "B").status() == 204
+    expect conflict(link_names(lee, "A", "C")) == "linked_elsewhere"
+    expect conflict(link_names(lee, "B", "C")) == "name_has_other_names"
+    expect conflict(link_names(lee, "C", "A")) == "series_is_another_name"
+    expect link_names(lee, "a", "A").status() == 400
+
+    for i in 0..19 { expect link_names(lee, "{i}", "B").status() == 204 }
+    expect conflict(link_names(lee, "One more", "B")) == "too_many_names"
+  })
+}
+
+fn conflict(reply: Reply) -> Text {
+  expect reply.status() == 409
+  reply.text_at("error")
 }
 
 test "a series has up to 20 other names, which are listed in order" {

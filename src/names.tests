@@ -1,4 +1,4 @@
-// Which names of series the routes take.
+// Which names of series the routes take, and which of them match.
 import server/scenarios { Reply, TestClient, checkpoint, wait }
 import ./scenes {
   Library, ann_waits_for_4, cataloguer, follow, link_names, log_in, send_record, sign_up, subjects,
@@ -39,5 +39,18 @@ test "a name with an invisible character in it is still its series'" {
     expect send_record(script, "b1", "Sa\u{200b}ga", "4").status() == 201
     wait(5s)
     expect subjects(since, "ann").size == 1
+  })
+}
+
+test "the width of a gap doesn't matter to a name, but where it is does, and so does a dotless i" {
+  with_server(() => {
+    (ann, script) = (sign_up("ann"), cataloguer())
+    for name in ["Fate/Zero", "Kırmızı", "One  Piece"] { _ = follow(ann, name, "0") }
+    since = checkpoint()
+    for name in ["Fate / Zero", "KIRMIZI", "ONE PIECE"] { _ = send_record(script, name, name, "1") }
+    wait(1m)
+    expect subjects(since, "ann") == ["Now at the library: ONE PIECE, volume 1"]
+    expect log_in("admin").get("/series/unmatched").json_at("series")
+      == `[{"series":"Fate/Zero","followers":1},{"series":"Kırmızı","followers":1}]`
   })
 }

@@ -2,14 +2,17 @@ import net
 import tasks
 import server/saved_state
 import server/scenarios {
-  Checkpoint, TestClient, anonymous, checkpoint, day, mail_relay_address, power_loss, send_sigterm,
-  set_peer, start, start_command, wait,
+  Checkpoint, TestClient, anonymous, checkpoint, day, power_loss, send_sigterm, set_peer, start,
+  start_command, wait,
 }
 import ./scenes {
-  Library, ann_waits_for_4, catch_up_off, catch_up_on, copy_data, follow, librarian, link_names,
-  log_in, put_back, retry_mail, send_record, sign_up, subjects, undelivered, with_server,
+  Library, ann_waits_for_4, cataloguer, catch_up_off, catch_up_on, copy_data, follow, librarian,
+  link_names, log_in, put_back, retry_mail, send_record, sign_up, subjects, to_usual_relay,
+  undelivered, with_server,
 }
-import ./stand_in { pass_to_relay, to_stand_in, with_slow_stand_in, with_stand_in }
+import ./stand_in {
+  answer, last_line, pass_to_relay, to_stand_in, with_slow_stand_in, with_stand_in,
+}
 import ./state { Notice }
 
 with scenarios
@@ -101,11 +104,48 @@ test "mail that fails again can be tried once more" {
     expect refusals.told("bo") == ["Saga, volume 4"]
     expect undelivered(refusals.lee) == ["ann Dune 2 failed", "ann Saga 4 failed"]
 
-    start(["SMTP={mail_relay_address("smtp")}"])
+    start([to_usual_relay()])
     expect refusals.retry() == 2
     wait(5s)
     refusals.expect_all_told()
   })
+}
+
+// Takes the mail about A, refuses B's, puts off C's, and hangs up on D's.
+fn reply_by_series(heard: [Text]) -> Text? {
+  subject = heard.filter_map(line => line.strip_prefix("Subject: Now at the library: "))[0]
+  match subject.cut(',').0 {
+    "A" => "250 taken"
+    "B" => "550 5.1.1 unknown"
+    "C" => "451 4.3.0 try later"
+    else => none
+  }
+}
+
+test "after a restart and a retry, just the mail that was refused or put off goes" {
+  with_stand_in(
+    (server, _) => answer(server, [last_line], reply_by_series),
+    () => {
+      (ann, script, admin) = (sign_up("ann"), cataloguer(), log_in("admin"))
+      names = ["A", "B", "C", "D"]
+      for name in names { _ = follow(ann, name, "0") }
+      _ = link_names(admin, "Dee", "D")
+      start([to_stand_in])
+      for name in names { _ = send_record(script, name, name, "1") }
+      wait(1m)
+      expect undelivered(admin) == ["ann B 1 failed", "ann C 1 queued", "ann D 1 unconfirmed"]
+
+      since = checkpoint()
+      start([to_usual_relay()])
+      wait(10m)
+      expect admin.get("/links").json_at("links") == `[{"name":"Dee","series":"D"}]`
+      expect undelivered(admin) == ["ann B 1 failed", "ann D 1 unconfirmed"]
+      expect retry_mail(admin).body == `{"queued":1}`
+      wait(1h)
+      expect subjects(since, "ann").sorted()
+        == ["Now at the library: B, volume 1", "Now at the library: C, volume 1"]
+    },
+  )
 }
 
 test "mail that's tried again is canceled if its volume is no longer its patron's next" {

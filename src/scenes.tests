@@ -8,9 +8,11 @@ import server/scenarios {
 }
 import ./main
 
+pub fn to_usual_relay() -> Text { "SMTP={mail_relay_address("smtp")}" }
+
 fn usual_settings() -> List<Text> {
   [
-    "SMTP={mail_relay_address("smtp")}",
+    to_usual_relay(),
     "MAIL_FROM=library@example.org",
     "ADMIN_EMAIL=admin@example.com",
     "ADMIN_PASSWORD=admin password",

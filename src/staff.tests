@@ -41,6 +41,33 @@ test "only the admin makes, lists and revokes keys" {
   })
 }
 
+test "only the admin learns that an address isn't a member's" {
+  with_server(() => {
+    callers = [
+      (log_in("admin"), 404),
+      (librarian(), 403),
+      (sign_up("ann"), 403),
+      (cataloguer(), 401),
+    ]
+    for (caller, status) in callers {
+      expect appoint(caller, "zed", true).status() == status
+      expect expel(caller, "zed").status() == status
+    }
+  })
+}
+
+test "a librarian's bad request gets 400 if it's about a member, and 403 if it's for a key" {
+  with_server(() => {
+    (admin, lee) = (log_in("admin"), librarian())
+    for (caller, status) in [(admin, 400), (lee, 400), (sign_up("ann"), 403)] {
+      expect caller.put("/librarians", `{}`).status() == status
+      expect caller.delete("/patrons").status() == status
+    }
+
+    expect admin.post("/keys", `{}`).status() == 400 and lee.post("/keys", `{}`).status() == 403
+  })
+}
+
 test "once the last admin has left, a start with a new address makes another" {
   with_server(() => {
     script = cataloguer()
