@@ -22,6 +22,7 @@ import ./postbox { Postbox, postbox_from_settings, relay_from_settings }
 import ./refiling
 import ./reports
 import ./retries
+import ./roles { admin_role, librarian_role }
 import ./staff
 import ./state { database }
 
@@ -71,7 +72,7 @@ fn main() {
   system.private_file_modes()  // so that this machine's other users can't read what it saves
   host = settings.host("HOST") else "127.0.0.1"
   port = settings.port("PORT") else 8080
-  http_config = http.Config { max_body: 65_536, staff_role: staff.librarian_role }
+  http_config = http.Config { max_body: 65_536, staff_role: librarian_role }
 
   // Check the settings first, since opening the data may upgrade it, and that can't be undone.
   http_config.validate(host)
@@ -80,7 +81,7 @@ fn main() {
   with saved_state.Store = database.open(store_options) {
     catch_up.begin_or_end(is_catching_up)
     refiling.refile_series()
-    members.add_admin_from_env("ADMIN_EMAIL", "ADMIN_PASSWORD", database, role: staff.admin_role)
+    members.add_admin_from_env("ADMIN_EMAIL", "ADMIN_PASSWORD", database, role: admin_role)
     cores.each(config.core_count(port), _ => {
       postbox = postbox_from_settings()
       named_admin = staff.named_admin_from_settings()

@@ -5,14 +5,13 @@ import settings
 import server/account
 import server/api_keys
 import server/http { Request, Response, Staff }
-import server/members { Member, Members }
+import server/members
+import server/saved_state { Tx }
 import server/verbs { HasRole, Verbs }
+import ./roles { admin_role, librarian_role, patron_role }
 import ./state { database }
 
-const patron_role = 0
-pub const librarian_role = 1
-pub const admin_role = 2
-
+// The caller of the routes for keys. `change_member` says why the other two can't take this.
 type Admin = HasRole<Text, admin_role>
 
 // This run's ADMIN_EMAIL, which may be unset, or be the address of someone who isn't an admin.
@@ -36,14 +35,9 @@ pub fn add_routes(edit router: http.Router<Text>) {
 data Appointment is Json { email: Text, is_librarian: Bool }
 
 fn set_librarian(caller: Staff<Text>, request: Request, wanted: Appointment) -> Response {
-  if caller.role < admin_role { fail error.forbidden() }
-  named = settings.Given<NamedAdmin>.get()
-  database.write(request, caller, (_, tx) => {
-    member = error.found(tx.members.by_name(wanted.email))
-    role = if wanted.is_librarian { librarian_role } else { patron_role }
-    permission = permission_over(member, caller, named, tx.members)
-    members.set_role(edit tx, member.id, role, permission, database)
-    http.empty(204)
+  role = if wanted.is_librarian { librarian_role } else { patron_role }
+  change_member(caller, request, wanted.email, (tx, id, permission) => {
+    members.set_role(edit tx, id, role, permission, database)
   })
 }
 
@@ -51,30 +45,39 @@ data OnePatron is http.Query { email: Text }
 
 // Their rows go a moment later, by `State.remove_member`, as when they leave by themselves.
 fn remove_patron(caller: Staff<Text>, request: Request, wanted: OnePatron) -> Response {
-  if caller.role < admin_role { fail error.forbidden() }
-  named = settings.Given<NamedAdmin>.get()
-  database.write(request, caller, (_, tx) => {
-    member = error.found(tx.members.by_name(wanted.email))
-    permission = permission_over(member, caller, named, tx.members)
-    members.remove_account(edit tx, member.id, permission, database)
-    http.empty(204)
+  change_member(caller, request, wanted.email, (tx, id, permission) => {
+    members.remove_account(edit tx, id, permission, database)
   })
 }
 
-// Staff's own permission covers only lower roles, so a request about an admin gets 403. But the
-// admin whose address is `named` in the settings may change any other.
-fn permission_over(
-  member: Member,
+// Makes a change to the member with this address, if the caller is an admin.
+//
+// The caller is a `Staff` and not an `Admin` for two reasons. `members.as_staff` needs one. And an
+// `Admin` is checked before the request is read, so a librarian's bad request would get 403 where
+// it gets 400.
+fn change_member(
   caller: Staff<Text>,
-  named: NamedAdmin,
-  everyone: Members,
-) -> members.Permission {
-  is_named = named.email is some(address) and everyone.by_name(address)?.id == caller.id
-  if is_named and caller.role >= admin_role and member.id != caller.id {
-    members.allowed_by_app()
-  } else {
-    members.as_staff(caller)
-  }
+  request: Request,
+  email: Str,
+  change: fn(edit Tx, Str, members.Permission) fails error.Error,
+) -> Response {
+  if caller.role < admin_role { fail error.forbidden() }
+  named = settings.Given<NamedAdmin>.get()
+  database.write(request, caller, (_, tx) => {
+    member = error.found(tx.members.by_name(email))
+
+    // Staff's own permission covers only lower roles, so a request about an admin gets 403. But the
+    // admin whom the settings name may change any other.
+    is_named = named.email is some(address) and tx.members.by_name(address)?.id == caller.id
+    permission = if is_named and member.id != caller.id {
+      members.allowed_by_app()
+    } else {
+      members.as_staff(caller)
+    }
+
+    change(edit tx, member.id, permission)
+    http.empty(204)
+  })
 }
 
 // It takes the password, so that a stolen session can't make a key.

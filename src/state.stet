@@ -7,9 +7,9 @@ import ./labels { Label, read_label }
 import ./linked {
   next_after, furthest_follow, is_held, is_mark, is_on_shelf, joint_shelf, linked_keys,
 }
+import ./roles { librarian_role }
 import ./series { SeriesName, is_legible, series_key }
 import ./shelf { Shelf }
-import ./staff { librarian_role }
 import ./volumes { Span, Volume }
 
 // A catalogue record, as the script sent it. One whose label couldn't be read has no `span`, and is
