@@ -156,7 +156,7 @@ has it, and a patron's mark is their furthest under those.
 
 The proofs take the store, job and mail libraries on trust, and don't cover rows that were saved
 before a rule was added. That a route passes on just what was sent, and replies with the result, is
-only tested. A start may join series whose names have come to match. Of that change, it's only
+only tested. A start may merge series whose names have come to match. Of that change, it's only
 proved that it changes no record and takes no volume off a shelf.
 
 These are proved:
@@ -205,7 +205,7 @@ These are proved:
 
 These are only tested:
 - Matching the names of series, which the proofs about a series' shelf and followers rely on. It's
-  tried on every character. Joining series at startup is tested on the tables, and by starting the
+  tried on every character. Merging series at startup is tested on the tables, and by starting the
   server on an earlier release's rows.
 - That each notice becomes one mail, with the right address and words, or else is canceled or listed
   as undelivered. This is tested for several patrons and simultaneous records, through simulated
@@ -236,7 +236,7 @@ These are only tested:
 These are checked on every change, and not proved: that only the script's key saves a record, that
 catching up begins only once no mail can be tried again and ends only once the queue is empty, the
 limit of 1,000 follows, that only staff change a link, and that links make no chain and give a
-series at most 20 other names. The join at startup is checked to shelve only what records cover, to
+series at most 20 other names. The merge at startup is checked to shelve only what records cover, to
 do no more than move follows and notices, to make no link of its own, to queue no mail that has left
 the queue, and to forget none that may have arrived.
 

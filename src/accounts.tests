@@ -1,11 +1,11 @@
 import server/scenarios { anonymous, day, wait }
-import ./scenes { choose_password, join_with_code, mailed_code, sign_up, with_server }
+import ./scenes { choose_password, join_as, join_with_code, mailed_code, with_server }
 
 with scenarios
 
 test "an old session needs the password to delete the account" {
   with_server(() => {
-    ann = sign_up("ann")
+    ann = join_as("ann")
     wait(day)
     expect ann.delete("/me").status() == 403
     expect ann.call("DELETE", "/me", `{"password":"ann password"}`).status() == 204
@@ -22,7 +22,7 @@ test "only an address's owner can join with it" {
 
 test "a mailed code sets a new password, and ends the old sessions" {
   with_server(() => {
-    ann = sign_up("ann")
+    ann = join_as("ann")
     expect choose_password("ann", "a new one!").status() == 204
     expect ann.get("/follows").status() == 401
     login = `{"email":"ann@example.com","password":"a new one!"}`

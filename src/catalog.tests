@@ -1,6 +1,6 @@
 import server/scenarios { anonymous, as_user, kill, start }
 import ./scenes {
-  appoint, cataloguer, follow, log_in, new_key, pages, send_record, sign_up, with_server,
+  appoint, cataloguer, follow, join_as, log_in, new_key, pages, send_record, with_server,
 }
 
 with scenarios
@@ -73,7 +73,7 @@ test "another spelling of a record's series or label is a conflict" {
 
 test "a name or a label has up to 200 characters, and an id has 1 to 200 bytes" {
   with_server(() => {
-    (ann, script) = (sign_up("ann"), cataloguer())
+    (ann, script) = (join_as("ann"), cataloguer())
     (longest, too_long) = ("é".repeat(200), "é".repeat(201))
     expect follow(ann, longest, "0").status() == 200
     expect follow(ann, too_long, "0").status() == 400
@@ -93,7 +93,7 @@ test "a name or a label has up to 200 characters, and an id has 1 to 200 bytes" 
 test "only a live key adds records, and it can do nothing else" {
   with_server(() => {
     admin = log_in("admin")
-    for person in [anonymous(), sign_up("ann"), admin] {
+    for person in [anonymous(), join_as("ann"), admin] {
       expect send_record(person, "b1", "Saga", "1").status() == 401
     }
 
@@ -111,7 +111,7 @@ test "only a live key adds records, and it can do nothing else" {
 
 test "the flagged list is for librarians, while they are librarians" {
   with_server(() => {
-    (admin, lee) = (log_in("admin"), sign_up("lee"))
+    (admin, lee) = (log_in("admin"), join_as("lee"))
     expect lee.get("/records/flagged").status() == 403
     _ = appoint(admin, "lee", true)
     expect lee.get("/records/flagged").status() == 200

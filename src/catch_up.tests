@@ -3,8 +3,8 @@ import server/scenarios {
 }
 import ./scenes {
   Library, ann_waits_for_4, appoint, cataloguer, catch_up_off, catch_up_on, choose_password,
-  copy_data, deliveries, expel, follow, link_names, log_in, pages, put_back, saga_4, send_record,
-  sign_up, subjects, undelivered, waiting_rows, with_server,
+  copy_data, deliveries, expel, follow, join_as, link_names, log_in, pages, put_back, saga_4,
+  send_record, subjects, undelivered, waiting_rows, with_server,
 }
 import ./stand_in { to_stand_in, with_slow_stand_in }
 
@@ -61,7 +61,7 @@ test "a backup of a stopped server has what came before it, so a reprint mails n
 test "a restore brings back a patron who was removed, and a librarian who was dismissed" {
   with_server(() => {
     Library { admin, .. } = ann_waits_for_4("Saga")
-    bob = sign_up("bob")
+    bob = join_as("bob")
     expect appoint(admin, "bob", true).status() == 204
     send_sigterm()
     backup = copy_data()
@@ -103,7 +103,7 @@ fn link_and_catalog(admin: TestClient, script: TestClient) {
 
 test "a mail that's queued when catching up starts is never sent, but codes still go" {
   with_server(() => {
-    (bo, script, admin) = (sign_up("bo"), cataloguer(), log_in("admin"))
+    (bo, script, admin) = (join_as("bo"), cataloguer(), log_in("admin"))
     _ = follow(bo, "Dune", "1")
     set_peer("smtp", :down)
     since = checkpoint()
@@ -113,7 +113,7 @@ test "a mail that's queued when catching up starts is never sent, but codes stil
 
     set_peer("smtp", :ok)
     start([catch_up_on])
-    _ = sign_up("cy")
+    _ = join_as("cy")
     expect choose_password("cy", "a new one!").status() == 204
     expect undelivered(admin) == ["bo Dune 2 unconfirmed"]
     wait(1h)
@@ -165,7 +165,7 @@ test "a patron gets one mail, whichever step of it the backup was taken at" {
 test "once the log says that it's catching up, no failure lets a kept-back mail go" {
   set_time_limit(5m)
   with_server(() => {
-    (ann, script, admin) = (sign_up("ann"), cataloguer(), log_in("admin"))
+    (ann, script, admin) = (join_as("ann"), cataloguer(), log_in("admin"))
     for series in ["Dune", "Saga"] { _ = follow(ann, series, "3") }
     set_peer("smtp", :down)
     _ = send_record(script, "b1", "Dune", "4")

@@ -1,5 +1,5 @@
 import server/scenarios { TestClient, anonymous }
-import ./scenes { cataloguer, follow, pages, send_record, sign_up, with_server }
+import ./scenes { cataloguer, follow, join_as, pages, send_record, with_server }
 
 with scenarios
 
@@ -10,7 +10,7 @@ fn found(reader: TestClient, query: Str) -> List<Text> {
 
 test "a member finds each series that has a record, flagged or not" {
   with_server(() => {
-    (ann, bo, script) = (sign_up("ann"), sign_up("bo"), cataloguer())
+    (ann, bo, script) = (join_as("ann"), join_as("bo"), cataloguer())
     _ = send_record(script, "b1", "The Wheel of Time", "1-3")
     _ = send_record(script, "b2", "The Wheel of Time", "5")
     _ = send_record(script, "b3", "Pokémon Adventures", "Special")
@@ -29,13 +29,13 @@ test "held volumes are in rising order, however they arrived" {
   with_server(() => {
     script = cataloguer()
     for label in ["10", "9.5", "2", "0"] { _ = send_record(script, label, "Saga", label) }
-    expect sign_up("bo").get("/series").json_at("series.0.held") == `["0","2","9.5","10"]`
+    expect join_as("bo").get("/series").json_at("series.0.held") == `["0","2","9.5","10"]`
   })
 }
 
 test "a search compares as names do, ignores accents, and can't be blank" {
   with_server(() => {
-    (bo, script) = (sign_up("bo"), cataloguer())
+    (bo, script) = (join_as("bo"), cataloguer())
     for name in ["JoJo’s Bizarre", "Pokemon", "Pokémon", "ガン"] {
       _ = send_record(script, name, name, "1")
     }
@@ -55,13 +55,13 @@ test "a flagged record that's corrected to another series no longer lists the fi
     script = cataloguer()
     _ = send_record(script, "b1", "Sgaa", "?")
     _ = send_record(script, "b1", "Saga", "?")
-    expect found(sign_up("bo"), "a") == ["Saga"]
+    expect found(join_as("bo"), "a") == ["Saga"]
   })
 }
 
 test "the pages of series have each one once, in order of name" {
   with_server(() => {
-    (bo, script) = (sign_up("bo"), cataloguer())
+    (bo, script) = (join_as("bo"), cataloguer())
 
     // The last has the longest key. upgrade.tests has an empty one.
     names: List<Text> = ["!", "a&b=%", "Saga", "saga 2", "Z", "\u{1d160}".repeat(200)]
@@ -78,7 +78,7 @@ test "the pages of series have each one once, in order of name" {
 
 test "the list of series is the same whatever anyone follows" {
   with_server(() => {
-    (ann, bo, script) = (sign_up("ann"), sign_up("bo"), cataloguer())
+    (ann, bo, script) = (join_as("ann"), join_as("bo"), cataloguer())
     _ = send_record(script, "b1", "Dune", "1")
     _ = send_record(script, "b2", "Saga", "1")
     paths = ["/series", "/series?limit=1", "/series?q=emma"]

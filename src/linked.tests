@@ -1,6 +1,6 @@
 import server/scenarios { TestClient, checkpoint, kill, start, wait }
 import ./scenes {
-  Library, ann_waits_for_4, cataloguer, follow, librarian, link_names, pages, send_record, sign_up,
+  Library, ann_waits_for_4, cataloguer, follow, join_as, librarian, link_names, pages, send_record,
   subjects, undelivered, unlink_name, waiting_rows, with_server,
 }
 
@@ -20,7 +20,7 @@ fn entries(patron: TestClient) -> List<Text> {
 
 test "a link matches a patron's name for a series with the catalogue's" {
   with_server(() => {
-    (ann, lee, script) = (sign_up("ann"), librarian(), cataloguer())
+    (ann, lee, script) = (join_as("ann"), librarian(), cataloguer())
     for label in ["1-3", "5"] { _ = send_record(script, label, "The Wheel of Time", label) }
     _ = follow(ann, "Wheel of Time", "3")
     _ = link_names(lee, "Wheel of Time", "The Wheel of Time")
@@ -45,7 +45,7 @@ test "a link matches a patron's name for a series with the catalogue's" {
 
 test "a half-volume under a linked name is next until the link is undone" {
   with_server(() => {
-    (ann, lee, script) = (sign_up("ann"), librarian(), cataloguer())
+    (ann, lee, script) = (join_as("ann"), librarian(), cataloguer())
     _ = send_record(script, "b1", "Attack on Titan", "1-7")
     _ = send_record(script, "b2", "Shingeki no Kyojin", "7.5")
     since = checkpoint()
@@ -69,7 +69,7 @@ test "a half-volume under a linked name is next until the link is undone" {
 
 test "a link that's made by mistake loses nothing" {
   with_server(() => {
-    (ann, bo, lee, script) = (sign_up("ann"), sign_up("bo"), librarian(), cataloguer())
+    (ann, bo, lee, script) = (join_as("ann"), join_as("bo"), librarian(), cataloguer())
     _ = follow(ann, "Dragon Ball", "9")
     for patron in [ann, bo] { _ = follow(patron, "Dragon Ball Z", "3") }
     since = checkpoint()
@@ -106,7 +106,7 @@ test "a volume that a mistaken link made a reprint isn't mailed about or listed 
 
 test "a mark lowers the further ones under linked names, and a drop drops them all" {
   with_server(() => {
-    (ann, lee) = (sign_up("ann"), librarian())
+    (ann, lee) = (join_as("ann"), librarian())
     _ = follow(ann, "Dragon Ball", "9")
     _ = follow(ann, "Dragon Ball Z", "3")
     while_linked(lee, () => {
@@ -136,7 +136,7 @@ fn while_linked(lee: TestClient, steps: fn()) {
 
 test "a series can be dropped by a name that its patron never marked" {
   with_server(() => {
-    (ann, lee) = (sign_up("ann"), librarian())
+    (ann, lee) = (join_as("ann"), librarian())
     for name in ["A", "C"] { _ = link_names(lee, name, "B") }
     _ = follow(ann, "A", "1")
     expect ann.delete("/follows?series=C").status() == 204
@@ -146,7 +146,7 @@ test "a series can be dropped by a name that its patron never marked" {
 
 test "the lists and the sheet have a linked series once, under its main name as a link spells it" {
   with_server(() => {
-    (ann, bo, lee, script) = (sign_up("ann"), sign_up("bo"), librarian(), cataloguer())
+    (ann, bo, lee, script) = (join_as("ann"), join_as("bo"), librarian(), cataloguer())
 
     // Nothing is under B or Y, and Unused has neither a record nor a follower.
     for (name, series) in [("w", "B"), ("x", "B"), ("a", "Y"), ("c", "Y"), ("u", "Unused")] {

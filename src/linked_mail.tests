@@ -4,7 +4,7 @@ import server/scenarios {
   Checkpoint, PeerResponse, TestClient, checkpoint, kill, set_peer, start, wait,
 }
 import ./scenes {
-  cataloguer, deliveries, follow, librarian, link_names, send_record, sign_up, subjects,
+  cataloguer, deliveries, follow, join_as, librarian, link_names, send_record, subjects,
   undelivered, unlink_name, with_server,
 }
 import ./stand_in { to_stand_in, with_slow_stand_in }
@@ -17,7 +17,7 @@ const names: List<Text> = ["Pokemon", "Pokémon"]
 data Twins { lee: TestClient, script: TestClient, since: Checkpoint }
 
 fn Twins.new() -> Twins {
-  ann = sign_up("ann")
+  ann = join_as("ann")
   for name in names { _ = follow(ann, name, "1") }
   Twins { lee: librarian(), script: cataloguer(), since: checkpoint() }
 }
@@ -65,7 +65,7 @@ test "a queued mail is canceled just if one under a linked name was sent or is u
 
 test "once a link is undone, a queued mail counts only for its record's series" {
   with_server(() => {
-    (ann, bo, lee, script) = (sign_up("ann"), sign_up("bo"), librarian(), cataloguer())
+    (ann, bo, lee, script) = (join_as("ann"), join_as("bo"), librarian(), cataloguer())
     _ = link_names(lee, "Pokemon", "Pokémon")
     _ = follow(bo, "Pokemon", "1")
     for name in names { _ = follow(ann, name, "1") }

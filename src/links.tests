@@ -1,7 +1,7 @@
 import tasks
 import server/scenarios { Reply, anonymous, kill, start }
 import ./scenes {
-  cataloguer, follow, librarian, link_names, pages, sign_up, unlink_name, with_server,
+  cataloguer, follow, join_as, librarian, link_names, pages, unlink_name, with_server,
 }
 
 with scenarios
@@ -10,7 +10,7 @@ test "only librarians make, undo and list links" {
   with_server(() => {
     lee = librarian()
     expect link_names(lee, "A", "B").status() == 204
-    for (caller, status) in [(sign_up("ann"), 403), (cataloguer(), 401), (anonymous(), 401)] {
+    for (caller, status) in [(join_as("ann"), 403), (cataloguer(), 401), (anonymous(), 401)] {
       expect link_names(caller, "C", "B").status() == status
       expect unlink_name(caller, "A").status() == status
       expect caller.get("/links").status() == status
@@ -18,7 +18,7 @@ test "only librarians make, undo and list links" {
   })
 }
 
-test "a link joins two different names, makes no chain, and outlasts a restart" {
+test "a link is between two different names, makes no chain, and outlasts a restart" {
   with_server(() => {
     lee = librarian()
     for (name, series) in [("saga", "SAGA"), (" ", "Saga"), ("Saga", "")] {
@@ -80,7 +80,7 @@ test "a series has up to 20 other names, which are listed in order" {
 test "each linked name that a patron marks counts toward their 1,000 follows" {
   set_time_limit(2m)
   with_server(() => {
-    (ann, lee) = (sign_up("ann"), librarian())
+    (ann, lee) = (join_as("ann"), librarian())
     _ = link_names(lee, "Another", "0")
     for i in 0..1_000 { expect follow(ann, "{i}", "1").status() == 200 }
     expect follow(ann, "Another", "0").status() == 409

@@ -51,7 +51,7 @@ pub fn queue_mail(edit tx: Tx, key: NoticeKey) {
 // How a try ended. `turned_down` is a failure after this try saved the notice as unconfirmed.
 type Outcome = sent | canceled | failed | turned_down
 
-// A join can leave a notice with two jobs. So a try that didn't complete the mail can't end an
+// A merge can leave a notice with two jobs. So a try that didn't complete the mail can't end an
 // unconfirmed notice, which the other's may have sent.
 table after_try(delivery: Delivery, outcome: Outcome) -> Delivery {
   :queued or :unconfirmed | :sent        => :sent

@@ -4,8 +4,8 @@ import server/scenarios {
   last_as_reply, power_loss, set_peer, start, wait,
 }
 import ./scenes {
-  Library, ann_waits_for_4, cataloguer, deliveries, expel, follow, log_in, saga_4, send_record,
-  sign_up, subjects, undelivered, with_server,
+  Library, ann_waits_for_4, cataloguer, deliveries, expel, follow, join_as, log_in, saga_4,
+  send_record, subjects, undelivered, with_server,
 }
 import ./stand_in { to_stand_in, with_slow_stand_in }
 
@@ -13,7 +13,7 @@ with scenarios
 
 test "a patron is mailed about their next volume, and not a later one or a reprint" {
   with_server(() => {
-    _ = follow(sign_up("bo"), "saga", "1")
+    _ = follow(join_as("bo"), "saga", "1")
     Library { ann, script, since, .. } = ann_waits_for_4("saga")
     _ = send_record(script, "b1", "Saga", "Vol. 5")
     _ = send_record(script, "b2", "Saga", "Omnibus 4–6")
@@ -42,7 +42,7 @@ test "following again, or joining again, doesn't bring a second mail" {
     _ = follow(ann, "Saga", "3")
     _ = send_record(script, "b2", "Saga", "4")
     expect ann.delete("/me").status() == 204
-    _ = follow(sign_up("ann"), "Saga", "3")
+    _ = follow(join_as("ann"), "Saga", "3")
     _ = send_record(script, "b3", "Saga", "4")
     wait(5s)
     expect subjects(since, "ann") == [saga_4, "Confirm your address"]
@@ -77,7 +77,7 @@ test "a flagged record mails nobody until it's corrected" {
 test "mail outlasts an outage, unless it's no longer wanted" {
   with_server(() => {
     script = cataloguer()
-    patrons = ["ann", "bo", "cy", "di"].map(name => sign_up(name))
+    patrons = ["ann", "bo", "cy", "di"].map(name => join_as(name))
     for patron in patrons { _ = follow(patron, "Saga", "3") }
     set_peer("smtp", :down)
     since = checkpoint()
@@ -311,7 +311,7 @@ test "whatever fails, several patrons each get just their own mails, once" {
   set_time_limit(5m)
   with_server(() => {
     Library { ann, script, admin, .. } = ann_waits_for_4("Saga")
-    (bo, cy) = (sign_up("bo"), sign_up("cy"))
+    (bo, cy) = (join_as("bo"), join_as("cy"))
     _ = follow(cy, "Saga", "3")
     _ = follow(ann, "Dune", "1")
     _ = follow(bo, "Saga", "4")

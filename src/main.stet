@@ -19,7 +19,7 @@ import ./follows
 import ./links
 import ./mailer
 import ./postbox { Postbox, postbox_from_settings, relay_from_settings }
-import ./refiling
+import ./merging
 import ./reports
 import ./retries
 import ./roles { admin_role, librarian_role }
@@ -35,14 +35,14 @@ claim never uses state.Notice.put_back except [mailer.requeue]
 claim never uses mailer.requeue except [mailer.deliver]
 
 // Only the change at startup may move rows between series, and no route or job can make it.
-claim never uses state.State.mark_as_join except [refiling.refile_series]
+claim never uses state.State.count_merge except [merging.merge_series]
 
 // Only a start can begin or end catching up.
 claim never uses state.State.set_catching_up except [catch_up.begin_or_end]
 
 fn add_routes(edit router: http.Router<Text>, postbox: Postbox) {
   from postbox
-  claim never uses refiling.refile_series
+  claim never uses merging.merge_series
   claim never uses catch_up.begin_or_end
 
   accounts.add_routes(edit router, postbox)
@@ -80,7 +80,7 @@ fn main() {
   is_catching_up = catch_up.is_wanted()
   with saved_state.Store = database.open(store_options) {
     catch_up.begin_or_end(is_catching_up)
-    refiling.refile_series()
+    merging.merge_series()
     members.add_admin_from_env("ADMIN_EMAIL", "ADMIN_PASSWORD", database, role: admin_role)
     cores.each(config.core_count(port), _ => {
       postbox = postbox_from_settings()

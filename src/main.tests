@@ -4,12 +4,12 @@ import server/request_search
 import server/scenarios { anonymous, set_peer, wait }
 import server/two_worlds
 import ./scenes {
-  appoint, cataloguer, choose_password, follow, link_names, log_in, retry_mail, send_record,
-  sign_up, with_server,
+  appoint, cataloguer, choose_password, follow, join_as, link_names, log_in, retry_mail,
+  send_record, with_server,
 }
 
 fn set_up_patron(name: Str) -> Customer {
-  _ = sign_up(name)
+  _ = join_as(name)
   _ = choose_password(name, "{name} password")
   (patron, spare) = (log_in(name), log_in(name))
   _ = follow(patron, "Saga of {name}", "3")
@@ -53,7 +53,7 @@ test "no sequence of requests breaks a rule" (seed: request_search.Seed) with sc
 
 test "no other patron can tell what Ann follows" with scenarios {
   two_worlds.run(with_server, worlds => {
-    (ann, bo) = (sign_up("ann"), sign_up("bo"))
+    (ann, bo) = (join_as("ann"), join_as("bo"))
     _ = worlds.secretly(owner: ann, outsiders: [bo, anonymous()], () => follow(ann, "Dune", "3"))
   })
 }
@@ -61,7 +61,7 @@ test "no other patron can tell what Ann follows" with scenarios {
 test "neither another follower nor the script can tell that Ann was waiting for a volume"
     with scenarios {
   two_worlds.run(with_server, worlds => {
-    (ann, bo, script) = (sign_up("ann"), sign_up("bo"), cataloguer())
+    (ann, bo, script) = (join_as("ann"), join_as("bo"), cataloguer())
     _ = follow(bo, "DUNE", "1")
     _ = worlds.secretly(owner: ann, outsiders: [bo, script], () => follow(ann, "Dune", "3"))
     _ = send_record(script, "b1", "dune", "4")

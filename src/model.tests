@@ -3,8 +3,8 @@
 import json { Json }
 import server/scenarios { Checkpoint, TestClient, checkpoint, kill, set_peer, start, wait }
 import ./scenes {
-  Backup, cataloguer, catch_up_off, catch_up_on, copy_data, follow, link_names, log_in, put_back,
-  retry_mail, send_record, sign_up, subjects, undelivered, unlink_name, waiting_rows, with_server,
+  Backup, cataloguer, catch_up_off, catch_up_on, copy_data, follow, join_as, link_names, log_in,
+  put_back, retry_mail, send_record, subjects, undelivered, unlink_name, waiting_rows, with_server,
 }
 
 with scenarios
@@ -214,7 +214,7 @@ data Comparison {
 }
 
 fn Comparison.new() -> Comparison {
-  patrons = Patron.all.map(patron => sign_up(patron.name))
+  patrons = Patron.all.map(patron => join_as(patron.name))
   (script, admin) = (cataloguer(), log_in("admin"))
   Comparison {
     patrons,
@@ -303,7 +303,7 @@ fn Comparison.act(edit self, action: Action) {
       @model.marks.retain((key, _) => key.0 != patron)
       @model.news.retain(news => news.patron != patron)
       wait(12m, jumps: 2)  // An address is mailed at most five codes an hour.
-      @patrons[Int(patron)] = sign_up(patron.name)
+      @patrons[Int(patron)] = join_as(patron.name)
     }
     :crash => {
       kill()

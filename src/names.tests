@@ -1,7 +1,7 @@
 // Which names of series the routes take, and which of them match.
 import server/scenarios { Reply, TestClient, checkpoint, wait }
 import ./scenes {
-  Library, ann_waits_for_4, cataloguer, follow, link_names, log_in, send_record, sign_up, subjects,
+  Library, ann_waits_for_4, cataloguer, follow, join_as, link_names, log_in, send_record, subjects,
   with_server,
 }
 
@@ -24,7 +24,7 @@ fn send_everywhere(
 
 test "a name that looks blank or has two lines is refused as a blank one is" {
   with_server(() => {
-    (ann, script, admin) = (sign_up("ann"), cataloguer(), log_in("admin"))
+    (ann, script, admin) = (join_as("ann"), cataloguer(), log_in("admin"))
     name = each("\u{200b}", "\u{ad} \u{200b}", "Saga\u{2028}Two", "Saga\u{2029}Two")
     replies = send_everywhere(name, ann, script, admin)
     expect replies.map(reply => reply.status()) == [400, 400, 400, 400]
@@ -44,7 +44,7 @@ test "a name with an invisible character in it is still its series'" {
 
 test "the width of a gap doesn't matter to a name, but where it is does, and so does a dotless i" {
   with_server(() => {
-    (ann, script) = (sign_up("ann"), cataloguer())
+    (ann, script) = (join_as("ann"), cataloguer())
     for name in ["Fate/Zero", "Kırmızı", "One  Piece"] { _ = follow(ann, name, "0") }
     since = checkpoint()
     for name in ["Fate / Zero", "KIRMIZI", "ONE PIECE"] { _ = send_record(script, name, name, "1") }

@@ -1,6 +1,6 @@
 import server/scenarios { PeerResponse, anonymous, set_peer, wait }
 import ./scenes {
-  appoint, cataloguer, follow, log_in, pages, send_record, sign_up, waiting_rows, with_server,
+  appoint, cataloguer, follow, join_as, log_in, pages, send_record, waiting_rows, with_server,
 }
 
 with scenarios
@@ -8,7 +8,7 @@ with scenarios
 test "the sheet has the patrons whose next volume isn't held, by series and volume" {
   with_server(() => {
     (admin, script) = (log_in("admin"), cataloguer())
-    (ann, bo, cy) = (sign_up("ann"), sign_up("bo"), sign_up("cy"))
+    (ann, bo, cy) = (join_as("ann"), join_as("bo"), join_as("cy"))
     _ = send_record(script, "b1", "Saga", "1-3")
     _ = follow(ann, "Saga", "9.5")
     _ = follow(bo, "SAGA", "3")
@@ -29,7 +29,7 @@ test "the sheet has the patrons whose next volume isn't held, by series and volu
 
 test "a series' name can't run as a formula" {
   with_server(() => {
-    _ = follow(sign_up("ann"), "=cmd|calc", "1")
+    _ = follow(join_as("ann"), "=cmd|calc", "1")
     expect waiting_rows(log_in("admin"), "") == ["'=cmd|calc|2|ann@example.com|1"]
   })
 }
@@ -37,7 +37,7 @@ test "a series' name can't run as a formula" {
 test "the unmatched list has each followed series with no record, and counts its patrons" {
   with_server(() => {
     (admin, script) = (log_in("admin"), cataloguer())
-    (ann, bo, cy) = (sign_up("ann"), sign_up("bo"), sign_up("cy"))
+    (ann, bo, cy) = (join_as("ann"), join_as("bo"), join_as("cy"))
     _ = send_record(script, "b1", "The Wheel of Time", "1-3")
     _ = send_record(script, "b2", "Pokémon Adventures", "Special")
     for series in ["Wheel of Time", "the wheel of time", "Pokémon Adventures", "Dune"] {
@@ -57,7 +57,7 @@ test "the unmatched list has each followed series with no record, and counts its
 
 test "only librarians get the reports" {
   with_server(() => {
-    lee = sign_up("lee")
+    lee = join_as("lee")
     path = each("/waiting.csv", "/series/unmatched", "/undelivered")
     expect anonymous().get(path).status() == 401
     expect cataloguer().get(path).status() == 401
@@ -70,7 +70,7 @@ test "only librarians get the reports" {
 test "the undelivered list's pages have each queued, failed or unconfirmed mail once" {
   with_server(() => {
     (admin, script) = (log_in("admin"), cataloguer())
-    (ann, bo, cy) = (sign_up("ann"), sign_up("bo"), sign_up("cy"))
+    (ann, bo, cy) = (join_as("ann"), join_as("bo"), join_as("cy"))
 
     // A page's cursor holds a series' key, which for this name is 2,400 bytes.
     long = "\u{1d160}".repeat(200)

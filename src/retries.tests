@@ -6,8 +6,8 @@ import server/scenarios {
   start_command, wait,
 }
 import ./scenes {
-  Library, ann_waits_for_4, cataloguer, catch_up_off, catch_up_on, copy_data, follow, librarian,
-  link_names, log_in, put_back, retry_mail, send_record, sign_up, subjects, to_usual_relay,
+  Library, ann_waits_for_4, cataloguer, catch_up_off, catch_up_on, copy_data, follow, join_as,
+  librarian, link_names, log_in, put_back, retry_mail, send_record, subjects, to_usual_relay,
   undelivered, with_server,
 }
 import ./stand_in {
@@ -22,7 +22,7 @@ data Refusals { ann: TestClient, lee: TestClient, script: TestClient, since: Che
 
 fn Refusals.new() -> Refusals {
   Library { ann, script, .. } = ann_waits_for_4("Saga")
-  (bo, lee) = (sign_up("bo"), librarian())
+  (bo, lee) = (join_as("bo"), librarian())
   _ = follow(bo, "Saga", "3")
   _ = follow(ann, "Dune", "1")
   set_peer("smtp", :status(550))
@@ -77,7 +77,7 @@ test "one patron's mail can be tried again, by their address in any case" {
   with_server(() => {
     refusals = Refusals()
     expect refusals.retry("BO@example.com") == 1
-    _ = sign_up("cy")
+    _ = join_as("cy")
     expect refusals.retry("cy@example.com") == 0
     for address in ["nobody@example.com", ""] {
       expect retry_mail(refusals.lee, address).status() == 404
@@ -126,7 +126,7 @@ test "after a restart and a retry, just the mail that was refused or put off goe
   with_stand_in(
     (server, _) => answer(server, [last_line], reply_by_series),
     () => {
-      (ann, script, admin) = (sign_up("ann"), cataloguer(), log_in("admin"))
+      (ann, script, admin) = (join_as("ann"), cataloguer(), log_in("admin"))
       names = ["A", "B", "C", "D"]
       for name in names { _ = follow(ann, name, "0") }
       _ = link_names(admin, "Dee", "D")

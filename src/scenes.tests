@@ -70,7 +70,7 @@ pub fn join_with_code(name: Str, code: Str) -> Reply {
   anonymous().post("/join", body.put("code", code).finish())
 }
 
-pub fn sign_up(name: Str) -> TestClient {
+pub fn join_as(name: Str) -> TestClient {
   as_user(name).with_login(join_with_code(name, mailed_code("/join/code", name)))
 }
 
@@ -90,7 +90,7 @@ pub fn appoint(by: TestClient, name: Str, is_librarian: Bool) -> Reply {
 }
 
 pub fn librarian() -> TestClient {
-  lee = sign_up("lee")
+  lee = join_as("lee")
   expect appoint(log_in("admin"), "lee", true).status() == 204
   lee
 }
@@ -122,7 +122,7 @@ pub data Library { ann: TestClient, script: TestClient, admin: TestClient, since
 
 // Ann joins, and marks volume 3 of the series.
 pub fn ann_waits_for_4(series: Str) -> Library {
-  (ann, script, admin) = (sign_up("ann"), cataloguer(), log_in("admin"))
+  (ann, script, admin) = (join_as("ann"), cataloguer(), log_in("admin"))
   expect follow(ann, series, "3").status() == 200
   Library { ann, script, admin, since: checkpoint() }
 }

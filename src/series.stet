@@ -20,7 +20,7 @@ pub fn is_legible(name: Str) -> Bool {
 
 // Two names are the same series if they differ only in case, in spacing, in the style of an
 // apostrophe, in invisible characters, or in how an accent was typed. Stored rows are kept under
-// this key, and refiling.stet moves them if it changes.
+// this key, and merging.stet moves them if it changes.
 pub fn series_key(name: Str) -> Text {
   visible = unicode.split_where(name, c => unicode.is_default_ignorable(c)).join("")
   words = unicode.split_where(visible, c => c.is_space()).filter(word => not word.is_empty())

@@ -1,8 +1,8 @@
 import tasks
 import server/scenarios { TestClient, anonymous, checkpoint, start, stored_rows, wait }
 import ./scenes {
-  Library, ann_waits_for_4, appoint, cataloguer, expel, librarian, log_in, new_key, send_record,
-  sign_up, with_server,
+  Library, ann_waits_for_4, appoint, cataloguer, expel, join_as, librarian, log_in, new_key,
+  send_record, with_server,
 }
 
 with scenarios
@@ -14,7 +14,7 @@ fn start_with_max() {
 
 test "only the admin appoints and dismisses librarians" {
   with_server(() => {
-    (admin, lee, ann) = (log_in("admin"), sign_up("lee"), sign_up("ann"))
+    (admin, lee, ann) = (log_in("admin"), join_as("lee"), join_as("ann"))
     expect appoint(ann, "ann", true).status() == 403
     expect appoint(admin, "nobody", true).status() == 404
     expect appoint(admin, "lee", true).status() == 204
@@ -26,7 +26,7 @@ test "only the admin appoints and dismisses librarians" {
 
 test "only the admin makes, lists and revokes keys" {
   with_server(() => {
-    (admin, lee) = (log_in("admin"), sign_up("lee"))
+    (admin, lee) = (log_in("admin"), join_as("lee"))
     _ = appoint(admin, "lee", true)
     expect admin.post("/keys", `{"label":"script","password":"a wrong one"}`).status() == 403
     expect lee.post("/keys", `{"label":"script","password":"lee password"}`).status() == 403
@@ -46,7 +46,7 @@ test "only the admin learns that an address isn't a member's" {
     callers = [
       (log_in("admin"), 404),
       (librarian(), 403),
-      (sign_up("ann"), 403),
+      (join_as("ann"), 403),
       (cataloguer(), 401),
     ]
     for (caller, status) in callers {
@@ -59,7 +59,7 @@ test "only the admin learns that an address isn't a member's" {
 test "a librarian's bad request gets 400 if it's about a member, and 403 if it's for a key" {
   with_server(() => {
     (admin, lee) = (log_in("admin"), librarian())
-    for (caller, status) in [(admin, 400), (lee, 400), (sign_up("ann"), 403)] {
+    for (caller, status) in [(admin, 400), (lee, 400), (join_as("ann"), 403)] {
       expect caller.put("/librarians", `{}`).status() == status
       expect caller.delete("/patrons").status() == status
     }
@@ -105,7 +105,7 @@ test "only the admin removes a patron, who is then signed out, off the sheet and
 test "an admin whom the settings don't name can remove a librarian, but no admin" {
   with_server(() => {
     start_with_max()
-    (admin, lee) = (log_in("admin"), sign_up("lee+books"))
+    (admin, lee) = (log_in("admin"), join_as("lee+books"))
     _ = appoint(admin, "lee+books", true)
     for name in ["admin", "max"] { expect expel(admin, name).status() == 403 }
     expect expel(admin, "LEE+books").status() == 204
@@ -165,7 +165,7 @@ test "an admin is removed or dismissed just if another admin asks, whom the sett
   with_server(() => {
     start_with_max()
     names = ["admin", "max", "lee", "ann"]
-    people = [log_in("admin"), log_in("max"), librarian(), sign_up("ann")]
+    people = [log_in("admin"), log_in("max"), librarian(), join_as("ann")]
     var expected: List<Standing> = [:admin, :admin, :librarian, :patron]
     named = each("", "admin", "max", "MAX", "lee", "ann", "newcomer")
     start([if named.is_empty() { "ADMIN_EMAIL=" } else { "ADMIN_EMAIL={named}@example.com" }])

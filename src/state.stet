@@ -2,7 +2,7 @@
 import json { Json }
 import server/saved_state { Tx }
 import server/store
-import ./join_rules { guard_join }
+import ./merge_rules { guard_merge }
 import ./labels { Label, read_label }
 import ./linked {
   next_after, furthest_follow, is_held, is_mark, is_on_shelf, joint_shelf, linked_keys,
@@ -111,14 +111,14 @@ pub type State {
   // By the other name.
   pub links: store.Table<Text, Link, store.InMemory, LinkIndexes> = store.Table(),
 
-  // How many changes have joined series.
-  repairs: Int = 0,
+  // How many changes have merged series.
+  merges: Int = 0,
 
   // Whether mail is being kept back after a restore (catch_up.stet).
   pub readonly is_catching_up: Bool = false,
 }
 
-pub State is store.Tables
+pub State is store.Tables { merges as "repairs" }
 
 pub fn State.new() -> State { State {} }
 
@@ -140,21 +140,14 @@ pub fn State.undelivered(self, delivery: Delivery) -> List<NoticeKey> {
 // main.stet says who may call this.
 pub fn State.set_catching_up(edit self, is_on: Bool) { @is_catching_up = is_on }
 
-// Tells the rules that this change joins series. main.stet says who may call it.
-pub fn State.mark_as_join(edit self) { @repairs += 1 }
+// Tells the rules that this change merges series. main.stet says who may call it.
+pub fn State.count_merge(edit self) { @merges += 1 }
 
 // Deletes a removed member's rows. The library calls it as that member.
 pub fn State.remove_member(edit self, edit tx: Tx, _member_id: Str) {
   // A new table won't compile until it's listed here.
-  State {
-    records: _,
-    shelves: _,
-    follows: _,
-    notices: _,
-    links: _,
-    repairs: _,
-    is_catching_up: _,
-  } = self
+  State { records: _, shelves: _, follows: _, notices: _, links: _, merges: _, is_catching_up: _ } =
+    self
 
   for key in @follows.all_with_key(it => it.patron, tx.user_id).keys() { @follows.remove(key) }
   _ = @notices.remove_range(:under(tx.user_id))
@@ -168,7 +161,7 @@ pub State is saved_state.Stored {
   // saved. A rule with a `proved require` is also proved of every change.
   fn rules(before: State, after: State, edit tx: Tx) {
     // A new table won't compile until it's listed here.
-    State { records, shelves, follows, notices, links, repairs, is_catching_up } = after
+    State { records, shelves, follows, notices, links, merges, is_catching_up } = after
 
     records_stay = records.all_changes(before.records, (_, was, now) => {
       now is not none and (was?.span is none or was == now)
@@ -230,13 +223,13 @@ pub State is saved_state.Stored {
       ),
     )
 
-    // A join moves other people's rows, and shelves volumes whose records came earlier. So it has
+    // A merge moves other people's rows, and shelves volumes whose records came earlier. So it has
     // rules of its own in place of the rest.
-    if repairs != before.repairs {
+    if merges != before.merges {
       records_are_untouched = records.all_changes(before.records, (_, _, _) => false)
       kept_records_are_untouched = tx.keeps_rule("a join changes no record", records_are_untouched)
       proved require kept_records_are_untouched
-      return guard_join(before, after, edit tx)
+      return guard_merge(before, after, edit tx)
     }
 
     // An older row may have a name that isn't, and keeps it.

@@ -324,104 +324,107 @@ fn misfiled_library(delivery: Delivery) -> State {
 
 const misfiled_notice: NoticeKey = ("ann", "SAGA", 8)
 
-// Returns the first rule that's broken by a fair join of that library, followed by `more`.
-fn broken_by_join(before: State, more: fn(edit State)) -> Text? {
+// Returns the first rule that's broken by a fair merge of that library, followed by `more`.
+fn broken_by_merge(before: State, more: fn(edit State)) -> Text? {
   broken_rule(before, "", state => {
     set_shelf(edit state, [8])
     state.follows.remove(("SAGA", "ann"))
     add_follow(edit state, "ann", "saga")
     state.notices.put(anns_notice, state.notices.get(misfiled_notice) else panic("it's there"))
     state.notices.remove(misfiled_notice)
-    state.mark_as_join()
+    state.count_merge()
     more(edit state)
   })
 }
 
-test "a join may move other people's rows" {
-  expect broken_by_join(misfiled_library(each(Delivery.all)), _ => {}) is none
+test "a merge may move other people's rows" {
+  expect broken_by_merge(misfiled_library(each(Delivery.all)), _ => {}) is none
 }
 
-test "a join can't remove, change or add a record" {
+test "a merge can't remove, change or add a record" {
   before = misfiled_library(:sent)
-  expect broken_by_join(before, state => state.records.remove(each("b1", "flagged")))
+  expect broken_by_merge(before, state => state.records.remove(each("b1", "flagged")))
     == "a record is kept, and only a flagged one can change"
-  expect broken_by_join(before, state => put_record(edit state, each("flagged", "b2"), "Saga", "4"))
-    == "only the script's key can save a record"
+  expect broken_by_merge(
+    before,
+    state => put_record(edit state, each("flagged", "b2"), "Saga", "4"),
+  ) == "only the script's key can save a record"
   expect "a join changes no record" == broken_rule(State {}, script, state => {
     put_record(edit state, "b1", "Saga", "?")
-    state.mark_as_join()
+    state.count_merge()
   })
 }
 
-test "a join can't take a volume off a shelf, or shelve one without its record" {
+test "a merge can't take a volume off a shelf, or shelve one without its record" {
   before = misfiled_library(:sent)
-  expect broken_by_join(before, state => state.shelves.remove("SAGA"))
+  expect broken_by_merge(before, state => state.shelves.remove("SAGA"))
     == "a volume that's held stays held"
 
   rule = "a join shelves only what records cover"
-  expect broken_by_join(before, state => set_shelf(edit state, [8, 10])) == rule
-  expect broken_by_join(before, state => state.shelves.put("dune", state.shelf("saga"))) == rule
+  expect broken_by_merge(before, state => set_shelf(edit state, [8, 10])) == rule
+  expect broken_by_merge(before, state => state.shelves.put("dune", state.shelf("saga"))) == rule
 }
 
-test "a join can't drop, add or alter a follow" {
+test "a merge can't drop, add or alter a follow" {
   rule = "a join only moves follows, and keeps the furthest"
   var before = misfiled_library(:sent)
-  expect broken_by_join(before, state => state.follows.remove(("saga", "ann"))) == rule
-  expect broken_by_join(before, state => add_follow(edit state, "bo", "saga")) == rule
-  expect broken_by_join(before, state => add_follow(edit state, "ann", "SAGA")) == rule
+  expect broken_by_merge(before, state => state.follows.remove(("saga", "ann"))) == rule
+  expect broken_by_merge(before, state => add_follow(edit state, "bo", "saga")) == rule
+  expect broken_by_merge(before, state => add_follow(edit state, "ann", "SAGA")) == rule
 
   further = Follow { series: "Saga", last_read: 8 }
-  expect broken_by_join(before, state => state.follows.put(("saga", "ann"), further)) == rule
+  expect broken_by_merge(before, state => state.follows.put(("saga", "ann"), further)) == rule
   before.follows.put(("saga", "ann"), further)
-  expect broken_by_join(before, _ => {}) == rule
+  expect broken_by_merge(before, _ => {}) == rule
 }
 
-test "a join makes no link of its own" {
-  expect broken_by_join(misfiled_library(:sent), state => put_link(edit state, "saga", "dune"))
+test "a merge makes no link of its own" {
+  expect broken_by_merge(misfiled_library(:sent), state => put_link(edit state, "saga", "dune"))
     == "a join makes no link of its own"
 }
 
 const notices_only_move = "a join only moves notices, and queues none again"
 
-test "a join can't drop, add or alter a notice" {
+test "a merge can't drop, add or alter a notice" {
   (from, to) = (each(Delivery.all), each(Delivery.all))
   before = misfiled_library(from)
-  expect broken_by_join(before, state => state.notices.remove(anns_notice)) == notices_only_move
+  expect broken_by_merge(before, state => state.notices.remove(anns_notice)) == notices_only_move
   for key in [misfiled_notice, ("bo", "saga", 8)] {
-    expect broken_by_join(before, state => state.notices.put(key, Notice("b1")))
+    expect broken_by_merge(before, state => state.notices.put(key, Notice("b1")))
       == notices_only_move
   }
 
-  altered = broken_by_join(before, state => edit_notice(edit state, notice => notice.delivery = to))
+  altered =
+    broken_by_merge(before, state => edit_notice(edit state, notice => notice.delivery = to))
   expect altered == if from == to { none } else { some(notices_only_move) }
 }
 
-test "a join can't replace a notice that has left the queue with one that hasn't" {
+test "a merge can't replace a notice that has left the queue with one that hasn't" {
   var before = misfiled_library(:queued)
   delivery = each(Delivery.all)
   before.notices.put(anns_notice, Notice { record_id: "b1", delivery })
-  expect broken_by_join(before, _ => {})
+  expect broken_by_merge(before, _ => {})
     == if delivery is :queued { none } else { some(notices_only_move) }
 }
 
-test "a join can replace an unconfirmed notice only with one that was sent" {
+test "a merge can replace an unconfirmed notice only with one that was sent" {
   delivery = each(Delivery.all)
   var before = misfiled_library(delivery)
   before.notices.put(anns_notice, Notice { record_id: "b1", delivery: :unconfirmed })
-  expect (delivery is :unconfirmed | :sent) == (broken_by_join(before, _ => {}) is none)
+  expect (delivery is :unconfirmed | :sent) == (broken_by_merge(before, _ => {}) is none)
 }
 
-test "a join can't replace a notice that may have arrived with one that can be tried again" {
+test "a merge can't replace a notice that may have arrived with one that can be tried again" {
   var before = misfiled_library(:failed)
   delivery = each(Delivery.all)
   before.notices.put(anns_notice, Notice { record_id: "b1", delivery })
-  expect (delivery is :queued | :failed | :canceled) == (broken_by_join(before, _ => {}) is none)
+  expect (delivery is :queued | :failed | :canceled) == (broken_by_merge(before, _ => {}) is none)
 }
 
-test "the change after a join has the usual rules" {
-  var joined = library()
-  joined.mark_as_join()
-  expect broken_rule(joined, "", state => state.follows.remove(("saga", "ann")))
+test "the change after a merge has the usual rules" {
+  var merged = library()
+  merged.count_merge()
+  expect broken_rule(merged, "", state => state.follows.remove(("saga", "ann")))
     == "a patron can change only their own follows"
 }
 

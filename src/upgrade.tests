@@ -99,7 +99,7 @@ fn queue_for_bo(edit state: OldState, edit tx: Tx) {
   queue_mail(edit tx, key)
 }
 
-test "the start joins two spellings, and keeps their records and volumes" {
+test "the start merges two spellings, and keeps their records and volumes" {
   with_server(() => {
     since = checkpoint()
     start_on_old_data((state, tx) => keep_apart(edit state, tx))

@@ -1,6 +1,6 @@
 // Rows are kept under their `series_key`, and a release may make more names match. Its start then
-// moves the rows that are under an old key. Otherwise their patrons would never be told, and a
-// reprint would count as new.
+// merges those series, by moving the rows that are under an old key. Otherwise their patrons would
+// never be told, and a reprint would count as new.
 import logging
 import server/rules
 import ./links { add_link }
@@ -9,13 +9,13 @@ import ./series { series_key }
 import ./state { Delivery, NoticeKey, State, database, is_shelved }
 
 // Call this before serving. It saves nothing unless a row has to move.
-pub fn refile_series() {
+pub fn merge_series() {
   if misfiled(database.state()) == Misfiled {} { return }
   link_count = database.state().links.size()
   database.change(rules.no_caller(), (state, tx) => {
     found = misfiled(state)
-    for key in refile(edit state, found) { queue_mail(edit tx, key) }
-    state.mark_as_join()
+    for key in merge(edit state, found) { queue_mail(edit tx, key) }
+    state.count_merge()
   })
 
   if database.state().links.size() < link_count {
@@ -57,7 +57,7 @@ fn misfiled(state: State) -> Misfiled {
 }
 
 // Returns the new keys of the queued notices that moved, since their jobs have the old ones.
-fn refile(edit state: State, found: Misfiled) -> List<NoticeKey> {
+fn merge(edit state: State, found: Misfiled) -> List<NoticeKey> {
   // The old shelf stays, though no name leads to it.
   for (_, record) in state.records.get_all(found.records) {
     series = series_key(record.series)

@@ -1,11 +1,12 @@
-// What the change in refiling.stet has to keep to, in place of the rules that joining series can't
-// follow. These can afford to read every row, since that change is rare.
+// What the change in merging.stet has to keep to, in place of the rules that a merge can't
+// follow. These can afford to read every row, since that change is rare. Their names are logged,
+// and the log calls a merge a "join".
 import server/saved_state { Tx }
 import ./series { series_key }
 import ./shelf { Shelf }
 import ./state { NoticeKey, State }
 
-pub fn guard_join(before: State, after: State, edit tx: Tx) {
+pub fn guard_merge(before: State, after: State, edit tx: Tx) {
   tx.guard_rule("a join shelves only what records cover", shelves_only_recorded(before, after))
   tx.guard_rule("a join only moves follows, and keeps the furthest", follows_move(before, after))
   tx.guard_rule("a join only moves notices, and queues none again", notices_move(before, after))

@@ -30,11 +30,11 @@ fn old_link(edit state: State, name: SeriesName, series: SeriesName) {
   state.links.put(name, Link { name, series, main: series })
 }
 
-// A join that broke a rule would keep the server from starting.
-fn refile_all(edit state: State) -> List<NoticeKey> {
+// A merge that broke a rule would keep the server from starting.
+fn merge_all(edit state: State) -> List<NoticeKey> {
   before = copy state
-  queued = refile(edit state, misfiled(before))
-  state.mark_as_join()
+  queued = merge(edit state, misfiled(before))
+  state.count_merge()
   expect misfiled(state) == Misfiled {}
 
   var tx = saved_state.fake_tx("", Moment.epoch())
@@ -47,7 +47,7 @@ fn catalog(edit state: State, label: Label) -> List<NoticeKey> {
   add_record(edit state, "new {label}", Record { series: "Saga", label, span: read_label(label) })
 }
 
-test "a refiled series has the volumes and the followers of all of its spellings" {
+test "a merged series has the volumes and the followers of all of its spellings" {
   var state = State()
   old_record(edit state, "b1", "SAGA", "1-2")
   old_record(edit state, "b2", "saga", "3")
@@ -55,7 +55,7 @@ test "a refiled series has the volumes and the followers of all of its spellings
   old_follow(edit state, "ann", "Saga", 6)
   old_follow(edit state, "bo", "saga", 2)
   old_follow(edit state, "bo", "dune", 2)
-  expect refile_all(edit state) == []
+  expect merge_all(edit state) == []
 
   expect state.shelf("saga") == Shelf { volumes: Set.of([2, 4, 6]) }
   expect state.follows.all().keys() == [("dune", "bo"), ("saga", "ann"), ("saga", "bo")]
@@ -70,7 +70,7 @@ test "a patron who followed several spellings keeps the furthest mark" {
     old_follow(edit state, "ann", name, if name == furthest { 6 } else { 2 })
   }
 
-  _ = refile_all(edit state)
+  _ = merge_all(edit state)
   expect state.follows.all().to_list()
     == [(("saga", "ann"), Follow { series: furthest, last_read: 6 })]
 }
@@ -80,7 +80,7 @@ test "a volume's notices become one, which is mailed only if they were all still
   (first, second, name) = (each(Delivery.all), each(Delivery.all), each("Saga", "saga"))
   old_notice(edit state, "SAGA", first)
   old_notice(edit state, name, second)
-  queued = refile_all(edit state)
+  queued = merge_all(edit state)
 
   key: NoticeKey = ("ann", "saga", 8)
   is_due = first is :queued and second is :queued
@@ -93,13 +93,13 @@ test "a volume's notices become one, which is mailed only if they were all still
   }
 }
 
-test "a mail that was kept back is still listed after a join, unless another copy was sent" {
+test "a mail that was kept back is still listed after a merge, unless another copy was sent" {
   var state = State()
   other = each(Delivery.all)
   (kept_back, second) = each(("SAGA", "Saga"), ("Saga", "SAGA"), ("SAGA", "saga"), ("saga", "SAGA"))
   old_notice(edit state, kept_back, :unconfirmed)
   old_notice(edit state, second, other)
-  _ = refile_all(edit state)
+  _ = merge_all(edit state)
   expect state.notices.get(("ann", "saga", 8))?.delivery
     == if other is :sent { :sent } else { :unconfirmed }
 }
@@ -110,7 +110,7 @@ test "links move to their names' new keys, unless they couldn't be made now" {
     old_link(edit state, name, series)
   }
 
-  _ = refile_all(edit state)
+  _ = merge_all(edit state)
   expect state.links.all().to_list().map(((name, link)) => "{name} {link.main}")
     == ["a b", "c b", "e f"]
 }
@@ -126,7 +126,7 @@ type OldRow =
   | notice(Spelling, Delivery)
   | link(Spelling, Spelling)
 
-test "the rules allow the join of any old rows" (rows: List<OldRow>) {
+test "the rules allow the merge of any old rows" (rows: List<OldRow>) {
   var state = State()
   for at, row in rows {
     match row {
@@ -139,5 +139,5 @@ test "the rules allow the join of any old rows" (rows: List<OldRow>) {
     }
   }
 
-  _ = refile_all(edit state)
+  _ = merge_all(edit state)
 }
