@@ -4,7 +4,7 @@ import ./linked { followers, is_held, is_mark, is_name_of, is_on_shelf, joint_sh
 import ./series { series_key }
 import ./shelf { Shelf }
 import ./state {
-  Delivery, Notice, NoticeKey, Record, State, first_delivery, is_arrival, shelves_only_records,
+  Delivery, Notice, NoticeKey, Record, State, first_delivery, is_arrival, new_volumes_have_records,
   tells_all_who_waited, tells_only_who_waited,
 }
 import ./volumes { Span, Volume }
@@ -32,7 +32,7 @@ pub fn add_record(edit state: State, id: Str, record: Record) -> List<NoticeKey>
     state.shelves.differs_only_at((old state).shelves, series_key(record.series))
   }
 
-  claim shelves_only_records(old state, state)
+  claim new_volumes_have_records(old state, state)
 
   // Nobody who was waiting for one of its volumes is left without a notice.
   claim tells_all_who_waited(old state, state)

@@ -7,7 +7,7 @@ import settings
 import server/rules
 import ./state { Delivery, database }
 
-pub fn is_wanted() -> Bool {
+pub fn is_on_in_settings() -> Bool {
   value = settings.text("CATCH_UP") else return false
   if value != "yes" {
     fail settings.invalid("CATCH_UP", "it has to be yes, or else unset")
@@ -17,8 +17,8 @@ pub fn is_wanted() -> Bool {
 }
 
 // Call this before serving. It saves nothing unless this run or the last one is for catching up.
-pub fn begin_or_end(is_wanted: Bool) {
-  if is_wanted {
+pub fn begin_or_end(is_on: Bool) {
+  if is_on {
     change_all(:failed, :failed_in_backup)
 
     // If a crash cuts the next step short, any later start finishes it.
@@ -28,7 +28,7 @@ pub fn begin_or_end(is_wanted: Bool) {
 
   if not database.state().is_catching_up { return }
   change_all(:queued, :unconfirmed)
-  if not is_wanted { save_catching_up(false) }
+  if not is_on { save_catching_up(false) }
 }
 
 // The store limits the size of a change, and nothing limits the queue's.

@@ -3,8 +3,8 @@ import server/scenarios {
 }
 import ./scenes {
   Library, ann_waits_for_4, appoint, cataloguer, catch_up_off, catch_up_on, choose_password,
-  copy_data, deliveries, expel, follow, join_as, link_names, log_in, pages, put_back, saga_4,
-  send_record, subjects, undelivered, waiting_rows, with_server,
+  copy_data, deliveries, follow, join_as, link_names, log_in, pages, remove_account, restore_data,
+  saga_4, send_record, subjects, undelivered, waiting_rows, with_server,
 }
 import ./stand_in { to_stand_in, with_slow_stand_in }
 
@@ -18,7 +18,7 @@ test "a record that's sent again after a restore mails nobody, and the next one 
     wait(5s)
     expect subjects(since, "ann").size == 1
 
-    put_back(backup)
+    restore_data(backup)
     start([catch_up_on])
     expect send_record(script, "b1", "Saga", "Vol. 4").status() == 201
     wait(1m)
@@ -47,7 +47,7 @@ test "a backup of a stopped server has what came before it, so a reprint mails n
     start([])
     _ = send_record(script, "b2", "Dune", "1")
 
-    put_back(backup)
+    restore_data(backup)
     start([catch_up_on])
     expect send_record(script, "b2", "Dune", "1").status() == 201
     start([catch_up_off])
@@ -66,9 +66,10 @@ test "a restore brings back a patron who was removed, and a librarian who was di
     send_sigterm()
     backup = copy_data()
     start([])
-    expect expel(admin, "ann").status() == 204 and appoint(admin, "bob", false).status() == 204
+    expect remove_account(admin, "ann").status() == 204
+      and appoint(admin, "bob", false).status() == 204
 
-    put_back(backup)
+    restore_data(backup)
     start([catch_up_on])
     start([catch_up_off])
     follows = log_in("ann").get("/follows")
@@ -85,7 +86,7 @@ test "a link that's made again while catching up keeps a volume from being maile
     link_and_catalog(admin, script)
     wait(5s)
 
-    put_back(backup)
+    restore_data(backup)
     start([catch_up_on])
     link_and_catalog(admin, script)
     start([catch_up_off])
@@ -153,7 +154,7 @@ test "a patron gets one mail, whichever step of it the backup was taken at" {
     backup = copy_data()
     wait(1m)
 
-    put_back(backup)
+    restore_data(backup)
     start([catch_up_on])
     expect send_record(script, "b1", "Saga", "4").status() == 200
     start([catch_up_off])

@@ -89,12 +89,12 @@ fn page_of_follows(state: State, patron: Text, paging: Paging) -> FollowPage {
   FollowPage { follows, next: page.next }
 }
 
-data Bookmark is Json { series: NewName, last_read: Label }
+data NewMark is Json { series: NewName, last_read: Label }
 
-fn mark_read(caller: SignedIn<Text>, request: Request, bookmark: Bookmark) -> Response {
-  span = error.check_field("last_read", read_label(bookmark.last_read), "must be a volume number")
+fn mark_read(caller: SignedIn<Text>, request: Request, mark: NewMark) -> Response {
+  span = error.check_field("last_read", read_label(mark.last_read), "must be a volume number")
   database.write(request, caller, (state, tx) => {
-    follow = Follow { series: bookmark.series, last_read: span.last }
+    follow = Follow { series: mark.series, last_read: span.last }
     series = series_key(follow.series)
     set_mark(edit state, series, tx.user_id, follow)
     http.json_of(200, view(state, series, follow))

@@ -224,7 +224,7 @@ fn requeue(key: NoticeKey) {
       () => database.change(rules.no_caller(), (state, _) => {
         claim state.notices.differs_only_at((old state).notices, key)
 
-        put_back_once(edit state, key, going)
+        requeue_once(edit state, key, going)
       }),
       max_attempts: system.no_limit,
       max_delay: 1s,
@@ -234,8 +234,8 @@ fn requeue(key: NoticeKey) {
 
 // A change that failed may have been saved all the same, and another job may have sent the mail
 // since.
-fn put_back_once(edit state: State, key: NoticeKey, going: Notice?) {
-  _ = state.notices.update(key, notice => if notice == going { notice.put_back() })
+fn requeue_once(edit state: State, key: NoticeKey, going: Notice?) {
+  _ = state.notices.update(key, notice => if notice == going { notice.requeue() })
 }
 
 // The notice may have gone with its patron's account.
@@ -248,7 +248,7 @@ fn save_outcome(edit state: State, edit _tx: Tx, mailing: Mailing, outcome: Outc
     }
   }
 
-  // No outcome puts a notice back in the queue.
+  // No outcome queues a notice.
   claim every key: NoticeKey {
     if state.notices.row(key)?.delivery == :queued {
       (old state).notices.row(key)?.delivery == :queued

@@ -4,7 +4,7 @@ import server/scenarios {
   last_as_reply, power_loss, set_peer, start, wait,
 }
 import ./scenes {
-  Library, ann_waits_for_4, cataloguer, deliveries, expel, follow, join_as, log_in, saga_4,
+  Library, ann_waits_for_4, cataloguer, deliveries, follow, join_as, log_in, remove_account, saga_4,
   send_record, subjects, undelivered, with_server,
 }
 import ./stand_in { to_stand_in, with_slow_stand_in }
@@ -144,7 +144,7 @@ fn change_mind(patron: TestClient, change: ChangeOfMind) -> Reply {
     :goes_back => follow(patron, "Saga", "2")
     :drops => patron.delete("/follows?series=Saga")
     :leaves => patron.delete("/me")
-    :is_removed => expel(log_in("admin"), "ann")
+    :is_removed => remove_account(log_in("admin"), "ann")
   }
 }
 
@@ -364,15 +364,15 @@ test "of two jobs for one notice, one that gives up doesn't hide the other's mai
   expect state.notices.get(mailing.key())?.delivery == :sent
 }
 
-test "putting a mail back again doesn't queue it once another job has completed it" {
+test "requeueing a mail a second time doesn't queue it once another job has completed it" {
   var state = State()
   key: NoticeKey = ("ann", "saga", 8)
   going = Notice("b1", :unconfirmed)
   state.notices.put(key, going)
-  put_back_once(edit state, key, going)
+  requeue_once(edit state, key, going)
   expect state.notices.get(key)?.delivery == :queued
 
   _ = state.notices.update(key, notice => notice.delivery = :unconfirmed)
-  put_back_once(edit state, key, going)
+  requeue_once(edit state, key, going)
   expect state.notices.get(key)?.delivery == :unconfirmed
 }

@@ -30,8 +30,8 @@ import ./state { database }
 claim never uses arrivals.add_record except [catalog.accept]
 claim never uses catalog.accept except [catalog.post_record]
 
-// Only a try at a mail can put an unconfirmed notice back in the queue, and `deliver` says when.
-claim never uses state.Notice.put_back except [mailer.requeue]
+// Only a try at a mail can requeue an unconfirmed notice, and `deliver` says when.
+claim never uses state.Notice.requeue except [mailer.requeue]
 claim never uses mailer.requeue except [mailer.deliver]
 
 // Only the change at startup may move rows between series, and no route or job can make it.
@@ -77,7 +77,7 @@ fn main() {
   // Check the settings first, since opening the data may upgrade it, and that can't be undone.
   http_config.validate(host)
   _ = postbox_from_settings()
-  is_catching_up = catch_up.is_wanted()
+  is_catching_up = catch_up.is_on_in_settings()
   with saved_state.Store = database.open(store_options) {
     catch_up.begin_or_end(is_catching_up)
     merging.merge_series()

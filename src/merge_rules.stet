@@ -7,13 +7,16 @@ import ./shelf { Shelf }
 import ./state { NoticeKey, State }
 
 pub fn guard_merge(before: State, after: State, edit tx: Tx) {
-  tx.guard_rule("a join shelves only what records cover", shelves_only_recorded(before, after))
+  tx.guard_rule(
+    "a join shelves only what records cover",
+    merged_shelves_match_records(before, after),
+  )
   tx.guard_rule("a join only moves follows, and keeps the furthest", follows_move(before, after))
   tx.guard_rule("a join only moves notices, and queues none again", notices_move(before, after))
   tx.guard_rule("a join makes no link of its own", links_move(before, after))
 }
 
-fn shelves_only_recorded(before: State, after: State) -> Bool {
+fn merged_shelves_match_records(before: State, after: State) -> Bool {
   var recorded = Map<Text, Shelf>()
   for row in after.records.all() {
     record = row.value()

@@ -83,12 +83,12 @@ test "a volume's notices become one, which is mailed only if they were all still
   queued = merge_all(edit state)
 
   key: NoticeKey = ("ann", "saga", 8)
-  is_due = first is :queued and second is :queued
+  were_both_queued = first is :queued and second is :queued
   expect state.notices.all().keys() == [key]
-  expect is_due == (state.notices.get(key)?.delivery == :queued)
+  expect were_both_queued == (state.notices.get(key)?.delivery == :queued)
 
   // A notice that hasn't moved has its job already.
-  if is_due {
+  if were_both_queued {
     expect queued == List.filled(if name == "saga" { 0 } else { 1 }, key)
   }
 }

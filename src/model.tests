@@ -4,7 +4,8 @@ import json { Json }
 import server/scenarios { Checkpoint, TestClient, checkpoint, kill, set_peer, start, wait }
 import ./scenes {
   Backup, cataloguer, catch_up_off, catch_up_on, copy_data, follow, join_as, link_names, log_in,
-  put_back, retry_mail, send_record, subjects, undelivered, unlink_name, waiting_rows, with_server,
+  restore_data, retry_mail, send_record, subjects, undelivered, unlink_name, waiting_rows,
+  with_server,
 }
 
 with scenarios
@@ -106,7 +107,7 @@ fn Model.catalog(edit self, series: Series, first: Int, last: Int, is_refused: B
   }
 }
 
-// Returns how many mails are put back. They take their turns in the order of `news`.
+// Returns how many mails are queued. They take their turns in the order of `news`.
 fn Model.retry(edit self, only: Patron?) -> Int {
   var count = 0
   for at, news in copy @news {
@@ -249,7 +250,7 @@ fn Comparison.retry(edit self, only: Patron?) {
 // Takes the steps in README.md. The mail that has gone can't be taken back.
 fn Comparison.restore(edit self) {
   (files, earlier, patrons) = copy @backup
-  put_back(files)
+  restore_data(files)
   start([catch_up_on])
   @patrons = patrons
   @model = Model { ..earlier, mails: @model.mails, is_catching_up: true }

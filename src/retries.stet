@@ -30,12 +30,12 @@ fn retry(caller: Staff<Text>, request: Request, scope: Scope) -> Response {
       none
     }
 
-    http.json_of(200, Retried { queued: try_again(edit state, edit tx, patron) })
+    http.json_of(200, Retried { queued: retry_failed(edit state, edit tx, patron) })
   })
 }
 
 // Covers the patron with this id, or else every patron. Returns how many mails it queued.
-fn try_again(edit state: State, edit tx: Tx, patron: Text?) -> Int {
+fn retry_failed(edit state: State, edit tx: Tx, patron: Text?) -> Int {
   // No record, shelf, follow or link changes.
   claim identical(state.records, old state.records)
     and identical(state.shelves, old state.shelves)
@@ -44,7 +44,7 @@ fn try_again(edit state: State, edit tx: Tx, patron: Text?) -> Int {
 
   // Each failed mail that it covers is queued, about the same record as before.
   claim every key: NoticeKey {
-    if is_due(old state, old tx, patron, key) {
+    if is_retried(old state, old tx, patron, key) {
       state.notices.row(key)?.delivery == :queued
         and state.notices.row(key)?.record_id == (old state).notices.row(key)?.record_id
     }
@@ -52,7 +52,7 @@ fn try_again(edit state: State, edit tx: Tx, patron: Text?) -> Int {
 
   // No other notice changes, but to say that it may have gone since a backup.
   claim every key: NoticeKey {
-    is_due(old state, old tx, patron, key)
+    is_retried(old state, old tx, patron, key)
       or state.notices.row(key) == (old state).notices.row(key)
       or ((old state).notices.row(key)?.delivery == :failed_in_backup
         and state.notices.row(key)?.delivery == :unconfirmed)
@@ -61,7 +61,7 @@ fn try_again(edit state: State, edit tx: Tx, patron: Text?) -> Int {
   // Just those get a job.
   claim every key: NoticeKey {
     (any queue_mail(_, queued) returned _ { queued == key })
-      == is_due(old state, old tx, patron, key)
+      == is_retried(old state, old tx, patron, key)
   }
 
   claim result == queue_mail.calls.size
@@ -72,13 +72,13 @@ fn try_again(edit state: State, edit tx: Tx, patron: Text?) -> Int {
   for at, key in keys {
     invariant every other: NoticeKey {
       (any queue_mail(_, queued) returned _ { queued == other })
-        == (keys[..at].has(other) and is_due(old state, old tx, patron, other))
+        == (keys[..at].has(other) and is_retried(old state, old tx, patron, other))
     }
 
     invariant every other: NoticeKey {
       (state.notices.row(other)?.delivery == :failed)
         == ((old state).notices.row(other)?.delivery == :failed
-          and not (keys[..at].has(other) and is_due(old state, old tx, patron, other)))
+          and not (keys[..at].has(other) and is_retried(old state, old tx, patron, other)))
     }
 
     // A removed patron is off the list a moment before their rows go.
@@ -100,7 +100,7 @@ fn try_again(edit state: State, edit tx: Tx, patron: Text?) -> Int {
   count
 }
 
-spec fn is_due(state: State, tx: Tx, patron: Text?, key: NoticeKey) -> Bool {
+spec fn is_retried(state: State, tx: Tx, patron: Text?, key: NoticeKey) -> Bool {
   state.notices.row(key)?.delivery == :failed
     and (patron is none or patron == key.0)
     and tx.members.get(key.0) is not none

@@ -7,7 +7,7 @@ import server/scenarios {
 }
 import ./scenes {
   Library, ann_waits_for_4, cataloguer, catch_up_off, catch_up_on, copy_data, follow, join_as,
-  librarian, link_names, log_in, put_back, retry_mail, send_record, subjects, to_usual_relay,
+  librarian, link_names, log_in, restore_data, retry_mail, send_record, subjects, to_usual_relay,
   undelivered, with_server,
 }
 import ./stand_in {
@@ -164,7 +164,7 @@ test "mail that's tried again is canceled if its volume is no longer its patron'
   })
 }
 
-test "mail that's put back is queued once, and outlasts a restart" {
+test "mail that's tried again is queued once, and outlasts a restart" {
   with_server(() => {
     refusals = Refusals()
     set_peer("smtp", :down)
@@ -180,7 +180,7 @@ test "mail that's put back is queued once, and outlasts a restart" {
   })
 }
 
-test "mail that's put back has three days afresh" {
+test "mail that's tried again has three days afresh" {
   with_server(() => {
     refusals = Refusals()
     set_peer("smtp", :down)
@@ -235,7 +235,7 @@ test "mail that's failed in a backup isn't queued after a restore, since it may 
     wait(5s)
     refusals.expect_all_told()
 
-    put_back(backup)
+    restore_data(backup)
     start([catch_up_on])
     if each(false, true) { start([catch_up_off]) }
     expect undelivered(refusals.lee) == all_three("failed")
@@ -260,7 +260,7 @@ test "nor is its volume mailed about under a name that's linked after the restor
     _ = refusals.retry()
     wait(5s)
 
-    put_back(backup)
+    restore_data(backup)
     start([catch_up_on])
     start([catch_up_off])
     set_peer("smtp", :down)
@@ -322,7 +322,7 @@ test "asking again at any step of a mail doesn't repeat it" {
 test "a removed patron's mail isn't counted, even before their rows have gone" {
   var state = State(), tx = saved_state.fake_tx("lee", Moment.epoch())
   state.notices.put(("gone", "saga", 8), Notice("b1", :failed))
-  expect try_again(edit state, edit tx, none) == 0
+  expect retry_failed(edit state, edit tx, none) == 0
   expect state.notices.get(("gone", "saga", 8))?.delivery == :failed
 }
 

@@ -44,7 +44,7 @@ pub fn copy_data() -> Backup {
 }
 
 // Leaves the server stopped.
-pub fn put_back(backup: Backup) {
+pub fn restore_data(backup: Backup) {
   expect not backup.is_empty()
   kill()
   for (path, _) in copy_data() { remove_file(path) }
@@ -95,7 +95,7 @@ pub fn librarian() -> TestClient {
   lee
 }
 
-pub fn expel(by: TestClient, name: Str) -> Reply {
+pub fn remove_account(by: TestClient, name: Str) -> Reply {
   by.delete("/patrons?email={name.percent_encode()}@example.com")
 }
 

@@ -1,8 +1,8 @@
 import tasks
 import server/scenarios { TestClient, anonymous, checkpoint, start, stored_rows, wait }
 import ./scenes {
-  Library, ann_waits_for_4, appoint, cataloguer, expel, join_as, librarian, log_in, new_key,
-  send_record, with_server,
+  Library, ann_waits_for_4, appoint, cataloguer, join_as, librarian, log_in, new_key,
+  remove_account, send_record, with_server,
 }
 
 with scenarios
@@ -51,7 +51,7 @@ test "only the admin learns that an address isn't a member's" {
     ]
     for (caller, status) in callers {
       expect appoint(caller, "zed", true).status() == status
-      expect expel(caller, "zed").status() == status
+      expect remove_account(caller, "zed").status() == status
     }
   })
 }
@@ -83,13 +83,13 @@ test "only the admin removes a patron, who is then signed out, off the sheet and
   with_server(() => {
     Library { ann, script, admin, .. } = ann_waits_for_4("Saga")
     lee = librarian()
-    for stranger in [anonymous(), script] { expect expel(stranger, "ann").status() == 401 }
+    for stranger in [anonymous(), script] { expect remove_account(stranger, "ann").status() == 401 }
     for member in [lee, ann] {
-      for name in ["ann", "nobody"] { expect expel(member, name).status() == 403 }
+      for name in ["ann", "nobody"] { expect remove_account(member, name).status() == 403 }
     }
 
     expect admin.get("/waiting.csv").contains("ann@example.com")
-    expect expel(admin, "ann").status() == 204
+    expect remove_account(admin, "ann").status() == 204
     expect ann.get("/follows").status() == 401
     expect not admin.get("/waiting.csv").contains("ann@example.com")
 
@@ -98,7 +98,7 @@ test "only the admin removes a patron, who is then signed out, off the sheet and
     wait(1m)
     expect since.outgoing_calls("MAIL").is_empty()
     expect stored_rows("follows").is_empty() and stored_rows("notices").is_empty()
-    expect expel(admin, "ann").status() == 404
+    expect remove_account(admin, "ann").status() == 404
   })
 }
 
@@ -107,8 +107,8 @@ test "an admin whom the settings don't name can remove a librarian, but no admin
     start_with_max()
     (admin, lee) = (log_in("admin"), join_as("lee+books"))
     _ = appoint(admin, "lee+books", true)
-    for name in ["admin", "max"] { expect expel(admin, name).status() == 403 }
-    expect expel(admin, "LEE+books").status() == 204
+    for name in ["admin", "max"] { expect remove_account(admin, name).status() == 403 }
+    expect remove_account(admin, "LEE+books").status() == 204
     expect lee.get("/waiting.csv").status() == 401
   })
 }
@@ -119,10 +119,10 @@ test "the named admin removes a former one for good, whose keys go on working" {
     start_with_max()
     max = log_in("max")
     for by in [former, max] {
-      expect expel(by, "max").status() == 403 and appoint(by, "max", false).status() == 403
+      expect remove_account(by, "max").status() == 403 and appoint(by, "max", false).status() == 403
     }
 
-    expect expel(max, "admin").status() == 204
+    expect remove_account(max, "admin").status() == 204
     login = `{"email":"admin@example.com","password":"admin password"}`
     for address in ["max@example.com", "admin@example.com", "Admin@Example.com"] {
       expect former.get("/waiting.csv").status() == 401
@@ -146,7 +146,7 @@ test "the named admin makes a former one a librarian or a patron, which a restar
 
     start(["ADMIN_EMAIL=admin@example.com", "ADMIN_PASSWORD=admin password"])
     expect log_in("admin").get("/waiting.csv").status() == 403
-    expect new_key(former).status() == 403 and expel(former, "max").status() == 403
+    expect new_key(former).status() == 403 and remove_account(former, "max").status() == 403
     expect send_record(script, "b1", "Saga", "4").status() == 201
   })
 }
@@ -173,7 +173,7 @@ test "an admin is removed or dismissed just if another admin asks, whom the sett
     (by, about) = (each(0..4), each(0..4))
     wanted = each(Standing.removed, :patron, :librarian)
     reply = if wanted is :removed {
-      expel(people[by], names[about])
+      remove_account(people[by], names[about])
     } else {
       appoint(people[by], names[about], wanted is :librarian)
     }
@@ -192,7 +192,11 @@ test "of two admins who remove each other together, the named one stays, and see
     start_with_max()
     max = log_in("max")
     (removal, counter, key) = simulate(only: [], () => {
-      tasks.all(() => expel(max, "admin"), () => expel(former, "max"), () => new_key(former))
+      tasks.all(
+        () => remove_account(max, "admin"),
+        () => remove_account(former, "max"),
+        () => new_key(former),
+      )
     })
 
     expect removal.status() == 204 and counter.status() is 401 | 403

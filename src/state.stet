@@ -56,23 +56,23 @@ pub type Notice {
   pub readonly record_id: Text,
   pub delivery: Delivery = :queued,
 
-  // Only `put_back` can raise this, so it shows the rules how a notice came to be queued again.
-  put_backs: Int = 0,
+  // Only `requeue` can raise this, so it shows the rules how a notice came to be queued again.
+  requeues: Int = 0,
 }
 
-pub Notice is store.Row
+pub Notice is store.Row { requeues as "put_backs" }
 pub Notice is Equal
 
 pub fn Notice.new(record_id: Str, delivery: Delivery = :queued) -> Notice {
   Notice { record_id, delivery }
 }
 
-// The rules allow an unconfirmed notice no other way back into the queue, and main.stet says who
-// may call this.
-pub fn Notice.put_back(edit self) {
+// For a mail that the relay has put off. The rules allow an unconfirmed notice no other way into
+// the queue, and main.stet says who may call this.
+pub fn Notice.requeue(edit self) {
   if @delivery is not :unconfirmed { return }
   @delivery = :queued
-  @put_backs += 1
+  @requeues += 1
 }
 
 pub data NoticeIndexes { undelivered: store.Index<NoticeKey> }
@@ -183,7 +183,7 @@ pub State is saved_state.Stored {
     kept_labels_are_read = tx.keeps_rule("a record's range is its label's", labels_are_read)
     proved require kept_labels_are_read
 
-    // With `only_recorded`, this makes each shelf just what its series' records cover.
+    // With `volumes_come_with_records`, this makes each shelf just what its series' records cover.
     records_are_shelved = records.all_changes(before.records, (_, _, now) => {
       now is not some(record) or is_shelved(after, record)
     })
@@ -249,7 +249,7 @@ pub State is saved_state.Stored {
     links_stay = links.all_changes(before.links, (_, _, _) => false)
     tx.guard_rule("only a librarian can change a link", links_stay or tx.role >= librarian_role)
 
-    // So a link adds no mail, and there's nothing to put back when it's undone.
+    // So a link adds no mail, and undoing it has no other row to change.
     links_change_alone = links_stay
       or (records.all_changes(before.records, (_, _, _) => false)
         and shelves.all_changes(before.shelves, (_, _, _) => false)
@@ -258,7 +258,7 @@ pub State is saved_state.Stored {
     kept_links_change_alone = tx.keeps_rule("a link changes no other row", links_change_alone)
     proved require kept_links_change_alone
 
-    only_recorded = shelves.all_changes(before.shelves, (series, _, _) => {
+    volumes_come_with_records = shelves.all_changes(before.shelves, (series, _, _) => {
       earlier = before.shelf(series)
       after.shelf(series).volumes.all(volume => {
         earlier.holds(volume) or is_brought(before, after, series, volume)
@@ -266,9 +266,9 @@ pub State is saved_state.Stored {
     })
 
     // A proof can't tell that `all_changes` finds a row, so the proof has its own wording.
-    tx.guard_rule("a volume is shelved only with its record", only_recorded)
+    tx.guard_rule("a volume is shelved only with its record", volumes_come_with_records)
     if not tx.skips_proof {
-      proved require shelves_only_records(before, after)
+      proved require new_volumes_have_records(before, after)
     }
 
     tx.guard_rule(
@@ -328,7 +328,7 @@ pub State is saved_state.Stored {
 }
 
 // Each volume that's new on a shelf has a record of that series that covers it.
-pub spec fn shelves_only_records(before: State, after: State) -> Bool {
+pub spec fn new_volumes_have_records(before: State, after: State) -> Bool {
   every series: Text {
     every volume: Int {
       if after.shelves.row(series)?.volumes.has(volume) == true
@@ -412,11 +412,11 @@ fn adds_only_arrivals(before: State, after: State) -> Bool {
 }
 
 // A notice that's sent or canceled stays as it is, and one that the relay may have goes back in the
-// queue only by `put_back`.
+// queue only by `requeue`.
 fn may_become(earlier: Notice, later: Notice) -> Bool {
   later.record_id == earlier.record_id and match earlier.delivery {
     :queued => true
-    :unconfirmed => later.delivery is not :queued or later.put_backs > earlier.put_backs
+    :unconfirmed => later.delivery is not :queued or later.requeues > earlier.requeues
     :failed => later.delivery is :failed | :queued | :failed_in_backup
     :failed_in_backup => later.delivery is :failed_in_backup | :unconfirmed
     :sent | :canceled => later == earlier

@@ -176,14 +176,14 @@ test "a notice that has ended stays as it is, and none is simply queued again" {
   })
 }
 
-test "only an unconfirmed notice can be put back" {
+test "only an unconfirmed notice can be requeued" {
   delivery = each(Delivery.all)
   var after = library_with_notice(delivery)
-  edit_notice(edit after, notice => notice.put_back())
+  edit_notice(edit after, notice => notice.requeue())
   expected = if delivery is :unconfirmed { :queued } else { delivery }
   expect after.notices.get(anns_notice)?.delivery == expected
   expect is_allowed(library_with_notice(delivery), "", state => {
-    edit_notice(edit state, notice => notice.put_back())
+    edit_notice(edit state, notice => notice.requeue())
   })
 }
 

@@ -155,9 +155,9 @@ fn main() {
   check(first_listed(admin, "queued") == 100, "their mail is queued")
   check(first_listed(admin, "failed") == 100, "their earlier mail has failed")
 
-  check(retry(admin) == patron_count, "each failed mail is put back")
+  check(retry(admin) == patron_count, "each failed mail is tried again")
   check(first_listed(admin, "failed") == 0, "no mail is still failed")
-  check(retry(admin) == 0, "no mail is put back twice")
+  check(retry(admin) == 0, "no mail is tried again twice")
 
   _ = call("DELETE", "/links?name={name(1)}", admin)
   check(waiting_count(admin) == patron_count / max_other_names, "one name's patrons wait again")

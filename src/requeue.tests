@@ -106,7 +106,7 @@ test "a mail that's put off goes once, whichever write fails, unless the server 
   })
 }
 
-test "a mail whose three days run out while it can't be put back still goes" {
+test "a mail whose three days run out while it can't be requeued still goes" {
   with_mail_going([try_later, try_later], library => {
     wait(1s)
     move_clock(10m)
@@ -132,7 +132,7 @@ test "a mail that's put off at its last try is listed as failed once that can be
   })
 }
 
-test "a shutdown puts a mail back if it can, and isn't held up if it can't" {
+test "a shutdown requeues a mail if it can, and isn't held up if it can't" {
   with_mail_going([try_later], library => {
     set_disk_fault(:full)
     wait(1m)
