@@ -1,5 +1,5 @@
 // Mails library patrons when the next volume of a series that they follow is catalogued. NOTES.md
-// lists the rules that must always hold, and `State.rules` in state.stet guards the stored data.
+// lists the rules that must always hold, and state_rules.stet guards the stored data.
 
 import cores
 import settings

@@ -1,12 +1,14 @@
-// What the change in merging.stet has to keep to, in place of the rules that a merge can't
-// follow. These can afford to read every row, since that change is rare. Their names are logged,
-// and the log calls a merge a "join".
+// The rules that bind only a merge (merging.stet). They can afford to read every row, since a merge
+// is rare. Their names are logged, and the log calls a merge a "join".
 import server/saved_state { Tx }
 import ./series { series_key }
 import ./shelf { Shelf }
-import ./state { NoticeKey, State }
+import ./state { NoticeKey, State, records_are_untouched }
 
-pub fn guard_merge(before: State, after: State, edit tx: Tx) {
+pub fn rules_for_a_merge(before: State, after: State, edit tx: Tx) {
+  kept = tx.keeps_rule("a join changes no record", records_are_untouched(before, after))
+  proved require kept
+
   tx.guard_rule(
     "a join shelves only what records cover",
     merged_shelves_match_records(before, after),
