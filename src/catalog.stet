@@ -6,7 +6,7 @@ import server/saved_state { Tx }
 import server/verbs { Verbs }
 import ./arrivals { add_record }
 import ./labels { Label, read_label }
-import ./mailer { queue_mail }
+import ./mail_queue { queue_mail }
 import ./paging { Paging }
 import ./series { NewName }
 import ./state { NoticeKey, Record, State, database }

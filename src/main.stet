@@ -12,6 +12,7 @@ import server/members
 import server/saved_state
 import ./accounts
 import ./arrivals
+import ./at_most_once
 import ./catalog
 import ./catch_up
 import ./directory
@@ -31,8 +32,8 @@ claim never uses arrivals.add_record except [catalog.accept]
 claim never uses catalog.accept except [catalog.post_record]
 
 // Only a try at a mail can requeue an unconfirmed notice, and `deliver` says when.
-claim never uses state.Notice.requeue except [mailer.requeue]
-claim never uses mailer.requeue except [mailer.deliver]
+claim never uses state.Notice.requeue except [at_most_once.requeue]
+claim never uses at_most_once.requeue except [mailer.deliver]
 
 // Only the change at startup may move rows between series, and no route or job can make it.
 claim never uses state.State.count_merge except [merging.merge_series]

@@ -4,7 +4,7 @@
 import logging
 import server/rules
 import ./links { add_link }
-import ./mailer { queue_mail }
+import ./mail_queue { queue_mail }
 import ./series { series_key }
 import ./state { Delivery, NoticeKey, State, database, is_shelved }
 

@@ -5,7 +5,7 @@ import json { Json }
 import server/http { Request, Response, Staff }
 import server/saved_state { Tx }
 import server/verbs { Verbs }
-import ./mailer { queue_mail }
+import ./mail_queue { queue_mail }
 import ./state { NoticeKey, State, database }
 
 pub fn add_routes(edit router: http.Router<Text>) {

@@ -5,7 +5,7 @@ import server/saved_state { Tx }
 import server/scenarios { checkpoint, kill, main_host, start, wait }
 import server/store
 import ./labels { Label }
-import ./mailer { queue_mail }
+import ./mail_queue { queue_mail }
 import ./scenes {
   cataloguer, catch_up_off, catch_up_on, deliveries, follow, log_in, pages, send_record, subjects,
   unlink_name, waiting_rows, with_server,
