@@ -10,16 +10,16 @@ import ./mail_queue { Mailing }
 import ./state { Delivery, Notice, NoticeKey, State, database }
 import ./still_wanted { is_next, is_still_wanted, may_have_gone }
 
-// Returns whether the mail may be completed.
-pub fn let_go(key: NoticeKey) -> Bool {
+// Returns whether it did so, and so whether the mail may be completed.
+pub fn save_unconfirmed(key: NoticeKey) -> Bool {
   claim if succeeds and result {
-    any mark_as_going(_, marked) returned true { marked == key }
+    any set_unconfirmed(_, saved) returned true { saved == key }
   }
 
-  database.change(rules.no_caller(), (state, _) => mark_as_going(edit state, key))
+  database.change(rules.no_caller(), (state, _) => set_unconfirmed(edit state, key))
 }
 
-fn mark_as_going(edit state: State, key: NoticeKey) -> Bool {
+fn set_unconfirmed(edit state: State, key: NoticeKey) -> Bool {
   // A mail is completed just if it's queued, its patron still follows the series and has the volume
   // to read next, and no mail to them about that volume has gone under a linked name.
   claim result
@@ -56,13 +56,13 @@ fn mark_as_going(edit state: State, key: NoticeKey) -> Bool {
 // Only this try knows that the relay didn't take the mail. So it goes on until that's saved, or
 // until 5 s into a shutdown.
 pub fn requeue(key: NoticeKey) {
-  going = database.state().notices.get(key)
+  unconfirmed = database.state().notices.get(key)
   as_cleanup(() => {
     backoff.retry_any_failure(
       () => database.change(rules.no_caller(), (state, _) => {
         claim state.notices.differs_only_at((old state).notices, key)
 
-        requeue_once(edit state, key, going)
+        requeue_once(edit state, key, unconfirmed)
       }),
       max_attempts: system.no_limit,
       max_delay: 1s,
@@ -72,21 +72,22 @@ pub fn requeue(key: NoticeKey) {
 
 // A change that failed may have been saved all the same, and another job may have sent the mail
 // since.
-fn requeue_once(edit state: State, key: NoticeKey, going: Notice?) {
-  _ = state.notices.update(key, notice => if notice == going { notice.requeue() })
+fn requeue_once(edit state: State, key: NoticeKey, unconfirmed: Notice?) {
+  _ = state.notices.update(key, notice => if notice == unconfirmed { notice.requeue() })
 }
 
-// How a try ended. `turned_down` is a failure after this try saved the notice as unconfirmed.
-pub type Outcome = sent | canceled | failed | turned_down
+// How a try ended. A failure has the state that this try left its notice in: unconfirmed if the
+// relay turned down the completed mail, and queued if it never got that far.
+pub type Outcome = sent | canceled | failed(left_as: Delivery)
 
 // A merge can leave a notice with two jobs. So a try that didn't complete the mail can't end an
 // unconfirmed notice, which the other's may have sent.
 table after_try(delivery: Delivery, outcome: Outcome) -> Delivery {
-  :queued or :unconfirmed | :sent        => :sent
-  :queued                 | :canceled    => :canceled
-  :queued                 | :failed      => :failed
-  :unconfirmed            | :turned_down => :failed
-  _                       | _            => delivery
+  :queued or :unconfirmed | :sent                 => :sent
+  :queued                 | :canceled             => :canceled
+  :queued                 | :failed(:queued)      => :failed
+  :unconfirmed            | :failed(:unconfirmed) => :failed
+  _                       | _                     => delivery
 }
 
 // The notice may have gone with its patron's account.
@@ -95,7 +96,7 @@ pub fn save_outcome(edit state: State, edit _tx: Tx, mailing: Mailing, outcome: 
   claim every key: NoticeKey {
     if state.notices.row(key)?.delivery == :failed {
       (old state).notices.row(key)?.delivery is some(:queued | :failed)
-        or (key == mailing.key() and outcome == :turned_down)
+        or (key == mailing.key() and outcome == :failed(:unconfirmed))
     }
   }
 

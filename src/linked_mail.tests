@@ -1,4 +1,4 @@
-// Mail that's queued or going when a link is made or undone.
+// Mail that's queued or on its way when a link is made or undone.
 import tasks
 import server/scenarios {
   Checkpoint, PeerResponse, TestClient, checkpoint, kill, set_peer, start, wait,

@@ -3,11 +3,11 @@ import smtp
 import tasks
 import server/http
 import server/jobs { Queue }
-import ./at_most_once { Outcome, let_go, requeue, save_outcome }
+import ./at_most_once { Outcome, requeue, save_outcome, save_unconfirmed }
 import ./letter { arrival_letter, private_words }
 import ./mail_queue { Mailing, Mailings }
 import ./postbox { Postbox, ask }
-import ./state { NoticeKey, Record, State, database }
+import ./state { Delivery, NoticeKey, Record, State, database }
 import ./still_wanted { is_repeat, is_still_wanted }
 
 pub fn add_routes(edit router: http.Router<Text>, postbox: Postbox) {
@@ -23,15 +23,16 @@ pub fn add_routes(edit router: http.Router<Text>, postbox: Postbox) {
 
 // Returns how the notice ended, or none if this try has nothing to add to what's saved.
 fn deliver(postbox: Postbox, job: jobs.Job<Mailing>) -> Outcome? {
-  // A mail goes back in the queue only if the relay is known not to have taken it.
+  // A mail is requeued only if the relay is known not to have taken it.
   claim before requeue(requeued) {
     requeued == job.value.key()
       and (any Postbox.try_send_if returned verdict { verdict is :retry(_) | :busy(_) })
-      and any let_go(marked) returned true { marked == requeued }
+      and any save_unconfirmed(saved) returned true { saved == requeued }
   }
 
   // The postbox takes nothing for a go-ahead but this notice's being saved as unconfirmed.
-  claim not (ask returned true) or any let_go(marked) returned true { marked == job.value.key() }
+  claim not (ask returned true)
+    or any save_unconfirmed(saved) returned true { saved == job.value.key() }
 
   // A try makes one mail, and it's sent just if the relay says that it took that.
   claim Postbox.try_send_if.calls.size <= 1
@@ -40,9 +41,9 @@ fn deliver(postbox: Postbox, job: jobs.Job<Mailing>) -> Outcome? {
     (result == :sent) == any Postbox.try_send_if returned verdict { verdict is :done(_) }
   }
 
-  // It's turned down only if this try completed it, and the postbox says that it wasn't taken.
-  claim if succeeds and result == :turned_down {
-    (any let_go(marked) returned true { marked == job.value.key() })
+  // An unconfirmed mail fails only if this try completed it, and it's known not to have been taken.
+  claim if succeeds and result == :failed(:unconfirmed) {
+    (any save_unconfirmed(saved) returned true { saved == job.value.key() })
       and any Postbox.try_send_if returned verdict {
         verdict is :give_up(_, _) | :retry(_) | :busy(_)
       }
@@ -52,9 +53,9 @@ fn deliver(postbox: Postbox, job: jobs.Job<Mailing>) -> Outcome? {
   (record, is_wanted) = try queued_notice(database.state(), key)
   patron = try database.members().get(job.value.patron)
   if not is_wanted { return :canceled }
-  address = smtp.Address.parse_international(patron.name) else return :failed
+  address = smtp.Address.parse_international(patron.name) else return :failed(:queued)
 
-  var is_marked = false
+  var left_as: Delivery = :queued
   verdict = postbox.try_send_if(
     job.idempotency_key,
     arrival_letter(postbox, address, record, job.value.volume),
@@ -62,24 +63,24 @@ fn deliver(postbox: Postbox, job: jobs.Job<Mailing>) -> Outcome? {
     confirm: () => {
       // The relay gets the last line only once this notice is saved as unconfirmed.
       claim if succeeds and result {
-        any let_go(marked) returned true { marked == key }
+        any save_unconfirmed(saved) returned true { saved == key }
       }
 
-      is_marked = let_go(key)
-      is_marked
+      if not save_unconfirmed(key) { return false }
+      left_as = :unconfirmed
+      true
     },
   )
 
-  failure: Outcome = if is_marked { :turned_down } else { :failed }
   match verdict {
     :done(_) => :sent
-    :give_up(_, _) => failure
+    :give_up(_, _) => :failed(left_as)
     :outcome_unknown(_) => none
     :retry(problem) | :busy(problem) => {
       // Of two mails that set out together, the one that was held back hasn't failed.
-      if not is_marked and is_repeat(database.state(), key) { return :canceled }
-      if job.is_last_try { return failure }
-      if is_marked { requeue(key) }
+      if left_as is :queued and is_repeat(database.state(), key) { return :canceled }
+      if job.is_last_try { return :failed(left_as) }
+      if left_as is :unconfirmed { requeue(key) }
       fail problem
     }
   }

@@ -27,7 +27,7 @@ fn answer_in_turn(server: net.Conn, number: Int, replies: [Text?]) {
 }
 
 // Begins `scene` when the relay has all of Ann's mail, and is half a second from its first reply.
-fn with_mail_going(replies: [Text?], scene: fn(Library)) {
+fn with_unconfirmed_mail(replies: [Text?], scene: fn(Library)) {
   with_stand_in(
     (server, number) => answer_in_turn(server, number, replies),
     () => {
@@ -48,7 +48,7 @@ fn expect_one_mail(library: Library) {
 }
 
 test "a mail that's put off while the server can't write goes once it can" {
-  with_mail_going([try_later], library => {
+  with_unconfirmed_mail([try_later], library => {
     set_disk_fault(:full)
     wait(500ms + each(2s, 5m))
     set_disk_fault(:ok)
@@ -57,7 +57,7 @@ test "a mail that's put off while the server can't write goes once it can" {
 }
 
 test "a mail that's put off while another change waits 15 seconds for the disk still goes" {
-  with_mail_going([try_later], library => {
+  with_unconfirmed_mail([try_later], library => {
     set_disk_fault(:slow(15s))
     expect follow(library.ann, "Dune", "1").status() == 200
     set_disk_fault(:ok)
@@ -66,7 +66,7 @@ test "a mail that's put off while another change waits 15 seconds for the disk s
 }
 
 test "a mail that gets no answer while the server can't write stays unconfirmed" {
-  with_mail_going([none], library => {
+  with_unconfirmed_mail([none], library => {
     set_disk_fault(:full)
     wait(2500ms)
     set_disk_fault(:ok)
@@ -83,7 +83,7 @@ const disk_faults: List<DiskFault> = [:full, :error, :error_after(1), :slow(20s)
 test "whatever the disk does, and for however long, mail that's turned down is sent or failed" {
   set_time_limit(5m)
   is_final = each(false, true)
-  with_mail_going([if is_final { "550 no" } else { try_later }], library => {
+  with_unconfirmed_mail([if is_final { "550 no" } else { try_later }], library => {
     set_disk_fault(each(disk_faults), optional: true)
     wait(each(2s, 1m, 20m, day * 4), jumps: 20)
     set_disk_fault(:ok)
@@ -99,7 +99,7 @@ test "whatever the disk does, and for however long, mail that's turned down is s
 
 test "a mail that's put off goes once, whichever write fails, unless the server stops" {
   set_time_limit(5m)
-  with_mail_going([try_later, try_later], library => {
+  with_unconfirmed_mail([try_later, try_later], library => {
     simulate(only: [:error, :slow], () => wait(6m, jumps: 10))
     wait(10m, jumps: 10)
     expect_one_mail(library)
@@ -107,7 +107,7 @@ test "a mail that's put off goes once, whichever write fails, unless the server 
 }
 
 test "a mail whose three days run out while it can't be requeued still goes" {
-  with_mail_going([try_later, try_later], library => {
+  with_unconfirmed_mail([try_later, try_later], library => {
     wait(1s)
     move_clock(10m)
     expect becomes_true(5s, () => deliveries(library.admin) == ["unconfirmed"])
@@ -120,7 +120,7 @@ test "a mail whose three days run out while it can't be requeued still goes" {
 
 test "a mail that's put off at its last try is listed as failed once that can be saved" {
   set_time_limit(2m)
-  with_mail_going([try_later, try_later], library => {
+  with_unconfirmed_mail([try_later, try_later], library => {
     wait(1s)
     move_clock(day * 4)
     expect becomes_true(5s, () => deliveries(library.admin) == ["unconfirmed"])
@@ -133,7 +133,7 @@ test "a mail that's put off at its last try is listed as failed once that can be
 }
 
 test "a shutdown requeues a mail if it can, and isn't held up if it can't" {
-  with_mail_going([try_later], library => {
+  with_unconfirmed_mail([try_later], library => {
     set_disk_fault(:full)
     wait(1m)
     can_save = each(true, false)
