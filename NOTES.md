@@ -31,7 +31,8 @@
   written ".5", "½" or " 1/2".
 - "Vol.5" is 5, but "#.5" and "Book.5" are flagged, since that stop may be a decimal point.
 - "Omnibus" needs a range. "Omnibus 2" is flagged, since it doesn't say which volumes it has.
-- Volumes go from 0 to 999.5, though 0 is nobody's next. A larger number, such as a year, is flagged.
+- Volumes go from 0 to 999.5, though 0 is nobody's next volume. A larger number, such as a year, is
+  flagged.
 - Roman numerals go up to XCIX (99), so "Book CD" is flagged. One needs its standard spelling, and a
   word before it if it has L or C. A range with one Roman end and one Arabic is flagged.
 - A range covers its two ends and the whole volumes between them, so a 5.5 that arrives after
