@@ -90,6 +90,10 @@ class RelaySession(socketserver.BaseRequestHandler):
             else:
                 self.say("250 ok")
 
+    def finish(self):
+        self.lines.close()
+        self.request.close()  # The base class knows only the socket from before STARTTLS.
+
     def receive_mail(self):
         self.say("354 go on")
         data = b""
