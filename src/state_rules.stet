@@ -166,7 +166,7 @@ pub spec fn new_volumes_have_records(before: State, after: State) -> Bool {
 
 // Names, links and follows
 
-// An older row may have a name that isn't, and keeps it.
+// An older row may have a name that isn't legible, and keeps it.
 fn new_names_are_legible(before: State, after: State, edit tx: Tx) {
   kept = tx.keeps_rule(
     "a new name is legible",
